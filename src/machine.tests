@@ -1,0 +1,94 @@
+import ./parser
+
+const records = "record Node @next @kids[2] count\nrecord Leaf\n"
+
+// Runs main, whose heading is line 3, and returns what it printed too.
+fn run_main(source: Str, settings: Settings = Settings {}) -> (Outcome, List<Int>) {
+  parsed = parser.parse(records + source)
+  var printed = List<Int>()
+  start = parsed.find_function("main") else panic("the test has no main")
+  outcome = run(parsed, start, settings, number => printed.push(number))
+  (outcome, printed)
+}
+
+fn ending_of(body: Str) -> Ending {
+  run_main("func main\n{body}\nend", Settings { fuel: 100 }).0.ending
+}
+
+const always = Settings { schedule: :every_nth(1) }
+
+test "a list that's built by recursion survives a collection at every chance" {
+  source = """
+    func main n
+      @list = call build n
+    next:
+      count = load @list Node.count
+      print count
+      @list = load @list Node.next
+      if @list != null goto next
+    end
+    func build n -> link
+      if n == 0 goto empty
+      @node = new Node
+      store @node Node.count n
+      n = n - 1
+      @rest = call build n
+      store @node Node.next @rest
+      return @node
+    empty:
+      return null
+    end
+    """
+
+  (outcome, printed) = run_main(source, Settings { ..always, arguments: [4] })
+  expect printed == [4, 3, 2, 1] and outcome.ending == :finished
+  expect outcome.link_stores == 4 and outcome.barriers == 4 and outcome.collections == 5
+  expect outcome.objects_recorded == 3 and outcome.links_checked == 1
+}
+
+test "a missing barrier is found by the next collection, even if that's the last" {
+  store = "func main\n@a = new Node\n@b = new Leaf\nstore.bare @a Node.kids[1] @b\n"
+  link = MissedLink { holder: 0, slot: 2, target: 1, stored_at: 6 }
+  expect run_main("{store}poll\nprint 1\nend", always).0.ending == :missed(link, 7)
+  expect run_main("{store}print 1\nend", always).0.ending == :missed(link, 8)
+  expect run_main("{store}n = 1 / 0\nend", always).0.ending == :missed(link, 7)
+  expect run_main("{store}barrier @a\nend", always).0.ending == :finished
+}
+
+test "nothing that's marked nocollect collects" {
+  source = "func main\n@a = new Node nocollect\ncall f\ncall g\nend\nextern f nocollect\nextern g"
+  expect run_main(source, always).0.collections == 2
+}
+
+test "each schedule collects when it says" {
+  polls = "func main\n{"poll\n".repeat(30)}end"
+  expect run_main(polls, Settings { schedule: :every_nth(7) }).0.collections == 4 + 1
+  expect run_main(polls, Settings { schedule: :by_pattern([true, false]) }).0.collections == 15 + 1
+  expect 3 < run_main(polls, Settings { schedule: :by_seed(each(0..5)) }).0.collections < 20
+}
+
+test "a fault ends the run at its line" {
+  expect ending_of("store null Node.next null") == :faulted(:null_link, 4)
+  expect ending_of("@a = new Leaf\nn = load @a Node.count") == :faulted(:wrong_record, 5)
+  expect ending_of("@a = new Node\n@a = load @a Node.kids[{each(-1, 2)}]")
+    == :faulted(:bad_index, 5)
+  expect ending_of("n = 9223372036854775807 + 1") == :faulted(:overflow, 4)
+  expect ending_of("again:\ngoto again") == :faulted(:out_of_fuel, 5)
+  expect ending_of("call main") == :faulted(:out_of_fuel, 4)
+}
+
+test "arithmetic is exact, or else a fault" {
+  expect Operator.all.map(operator => compute(operator, -7, 2)) == [-5, -9, -14, -3, -1]
+  expect compute(:remainder, Int.min_value(), -1) == 0
+  expect compute(each(:divide, :multiply), Int.min_value(), -1) fails :overflow
+  expect compute(:subtract, Int.min_value(), 1) fails :overflow
+  expect compute(each(:divide, :remainder), 1, 0) fails :zero_divisor
+}
+
+fn passing(a: Int, b: Int) -> Text {
+  Comparison.all.filter(test => compare(test, a, b)).map(test => test.symbol).join(" ")
+}
+
+test "each comparison does what its symbol says" {
+  expect passing(1, 2) == "!= < <=" and passing(2, 2) == "== <= >=" and passing(3, 2) == "!= > >="
+}
