@@ -1,0 +1,114 @@
+// Random programs for the other tests. They have branches, loops, stray jumps, recursion and every
+// instruction, and they seldom fault, because only @n and @t are ever null.
+import random
+import ./machine { Pattern }
+
+type Writer { rng: random.Rng, text: Text = "", label_count: Int = 0, has_bare_stores: Bool }
+
+const functions = ["f0", "f1", "f2"]
+
+// Returns a program whose main takes no arguments. Its bare stores, if it has any, may be unsafe.
+pub fn program_text(seed: Int, has_bare_stores: Bool = false) -> Text {
+  var writer = Writer { rng: random.new(seed), has_bare_stores }
+  writer.add("record Node @next @kids[2] count\nextern busy @a\nextern quiet @a nocollect")
+  writer.add("func main\n@a = new Node\n@b = new Node\n{writer.pick(["", "poll"])}\nk = 1")
+  writer.add_body(result: "", may_collect: true)
+  for name in functions {
+    writer.add("{writer.pick(["func", "func", "func", "entry"])} {name} @a k @b -> link")
+    writer.add_body(result: writer.object(), may_collect: writer.rng.chance(0.4))
+  }
+
+  writer.text
+}
+
+// Returns schedules that range from always collecting to seldom doing so.
+pub fn patterns(seed: Int) -> List<Pattern> {
+  var rng = random.new(seed), found = List<Pattern>()
+  for odds in [1, 2, 2, 3, 6] { found.push(List.filled_by(23, _ => rng.below(odds) == 0)) }
+  found
+}
+
+fn Writer.add(edit self, lines: Str) { @text.add("{lines}\n") }
+fn Writer.pick(edit self, words: [Str]) -> Text { words[@rng.below(words.size)] }
+fn Writer.object(edit self) -> Text { @pick(["@a", "@a", "@b", "@c"]) }
+fn Writer.field(edit self) -> Text { @pick(["Node.next", "Node.kids[0]", "Node.kids[1]"]) }
+
+fn Writer.new_label(edit self) -> Text {
+  @label_count += 1
+  "L{@label_count}"
+}
+
+fn Writer.add_body(edit self, result: Str, may_collect: Bool) {
+  @label_count = 0
+  @add("@c = @b\n@n = null\n@t = null\nL0:")
+  @add_block(2 + @rng.below(9), depth: 0, result: result, may_collect: may_collect)
+  @add("return {result}\nend")
+}
+
+fn Writer.add_block(edit self, count: Int, depth: Int, result: Str, may_collect: Bool) {
+  for _ in 0..count {
+    if depth < 3 and @rng.chance(0.3) {
+      @add_compound(depth + 1, result, may_collect and @rng.chance(0.6))
+    } else {
+      @add_statement(result, may_collect)
+    }
+  }
+}
+
+fn Writer.add_compound(edit self, depth: Int, result: Str, may_collect: Bool) {
+  first = @new_label()
+  last = @new_label()
+  i = "i{first}"
+  (before, after) = match @rng.below(4) {
+    0 => ("{@condition()} goto {first}", "goto {last}\n{first}:\n{@store()}\n{last}:")
+    1 => ("{@condition()} goto {last}\n{first}:", "{last}:")
+    2 => ("{i} = 0\n{first}:", "{i} = {i} + 1\nif {i} < 3 goto {first}\n{last}:")
+    else =>
+      ("{i} = k % 4\n{first}:\nif {i} <= 0 goto {last}", "{i} = {i} - 1\ngoto {first}\n{last}:")
+  }
+
+  @add(before)
+  @add_block(1 + @rng.below(4), depth, result, may_collect)
+  @add(after)
+}
+
+// Steps k through a cycle, so that a branch goes both ways in one run.
+fn Writer.condition(edit self) -> Text {
+  "k = k * 7\nk = k % 11\nif k {@pick(["< 6", "> 7", "== 2"])}"
+}
+
+fn Writer.store(edit self) -> Text {
+  store = if @has_bare_stores and @rng.chance(0.5) { "store.bare" } else { "store" }
+
+  // A barrier is only missed if the value is young, so it often is.
+  value = @pick(["@young", "@young", "@young", "@a", "@c", "@n", "null"])
+  setup = if value == "@young" { "@young = new Node nocollect\n" } else { "" }
+  "{setup}{store} {@object()} {@field()} {value}"
+}
+
+fn Writer.add_statement(edit self, result: Str, may_collect: Bool) {
+  statement = match @rng.below(24) {
+    0..=2 if may_collect => "{@object()} = new Node"
+    3 if may_collect => @pick(["poll", "call busy @a"])
+    4 | 5 => "{@object()} = new Node nocollect"
+    6 => "{@object()} = {@object()}"
+    7 => "@n = {@pick(["null", "@a", "@c", "load @b Node.next"])}"
+    8 => {
+      skip = @new_label()
+      "@t = load {@object()} {@field()}\nif @t == null goto {skip}\n{@object()} = @t\n{skip}:"
+    }
+    9 | 10 if may_collect or @rng.chance(0.3) =>
+      "{@pick(["", "@a =", "@c ="])} call {@pick(functions)} {@object()} k {@object()}"
+    11 => "store {@object()} Node.count k\nm = load {@object()} Node.count\nprint m"
+    12 => "{@condition()} goto L{@rng.below(@label_count + 1)}"
+    13 => {
+      skip = @new_label()
+      "{@condition()} goto {skip}\nreturn {result}\n{skip}:"
+    }
+    14 => if @has_bare_stores { "barrier {@object()}" } else { "call quiet @a" }
+    15 if @rng.chance(0.1) => "store @n Node.next @a"
+    else => @store()
+  }
+
+  @add(statement)
+}
