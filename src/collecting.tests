@@ -1,0 +1,29 @@
+import ./parser
+
+fn collectors(source: Str) -> Text {
+  parsed = parser.parse("record Node\n{source}")
+  found = Collecting.of(parsed)
+  var names = List<Text>()
+  for id, function in parsed.functions {
+    if found.function_might(FunctionId(id)) { names.push(function.name) }
+  }
+
+  names.join(" ")
+}
+
+test "a poll, an allocation and outside code might collect" {
+  expect collectors("func a\npoll\nend\nfunc b\n@x = new Node\nend\nextern c") == "a b c"
+  expect collectors("func a\n@x = new Node nocollect\ncall b\nend\nextern b nocollect") == ""
+}
+
+test "so might their callers, however far up, and through recursion" {
+  cycle = "func a\ncall b\nend\nfunc b\ncall a\ncall c\nend\nfunc leaf\nend\n"
+  expect collectors("{cycle}extern c") == "a b c"
+  expect collectors("{cycle}extern c nocollect") == ""
+}
+
+test "a witness leads out of a cycle" {
+  parsed = parser.parse("func a\ncall a\ncall b\nend\nfunc b\ncall a\npoll\nend")
+  found = Collecting.of(parsed)
+  expect found.witness(parsed, 0)?.line == 3 and found.witness(parsed, 1)?.line == 7
+}
