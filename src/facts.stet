@@ -1,0 +1,20 @@
+// What can be known of a link register, and the certificate that says what's known where.
+
+// Each fact implies those below it.
+pub type Fact =
+  | null
+  | young    // It's null, or no collection has run since its object was made.
+  | covered  // It's null or young, or its object is on record. A store to it needs no barrier.
+  | unknown
+
+pub fn Fact.implies(self, other: Fact) -> Bool { Int(self) <= Int(other) }
+
+// What the analysis says of one function. A list of facts has one for each link register, and is
+// none at a place that no path reaches.
+pub data Summary {
+  might_collect: Bool,
+  at_start: List<Fact>?,
+  at_labels: List<List<Fact>?>,
+  // What's known of the link that it returns.
+  result: Fact,
+}
