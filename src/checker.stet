@@ -1,0 +1,118 @@
+// Decides whether a program's bare stores are safe, given the analysis's summaries. It trusts
+// nothing in them, and calls none of the analysis: it walks each block once, and checks that every
+// step follows from the one before.
+import ./facts { Fact, Summary }
+import ./program { Function, Op, Program }
+
+// A program that has passed the check.
+pub type Certified { pub readonly program: Program, pub readonly summaries: List<Summary> }
+
+pub fn Certified.of(take program: Program, take summaries: List<Summary>) -> Certified? {
+  if summaries.size != program.functions.size { return none }
+  for id, function in program.functions {
+    if not check_function(summaries, function, summaries[id]) { return none }
+  }
+
+  Certified { program, summaries }
+}
+
+fn check_function(summaries: [Summary], function: Function, own: Summary) -> Bool {
+  if function.linkage == :entry and not takes_anything(function, own) { return false }
+  if own.at_labels.size != function.labels.size { return false }
+  if own.at_start is some(known) and not check_block(summaries, function, own, 0, known) {
+    return false
+  }
+
+  for label, at in function.labels {
+    if own.at_labels[label] is some(known)
+        and not check_block(summaries, function, own, at + 1, known) {
+      return false
+    }
+  }
+
+  true
+}
+
+// Whether the summary assumes nothing of the function's arguments.
+fn takes_anything(function: Function, own: Summary) -> Bool {
+  known = own.at_start else return false
+  link_count = function.parameters.count(kind => kind == :link)
+  every register in 1..=link_count { fact_of(known, register) == :unknown }
+}
+
+fn check_block(
+  summaries: [Summary],
+  function: Function,
+  own: Summary,
+  start: Int,
+  at_start: [Fact],
+) -> Bool {
+  var known = copy at_start
+  for at in start..function.code.size {
+    op = function.code[at].op
+    if not is_allowed(summaries, own, op, known) { return false }
+    if op is :label(label) { return function.labels.get(label) == at }
+    if op is :jump(_) | :leave(_) { return true }
+    apply(summaries, op, edit known)
+  }
+
+  false
+}
+
+// Whether an instruction is safe, and keeps the promises that the summaries make to other code.
+fn is_allowed(summaries: [Summary], own: Summary, op: Op, known: [Fact]) -> Bool {
+  if might_collect(summaries, op) and not own.might_collect { return false }
+  match op {
+    :store_link(place, value, false) =>
+      fact_of(known, place.object).implies(:covered) or fact_of(known, value) == :null
+    :label(label) | :jump(label) | :branch(_, label) => own.at_labels.get(label)
+        is some(some(there))
+      and every register, fact in there { fact_of(known, register).implies(fact) }
+    :call(call) => summaries.get(call.callee) is some(callee)
+      and callee.at_start is some(there)
+      and every i, link in call.links { fact_of(known, link).implies(fact_of(there, 1 + i)) }
+    :leave(some(:link(register))) => fact_of(known, register).implies(own.result)
+    else => true
+  }
+}
+
+fn might_collect(summaries: [Summary], op: Op) -> Bool {
+  match op {
+    :poll | :allocate(_, _, true) => true
+    :call(call) => summaries.get(call.callee) is not some(Summary { might_collect: false, .. })
+    else => false
+  }
+}
+
+// Changes what's known before an instruction into what's known after it.
+fn apply(summaries: [Summary], op: Op, edit known: List<Fact>) {
+  if might_collect(summaries, op) {
+    for edit fact in known { fact = after_collection(fact) }
+  }
+
+  if learned(summaries, op, known) is some((register, fact)) and register < known.size {
+    known[register] = fact
+  }
+}
+
+fn after_collection(fact: Fact) -> Fact {
+  if fact == :null { :null } else { :unknown }
+}
+
+// Returns the link register that an instruction sets or records, and its new fact.
+fn learned(summaries: [Summary], op: Op, known: [Fact]) -> (u32, Fact)? {
+  match op {
+    :allocate(to, _, _) => (to, :young)
+    :move_link(to, from) => (to, fact_of(known, from))
+    :load_link(to, _) => (to, :unknown)
+    :call(call) if call.destination is some(:link(to)) =>
+      (to, summaries.get(call.callee)?.result else :unknown)
+    :barrier(object) if fact_of(known, object) == :unknown => (object, :covered)
+    :store_link(place, _, true) if fact_of(known, place.object) == :unknown =>
+      (place.object, :covered)
+    else => none
+  }
+}
+
+// Nothing is known of a register that a list of facts leaves out.
+fn fact_of(known: [Fact], register: Int) -> Fact { known.get(register) else :unknown }

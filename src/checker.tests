@@ -1,0 +1,70 @@
+import ./flow { Flow }
+import ./machine { Settings }
+import ./parser
+import ./samples
+
+// Returns whether a program passes with the analysis's summaries, once `forge` has changed them.
+fn passes(source: Str, forge: fn(edit List<Summary>)) -> Bool {
+  parsed = parser.parse("{source.replace("; ", "\n")}\nrecord Node @next")
+  var summaries = Flow.of(parsed).summaries(parsed)
+  forge(edit summaries)
+  Certified.of(parsed, summaries) is not none
+}
+
+fn is_safe(source: Str) -> Bool {
+  passes(source, (edit _) => {})
+}
+
+const bare = "store.bare @a Node.next @a"
+
+test "a bare store needs a young object, one on record, or a null value" {
+  expect is_safe("entry f; @a = new Node; {bare}; end")
+  expect is_safe("entry f @a; barrier @a; {bare}; end")
+  expect is_safe("entry f @a; store.bare @a Node.next null; end")
+  expect not is_safe("entry f @a; {bare}; end")
+  expect not is_safe("entry f @a; barrier @a; poll; {bare}; end")
+}
+
+test "a summary can't hide a collection" {
+  source = "extern g; func h; call g; end; entry f; @a = new Node; call h; {bare}; end"
+  expect not passes(source, (edit summaries) => summaries[1].might_collect = false)
+  expect not passes(
+    source,
+    (edit summaries) => for id in 0..2 { summaries[id].might_collect = false },
+  )
+}
+
+test "a summary can't overstate what's known at a label, a start or a return" {
+  looping = "entry f; @a = new Node; x:; {bare}; poll; goto x; end"
+  expect not passes(looping, (edit summaries) => summaries[0].at_labels[0] = [:null, :young])
+  expect not passes(looping, (edit summaries) => summaries[0].at_labels[0] = none)
+
+  calling = "{each("func", "entry")} g @a; {bare}; end; entry f @b; call g @b; end"
+  expect not passes(calling, (edit summaries) => summaries[0].at_start = [:null, :young])
+  expect not passes(calling, (edit summaries) => summaries[0].at_start = none)
+  expect not passes("entry f @a; {bare}; end", (edit summaries) => summaries[0].at_start = none)
+
+  returning = "func g @b -> link; return @b; end; entry f @a; @a = call g @a; {bare}; end"
+  expect not passes(returning, (edit summaries) => summaries[0].result = :young)
+}
+
+test "what the analysis says of a program with all its barriers always passes" (seed: Int) {
+  parsed = parser.parse(samples.program_text(seed))
+  expect Certified.of(parsed, Flow.of(parsed).summaries(parsed)) is not none
+}
+
+test "no program that passes ever misses a link" {
+  var passed = 0
+  for seed in 0..1000 {
+    parsed = parser.parse(samples.program_text(seed, has_bare_stores: true))
+    if Certified.of(parsed, Flow.of(parsed).summaries(parsed)) is none { continue }
+    passed += 1
+    start = parsed.find_function("main") else panic("a sample has a main")
+    for pattern in samples.patterns(seed) {
+      settings = Settings { schedule: :by_pattern(pattern), fuel: 200 }
+      expect machine.run(parsed, start, settings, _ => {}).ending is not :missed(..)
+    }
+  }
+
+  expect 100 < passed < 900
+}
