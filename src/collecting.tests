@@ -22,8 +22,8 @@ test "so might their callers, however far up, and through recursion" {
   expect collectors("{cycle}extern c nocollect") == ""
 }
 
-test "a witness leads out of a cycle" {
+test "each is traced to a point where it collects, even through a cycle" {
   parsed = parser.parse("func a\ncall a\ncall b\nend\nfunc b\ncall a\npoll\nend")
   found = Collecting.of(parsed)
-  expect found.witness(parsed, 0)?.line == 3 and found.witness(parsed, 1)?.line == 7
+  expect found.point_of(each(0, 1)) == Point { function: 1, at: 1 }
 }

@@ -3,15 +3,18 @@ import cli
 import io
 import system
 import ./declarations { SyntaxError }
+import ./explanation
 import ./machine { Ending, Interval, Settings }
 import ./parser
 import ./program { FunctionId, Program }
 import ./report
+import ./verdicts
 
 // Finds the write barriers that a generational collector can do without.
 data Options { command: Command }
 
 type Command =
+  | verify(file: cli.FileOrDash)  // check that each bare store is safe on every path
   | run(file: cli.FileOrDash, arguments: List<Int>, Simulation)  // run a program as it's written
 
 data Simulation {
@@ -69,6 +72,17 @@ fn status_of(ending: Ending) -> Status {
   }
 }
 
+fn verify(source: Str) -> Status {
+  parsed = parser.parse(source)
+  _ = verdicts.verify(parsed) catch unsafe {
+    io.write_stdout(explanation.unsafe_text(parsed, unsafe.verdicts))
+    return :unsafe
+  }
+
+  io.write_stdout("Every bare store is safe on every path.\n")
+  :ok
+}
+
 // The program's own output goes to standard output, and what's said about it to standard error.
 fn run(source: Str, settings: Settings) -> Status {
   parsed = parser.parse(source)
@@ -82,6 +96,7 @@ fn run(source: Str, settings: Settings) -> Status {
 
 fn carry_out(command: Command) -> Status {
   match command {
+    :verify(file) => verify(read_source(file))
     :run(file, arguments, simulation) => run(read_source(file), simulation.settings(arguments))
   }
 }

@@ -12,6 +12,17 @@ fn refusal(message: Str) -> CommandResult {
   CommandResult { exit_code: 2, stderr: "barriers: {message}\n" }
 }
 
+test "verify says why a bare store isn't safe" with scenarios {
+  with_tool(() => {
+    expect run_command("verify bank.ir")
+      == CommandResult { stdout: "Every bare store is safe on every path.\n" }
+    expect run_command("verify unsafe.ir") == CommandResult {
+      exit_code: 1,
+      stdout: "line 10 needs a barrier: @account was young, but the allocation at line 9 might collect\n",
+    }
+  })
+}
+
 test "run prints the program's output, and counts its barriers" with scenarios {
   with_tool(() => {
     result = run_command("run - -4 --every 1", input: "func main n\n  print n\n  poll\nend")

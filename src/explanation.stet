@@ -1,0 +1,63 @@
+// Puts the verdicts into words.
+import ./collecting { Collecting }
+import ./flow { Belief }
+import ./program { Function, Line, Op, Program }
+import ./verdicts { Verdict }
+
+type Explainer { program: read Program, collecting: Collecting }
+
+fn Explainer.new(program: Program) -> Explainer {
+  Explainer { program, collecting: Collecting.of(program) }
+}
+
+pub fn unsafe_text(program: Program, unsafe: [Verdict]) -> Text {
+  explainer = Explainer(program)
+  var text = ""
+  for verdict in unsafe {
+    text.add("line {verdict.line} needs a barrier: {explainer.reason(verdict)}\n")
+  }
+
+  text
+}
+
+fn Explainer.reason(self, verdict: Verdict) -> Text {
+  store = verdict.known else return "no path from main or an entry reaches it"
+  if verdict.stores_null() { return "it only ever stores null" }
+
+  object = @program.functions[verdict.function].link_names[verdict.object]
+  Belief { reason, line } = store.object
+  match reason {
+    :null => "{object} is always null, so the store can only fault"
+    :allocated => "{object} is still young, from line {line}"
+    :recorded => "{object} is covered by the barrier at line {line}"
+    :loaded => "{object} may be old, as it was loaded at line {line}"
+    :from_outside => "{object} may be old, as outside code can pass it to {@function_at(line).name}"
+    :aged => "{object} was young, but {@collection_at(line)}"
+    :forgotten => "{object} was on record, but {@collection_at(line)}"
+  }
+}
+
+fn Explainer.collection_at(self, line: Line) -> Text {
+  :call(call) = @op_at(line) else return "{point_name(@op_at(line))} at line {line} might collect"
+  callee = @program.functions[call.callee]
+  text = "the call to {callee.name} at line {line} might collect"
+  if callee.linkage == :external { return text }
+
+  point = @collecting.point_of(call.callee) else panic("only a call that might collect is blamed")
+  owner = @program.functions[point.function]
+  if owner.linkage == :external { return "{text}, in {owner.name}" }
+  "{text}, by {point_name(owner.code[point.at].op)} at line {owner.code[point.at].line}"
+}
+
+fn point_name(op: Op) -> Str {
+  if op is :poll { "the poll" } else { "the allocation" }
+}
+
+fn Explainer.function_at(self, line: Line) -> read Function {
+  @program.functions[@program.functions.partition_point(function => function.line <= line) - 1]
+}
+
+fn Explainer.op_at(self, line: Line) -> read Op {
+  code = @function_at(line).code[..]
+  code[code.partition_point(instruction => instruction.line < line)].op
+}

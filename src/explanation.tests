@@ -1,0 +1,50 @@
+import ./flow { Flow }
+import ./parser
+
+const declared = """
+  record Node @next
+  extern audit
+  func log
+    call audit
+  end
+  func make
+    @x = new Node
+  end
+  func wrapper
+    call make
+  end
+  entry f @p
+    @a = new Node
+
+  """
+
+// Returns the reason for a store to @a after these lines, which start at line 14.
+fn reason_after(lines: Str, value: Str = "@p") -> Text {
+  parsed = parser.parse("{declared}{lines.replace("; ", "\n")}\nstore @a Node.next {value}\nend")
+  Explainer(parsed).reason(verdicts.judge(parsed, Flow.of(parsed))[0])
+}
+
+test "a barrier that's needed is traced to its cause" {
+  expect reason_after("@a = load @a Node.next") == "@a may be old, as it was loaded at line 14"
+  expect reason_after("@a = @p") == "@a may be old, as outside code can pass it to f"
+  expect reason_after("poll") == "@a was young, but the poll at line 14 might collect"
+  expect reason_after("poll; barrier @a; @b = new Node")
+    == "@a was on record, but the allocation at line 16 might collect"
+}
+
+test "a call that might collect is traced to where it would" {
+  expect reason_after("call audit")
+    == "@a was young, but the call to audit at line 14 might collect"
+  expect reason_after("call log")
+    == "@a was young, but the call to log at line 14 might collect, in audit"
+  expect reason_after("call wrapper")
+    == "@a was young, but the call to wrapper at line 14 might collect, by the allocation at line 7"
+}
+
+test "a barrier that isn't needed has a reason too" {
+  expect reason_after("") == "@a is still young, from line 13"
+  expect reason_after("poll; barrier @a") == "@a is covered by the barrier at line 15"
+  expect reason_after("poll", value: "null") == "it only ever stores null"
+  expect reason_after("@a = null") == "@a is always null, so the store can only fault"
+  expect reason_after("return") == "no path from main or an entry reaches it"
+}

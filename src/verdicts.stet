@@ -1,0 +1,54 @@
+// Says of each link store whether it needs a barrier.
+import ./checker { Certified }
+import ./flow { Flow, Store }
+import ./program { FunctionId, Line, Program, Register }
+
+pub data Verdict {
+  function: FunctionId,
+  at: Size,
+  line: Line,
+  object: Register,
+  has_barrier: Bool,
+  // What's known there, or none if no path reaches the store.
+  known: Store?,
+}
+
+pub fn Verdict.stores_null(self) -> Bool { @known is some(store) and store.value.implies(:null) }
+
+// Whether some path reaches the store with an object that may be old and not on record, and a value
+// that may not be null.
+pub fn Verdict.needs_barrier(self) -> Bool {
+  @known is some(store) and not store.object.implies(:covered) and not @stores_null()
+}
+
+// Returns a verdict for each link store, in the order of the program's text.
+pub fn judge(program: Program, flow: Flow) -> List<Verdict> {
+  var found = List<Verdict>()
+  for id, function in program.functions {
+    for at, instruction in function.code {
+      :store_link(place, _, has_barrier) = instruction.op else continue
+      found.push(Verdict {
+        function: FunctionId(id),
+        at,
+        line: instruction.line,
+        object: place.object,
+        has_barrier,
+        known: flow.store_at(id, at),
+      })
+    }
+  }
+
+  found
+}
+
+// These bare stores need their barriers.
+pub data Unsafe { verdicts: List<Verdict> }
+
+pub fn verify(program: Program) -> Certified {
+  flow = Flow.of(program)
+  unsafe =
+    judge(program, flow).filter(verdict => verdict.needs_barrier() and not verdict.has_barrier)
+  if not unsafe.is_empty() { fail Unsafe { verdicts: unsafe } }
+  Certified.of(program, flow.summaries(program))
+    else panic("the checker disagrees with the analysis")
+}

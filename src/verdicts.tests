@@ -1,0 +1,10 @@
+import ./parser
+import ./samples
+
+test "the analysis and the checker accept the same programs" (seed: Int) {
+  parsed = parser.parse(samples.program_text(seed, has_bare_stores: true))
+  is_certified = Certified.of(parsed, Flow.of(parsed).summaries(parsed)) is not none
+  var is_verified = true
+  _ = verify(parsed) catch _ { is_verified = false }
+  expect is_verified == is_certified
+}
