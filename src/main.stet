@@ -8,12 +8,14 @@ import ./machine { Ending, Interval, Settings }
 import ./parser
 import ./program { FunctionId, Program }
 import ./report
+import ./thinning { AlreadyThinned }
 import ./verdicts
 
 // Finds the write barriers that a generational collector can do without.
 data Options { command: Command }
 
 type Command =
+  | thin(file: cli.FileOrDash)  // print the program without its needless barriers
   | verify(file: cli.FileOrDash)  // check that each bare store is safe on every path
   | run(file: cli.FileOrDash, arguments: List<Int>, Simulation)  // run a program as it's written
 
@@ -72,6 +74,18 @@ fn status_of(ending: Ending) -> Status {
   }
 }
 
+fn thin(source: Str) -> Status {
+  listing = thinning.thin(parser.parse(source)).listing(source)
+
+  // It's the text that gets used, so that's read back and checked too.
+  _ = verdicts.verify(parser.parse(listing)) catch _ {
+    panic("the listing isn't the thinned program")
+  }
+
+  io.write_stdout(listing)
+  :ok
+}
+
 fn verify(source: Str) -> Status {
   parsed = parser.parse(source)
   _ = verdicts.verify(parsed) catch unsafe {
@@ -96,6 +110,7 @@ fn run(source: Str, settings: Settings) -> Status {
 
 fn carry_out(command: Command) -> Status {
   match command {
+    :thin(file) => thin(read_source(file))
     :verify(file) => verify(read_source(file))
     :run(file, arguments, simulation) => run(read_source(file), simulation.settings(arguments))
   }
@@ -106,6 +121,7 @@ fn main() -> u8 {
   status = carry_out(options.command) catch e {
     message = match e {
       SyntaxError(error) => "line {error.line}: {error.message}"
+      AlreadyThinned(found) => "line {found.line}: this is already thinned, so verify or run it"
       BadRequest(request) => request.message
       io.Error(error) => "{error}"
     }

@@ -12,6 +12,17 @@ fn refusal(message: Str) -> CommandResult {
   CommandResult { exit_code: 2, stderr: "barriers: {message}\n" }
 }
 
+test "what thin prints is safe, and does the same" with scenarios {
+  with_tool(() => {
+    thinned = run_command("thin bank.ir").stdout
+    expect thinned.contains("  store.bare @debit Entry.other @credit\n")
+    expect run_command("verify -", input: thinned).exit_code == 0
+    expect run_command("run - 900", input: thinned).stdout == run_command("run bank.ir 900").stdout
+    expect run_command("thin unsafe.ir")
+      == refusal("line 10: this is already thinned, so verify or run it")
+  })
+}
+
 test "verify says why a bare store isn't safe" with scenarios {
   with_tool(() => {
     expect run_command("verify bank.ir")

@@ -1,0 +1,94 @@
+import ./machine { Outcome, Pattern, Settings }
+import ./parser
+import ./program { Op }
+import ./samples
+
+const declared = "record Node @next\nextern busy\nextern quiet nocollect\nentry f n @p @q\n"
+
+// Thins the body of f, whose lines are separated by semicolons. S is short for a store to @p.
+fn thinned(body: Str) -> Text {
+  source = declared + body.replace("; ", "\n").replace("S", "store @p Node.next @q") + "\nend\n"
+  listing = thin(parser.parse(source)).listing(source)
+  listing.trim_prefix(declared)
+    .trim_suffix("\nend\n")
+    .replace("store @p Node.next @q", "S")
+    .replace("store.bare @p Node.next @q", "bare")
+    .replace("\n", "; ")
+}
+
+test "a store to a young object loses its barrier" {
+  expect thinned("@p = new Node; S; call quiet; S") == "@p = new Node; bare; call quiet; bare"
+  expect thinned("@p = new Node; call busy; S") == "@p = new Node; call busy; S"
+}
+
+test "one barrier stands for the stores after it, up to a possible collection" {
+  expect thinned("S; S; poll; S; S") == "S; bare; poll; S; bare"
+  expect thinned("S; @p = @q; S") == "S; @p = @q; S"
+}
+
+test "a barrier that one path needs stays" {
+  expect thinned("if n < 0 goto x; S; x:; S") == "if n < 0 goto x; S; x:; S"
+  expect thinned("if n < 0 goto x; S; goto y; x:; @p = new Node; y:; S")
+    == "if n < 0 goto x; S; goto y; x:; @p = new Node; y:; bare"
+}
+
+test "a store of null has no barrier, and so covers nothing" {
+  expect thinned("store @p Node.next null; S") == "store.bare @p Node.next null; S"
+}
+
+test "a store that nothing reaches is left alone" { expect thinned("return; S") == "return; S" }
+
+test "comments and indents stay" {
+  expect thinned("S; \t S  # store it") == "S; \t bare  # store it"
+}
+
+test "a program that's been thinned isn't thinned again" {
+  expect thinned(each("barrier @p", "store.bare @p Node.next null")) fails AlreadyThinned {
+    line: 5,
+  }
+}
+
+fn run_main(program: Program, pattern: Pattern) -> (Outcome, List<Int>) {
+  var printed = List<Int>()
+  start = program.find_function("main") else panic("a sample has a main")
+  settings = Settings { schedule: :by_pattern(pattern), fuel: 200 }
+  outcome = machine.run(program, start, settings, number => printed.push(number))
+  (outcome, printed)
+}
+
+// Checks rules 3 to 5 on one sample, and returns how many barriers its runs saved.
+fn check_sample(seed: Int, patterns: [Pattern]) -> Int {
+  source = samples.program_text(seed)
+  original = parser.parse(source)
+  thinning = thin(original)
+  listed = parser.parse(thinning.listing(source))
+  expect ops_of(listed) == ops_of(thinning.thinned.program)
+  _ = verdicts.verify(listed)
+
+  var saved = 0
+  for pattern in patterns {
+    (before, printed_before) = run_main(original, pattern)
+    (after, printed_after) = run_main(thinning.thinned.program, pattern)
+    expect after.ending is not :missed(..)
+    expect after.ending == before.ending and printed_after == printed_before
+    expect after.fingerprint == before.fingerprint and after.links_checked == before.links_checked
+    expect after.barriers <= before.barriers or after.ending is not :finished
+    saved += before.barriers - after.barriers
+  }
+
+  saved
+}
+
+fn ops_of(program: Program) -> List<List<Op>> {
+  program.functions.map(function => function.code.map(instruction => instruction.op))
+}
+
+test "a thinned program does what the original does" (seed: Int, patterns: List<Pattern>) {
+  _ = check_sample(seed, patterns)
+}
+
+test "and over many samples, it saves barriers" {
+  var saved = 0
+  for seed in 0..500 { saved += check_sample(seed, samples.patterns(seed)) }
+  expect saved > 10_000
+}
