@@ -1,13 +1,38 @@
 // Puts the verdicts into words.
+import unicode
 import ./collecting { Collecting }
 import ./flow { Belief }
 import ./program { Function, Line, Op, Program }
+import ./thinning { Thinning }
 import ./verdicts { Verdict }
 
 type Explainer { program: read Program, collecting: Collecting }
 
 fn Explainer.new(program: Program) -> Explainer {
   Explainer { program, collecting: Collecting.of(program) }
+}
+
+type Fate = dropped | combined | kept
+
+fn fate_of(verdict: Verdict) -> Fate {
+  if verdict.has_barrier { return :kept }
+  is_covered = verdict.known is some(store) and store.object.reason == :recorded
+  if is_covered and not verdict.stores_null() { :combined } else { :dropped }
+}
+
+// Returns a row for each link store, and then the totals.
+pub fn thinning_text(original: Program, thinning: Thinning) -> Text {
+  explainer = Explainer(original)
+  rows = thinning.verdicts.map(verdict => {
+    function = original.functions[verdict.function].name
+    row: List<Text> = ["{verdict.line}", function, fate_of(verdict).name, explainer.reason(verdict)]
+    row
+  })
+
+  totals =
+    Fate.all.map(fate => "{thinning.verdicts.count(each => fate_of(each) == fate)} {fate.name}")
+  unicode.format_table(rows, [:right])
+    + "{rows.size.with_noun("barrier", "barriers")}: {totals.join(", ")}.\n"
 }
 
 pub fn unsafe_text(program: Program, unsafe: [Verdict]) -> Text {

@@ -1,5 +1,6 @@
 import ./flow { Flow }
 import ./parser
+import ./samples
 
 const declared = """
   record Node @next
@@ -47,4 +48,28 @@ test "a barrier that isn't needed has a reason too" {
   expect reason_after("poll", value: "null") == "it only ever stores null"
   expect reason_after("@a = null") == "@a is always null, so the store can only fault"
   expect reason_after("return") == "no path from main or an entry reaches it"
+}
+
+test "every store has a row, and they're added up" {
+  store = "store @p Node.next"
+  original =
+    parser.parse("{declared}store @a Node.next @p\n{store} @a\n{store} null\n{store} @p\nend")
+  expect thinning_text(original, thinning.thin(original)) == """
+    14  f  dropped   @a is still young, from line 13
+    15  f  kept      @p may be old, as outside code can pass it to f
+    16  f  dropped   it only ever stores null
+    17  f  combined  @p is covered by the barrier at line 15
+    4 barriers: 2 dropped, 1 combined, 1 kept.
+
+    """
+}
+
+test "the rows that say kept are the stores that keep their barriers" (seed: Int) {
+  source = samples.program_text(seed)
+  original = parser.parse(source)
+  thinned = thinning.thin(original)
+  kept = thinning_text(original, thinned).lines().count(row => row.contains("  kept  "))
+  expect kept == thinned.listing(source).lines().count(line => {
+    line.starts_with("store ") and not line.contains("Node.count")
+  })
 }

@@ -16,6 +16,7 @@ data Options { command: Command }
 
 type Command =
   | thin(file: cli.FileOrDash)  // print the program without its needless barriers
+  | explain(file: cli.FileOrDash)  // say why each barrier goes or stays
   | verify(file: cli.FileOrDash)  // check that each bare store is safe on every path
   | run(file: cli.FileOrDash, arguments: List<Int>, Simulation)  // run a program as it's written
 
@@ -86,6 +87,12 @@ fn thin(source: Str) -> Status {
   :ok
 }
 
+fn explain(source: Str) -> Status {
+  original = parser.parse(source)
+  io.write_stdout(explanation.thinning_text(original, thinning.thin(original)))
+  :ok
+}
+
 fn verify(source: Str) -> Status {
   parsed = parser.parse(source)
   _ = verdicts.verify(parsed) catch unsafe {
@@ -111,6 +118,7 @@ fn run(source: Str, settings: Settings) -> Status {
 fn carry_out(command: Command) -> Status {
   match command {
     :thin(file) => thin(read_source(file))
+    :explain(file) => explain(read_source(file))
     :verify(file) => verify(read_source(file))
     :run(file, arguments, simulation) => run(read_source(file), simulation.settings(arguments))
   }
