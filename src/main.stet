@@ -2,6 +2,7 @@
 import cli
 import io
 import system
+import ./comparison
 import ./declarations { SyntaxError }
 import ./explanation
 import ./machine { Ending, Interval, Settings }
@@ -17,6 +18,7 @@ data Options { command: Command }
 type Command =
   | thin(file: cli.FileOrDash)  // print the program without its needless barriers
   | explain(file: cli.FileOrDash)  // say why each barrier goes or stays
+  | compare(file: cli.FileOrDash, arguments: List<Int>, Simulation)  // run it with and without them
   | verify(file: cli.FileOrDash)  // check that each bare store is safe on every path
   | run(file: cli.FileOrDash, arguments: List<Int>, Simulation)  // run a program as it's written
 
@@ -93,6 +95,14 @@ fn explain(source: Str) -> Status {
   :ok
 }
 
+fn compare(source: Str, settings: Settings) -> Status {
+  original = parser.parse(source)
+  start = find_main(original, settings.arguments)
+  runs = comparison.compare(original, thinning.thin(original).thinned.program, start, settings)
+  io.write_stdout(report.comparison_text(original, runs))
+  if runs.agree() { status_of(runs.thinned.ending) } else { :unsafe }
+}
+
 fn verify(source: Str) -> Status {
   parsed = parser.parse(source)
   _ = verdicts.verify(parsed) catch unsafe {
@@ -119,6 +129,8 @@ fn carry_out(command: Command) -> Status {
   match command {
     :thin(file) => thin(read_source(file))
     :explain(file) => explain(read_source(file))
+    :compare(file, arguments, simulation) =>
+      compare(read_source(file), simulation.settings(arguments))
     :verify(file) => verify(read_source(file))
     :run(file, arguments, simulation) => run(read_source(file), simulation.settings(arguments))
   }

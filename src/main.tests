@@ -31,6 +31,41 @@ test "explain takes any program, even an empty one" with scenarios {
   })
 }
 
+test "compare counts the savings" with scenarios {
+  source = """
+    record Node @next
+    func main
+      @a = new Node
+      store @a Node.next @a
+      @b = new Node
+      store @a Node.next @b
+      store @a Node.next @b
+    end
+    """
+
+  with_tool(() => {
+    expect run_command("compare - --every 1", input: source) == CommandResult {
+      stdout: """
+                                    original  thinned
+        links stored                       3        3
+        barriers run                       3        1
+        objects put on record              1        1
+        collections                        3        3
+        old-to-young links checked         1        1
+        Both runs finished.
+        They printed the same, and had the same heap at each collection.
+        Thinning saved 2 of 3 barriers (66.7%).
+
+        """,
+    }
+
+    stopped = run_command("compare -", input: "func main\nn = 1 / 0\nend")
+    expect stopped.exit_code == 3
+    expect stopped.stdout.contains("Both runs stopped at line 2: the divisor is 0.\n")
+    expect stopped.stdout.ends_with("there were none to save.\n")
+  })
+}
+
 test "verify says why a bare store isn't safe" with scenarios {
   with_tool(() => {
     expect run_command("verify bank.ir")

@@ -1,5 +1,6 @@
 // Puts the outcome of a run into words.
 import unicode
+import ./comparison { Runs }
 import ./heap { MissedLink }
 import ./machine { Ending, Outcome }
 import ./program { Program, Record }
@@ -52,4 +53,32 @@ fn count_rows(outcomes: [Outcome]) -> List<List<Text>> {
 
 pub fn counts_text(outcome: Outcome) -> Text {
   unicode.format_table(count_rows([outcome]), [:left, :right])
+}
+
+pub fn comparison_text(program: Program, runs: Runs) -> Text {
+  heading: List<List<Text>> = [["", "original", "thinned"]]
+  counts = unicode.format_table(heading + count_rows([runs.original, runs.thinned]), [
+    :left,
+    :right,
+    :right,
+  ])
+  original_ending = ending_text(program, runs.original.ending)
+  if not runs.agree() {
+    thinned_ending = ending_text(program, runs.thinned.ending)
+    return "{counts}The runs DIFFER.\nThe original {original_ending}.\nThe thinned one {thinned_ending}.\n"
+  }
+
+  "{counts}Both runs {original_ending}.\n"
+    + "They printed the same, and had the same heap at each collection.\n"
+    + savings_text(runs.original.barriers, runs.thinned.barriers)
+}
+
+fn savings_text(before: Int, after: Int) -> Text {
+  if before == 0 {
+    return "The original ran no barriers, so there were none to save.\n"
+  }
+
+  saved = before - after
+  percent = (100.0 * F64(saved) / F64(before)).to_fixed(1)
+  "Thinning saved {saved.with_commas()} of {before.with_noun("barrier", "barriers")} ({percent}%).\n"
 }
