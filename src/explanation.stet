@@ -12,7 +12,7 @@ fn Explainer.new(program: Program) -> Explainer {
   Explainer { program, collecting: Collecting.of(program) }
 }
 
-type Fate = dropped | combined | kept
+type Fate = dropped | combined | kept | added
 
 fn fate_of(verdict: Verdict) -> Fate {
   if verdict.has_barrier { return :kept }
@@ -20,19 +20,32 @@ fn fate_of(verdict: Verdict) -> Fate {
   if is_covered and not verdict.stores_null() { :combined } else { :dropped }
 }
 
-// Returns a row for each link store, and then the totals.
+type Row { line: Line, function: Str, fate: Fate, reason: Text }
+
+// Returns a row for each link store and each barrier above a loop, and then the totals.
 pub fn thinning_text(original: Program, thinning: Thinning) -> Text {
   explainer = Explainer(original)
-  rows = thinning.verdicts.map(verdict => {
-    function = original.functions[verdict.function].name
-    row: List<Text> = ["{verdict.line}", function, fate_of(verdict).name, explainer.reason(verdict)]
-    row
+  var rows = thinning.verdicts.map(verdict => Row {
+    line: verdict.line,
+    function: original.functions[verdict.function].name,
+    fate: fate_of(verdict),
+    reason: explainer.reason(verdict),
   })
 
-  totals =
-    Fate.all.map(fate => "{thinning.verdicts.count(each => fate_of(each) == fate)} {fate.name}")
-  unicode.format_table(rows, [:right])
-    + "{rows.size.with_noun("barrier", "barriers")}: {totals.join(", ")}.\n"
+  for hoist in thinning.hoists {
+    function = original.functions[hoist.function]
+    for store in hoist.stores {
+      line = function.code[hoist.top].line
+      reason = "once for the whole loop: {explainer.reason(store)}"
+      rows.push(Row { line, function: function.name, fate: :added, reason })
+    }
+  }
+
+  rows.sort_by_int(row => row.line)
+  cells: List<List<Text>> = rows.map(row => ["{row.line}", row.function, row.fate.name, row.reason])
+  totals = Fate.all.map(fate => "{rows.count(row => row.fate == fate)} {fate.name}")
+  unicode.format_table(cells, [:right])
+    + "{thinning.verdicts.size.with_noun("link store", "link stores")}. Barriers: {totals.join(", ")}.\n"
 }
 
 pub fn unsafe_text(program: Program, unsafe: [Verdict]) -> Text {
@@ -54,6 +67,8 @@ fn Explainer.reason(self, verdict: Verdict) -> Text {
   match reason {
     :null => "{object} is always null, so the store can only fault"
     :allocated => "{object} is still young, from line {line}"
+    :recorded if @op_at(line) is :label(_) =>
+      "{object} is covered by the barrier above the loop at line {line}"
     :recorded => "{object} is covered by the barrier at line {line}"
     :loaded => "{object} may be old, as it was loaded at line {line}"
     :from_outside => "{object} may be old, as outside code can pass it to {@function_at(line).name}"

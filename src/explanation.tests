@@ -59,17 +59,28 @@ test "every store has a row, and they're added up" {
     15  f  kept      @p may be old, as outside code can pass it to f
     16  f  dropped   it only ever stores null
     17  f  combined  @p is covered by the barrier at line 15
-    4 barriers: 2 dropped, 1 combined, 1 kept.
+    4 link stores. Barriers: 2 dropped, 1 combined, 1 kept, 0 added.
 
     """
 }
 
-test "the rows that say kept are the stores that keep their barriers" (seed: Int) {
+test "a barrier above a loop has a row too" {
+  original = parser.parse("{declared}poll\nx:\nstore @a Node.next @p\ngoto x\nend")
+  expect thinning_text(original, thinning.thin(original)) == """
+    15  f  added     once for the whole loop: @a was young, but the poll at line 14 might collect
+    16  f  combined  @a is covered by the barrier above the loop at line 15
+    1 link store. Barriers: 0 dropped, 1 combined, 0 kept, 1 added.
+
+    """
+}
+
+test "each barrier that remains has a row" (seed: Int) {
   source = samples.program_text(seed)
   original = parser.parse(source)
   thinned = thinning.thin(original)
-  kept = thinning_text(original, thinned).lines().count(row => row.contains("  kept  "))
-  expect kept == thinned.listing(source).lines().count(line => {
-    line.starts_with("store ") and not line.contains("Node.count")
-  })
+  explained = thinning_text(original, thinned)
+  listing = thinned.listing(original, source)
+  expect explained.count("  added  ") == listing.count("\nbarrier ")
+  expect explained.count("  kept  ")
+    == listing.lines().count(line => line.starts_with("store ") and not line.contains("Node.count"))
 }

@@ -78,7 +78,8 @@ fn status_of(ending: Ending) -> Status {
 }
 
 fn thin(source: Str) -> Status {
-  listing = thinning.thin(parser.parse(source)).listing(source)
+  original = parser.parse(source)
+  listing = thinning.thin(original).listing(original, source)
 
   // It's the text that gets used, so that's read back and checked too.
   _ = verdicts.verify(parser.parse(listing)) catch _ {

@@ -26,8 +26,9 @@ test "what thin prints is safe, and does the same" with scenarios {
 test "explain takes any program, even an empty one" with scenarios {
   with_tool(() => {
     expect run_command("explain bank.ir").stdout.contains("@customer was young, but the allocation")
-    expect run_command("explain -", input: "")
-      == CommandResult { stdout: "0 barriers: 0 dropped, 0 combined, 0 kept.\n" }
+    expect run_command("explain -", input: "") == CommandResult {
+      stdout: "0 link stores. Barriers: 0 dropped, 0 combined, 0 kept, 0 added.\n",
+    }
   })
 }
 

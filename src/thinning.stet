@@ -1,6 +1,7 @@
 // Takes the needless barriers out of a program.
 import ./checker { Certified }
 import ./flow { Flow }
+import ./hoisting { Hoist }
 import ./program { Line, Program }
 import ./verdicts { Verdict, judge }
 
@@ -8,6 +9,8 @@ pub data Thinning {
   // Its instructions keep the lines that they had in the original.
   thinned: Certified,
   verdicts: List<Verdict>,
+  // Their positions are in the original.
+  hoists: List<Hoist>,
 }
 
 // The program has a bare store or a barrier instruction at this line. Dropping one of its barriers
@@ -23,8 +26,14 @@ pub fn thin(original: Program) -> Thinning {
     if verdict.stores_null() { drop_barrier(edit program, verdict) }
   }
 
+  var flow = Flow.of(program)
+  hoists = hoisting.find(program, flow.collecting, judge(program, flow))
+  if not hoists.is_empty() {
+    hoisting.insert(edit program, hoists)
+    flow = Flow.of(program)
+  }
+
   // The barriers that go now had nothing to record, so the flow stays true without them.
-  flow = Flow.of(program)
   var decided = judge(program, flow)
   for edit verdict in decided {
     if verdict.known is not none and not verdict.needs_barrier() {
@@ -35,7 +44,7 @@ pub fn thin(original: Program) -> Thinning {
 
   summaries = flow.summaries(program)
   thinned = Certified.of(program, summaries) else panic("the checker disagrees with the analysis")
-  Thinning { thinned, verdicts: decided }
+  Thinning { thinned, verdicts: decided, hoists }
 }
 
 fn require_every_barrier(program: Program) {
@@ -55,15 +64,30 @@ fn drop_barrier(edit program: Program, verdict: Verdict) {
 }
 
 // Returns the thinned program's text. It's an edit of the original's, so comments and layout stay.
-pub fn Thinning.listing(self, source: Str) -> Text {
+pub fn Thinning.listing(self, original: Program, source: Str) -> Text {
   var lines = source.lines().map(line => Text(line))
   for verdict in @verdicts {
     if verdict.has_barrier { continue }
     edit line = lines[verdict.line - 1]
-    line.insert(line.size - line.trim_start().size + "store".size, ".bare")
+    line.insert(indent_of(line).size + "store".size, ".bare")
+  }
+
+  for hoist in @hoists {
+    function = original.functions[hoist.function]
+    first = lines[function.code[hoist.top + 1].line - 1]
+    indent = indent_of(lines[hoist.stores[0].line - 1])
+    var added = ""
+    if hoist.copies_test { added.add("{first.cut('#').0.trim_end()}\n") }
+    for store in hoist.stores {
+      added.add("{indent}barrier {function.link_names[store.object]}\n")
+    }
+
+    lines[function.code[hoist.top].line - 1].insert(0, added)
   }
 
   var text = ""
   for line in lines { text.add("{line}\n") }
   text
 }
+
+fn indent_of(line: Str) -> Str { line[..line.size - line.trim_start().size] }

@@ -8,7 +8,8 @@ const declared = "record Node @next\nextern busy\nextern quiet nocollect\nentry 
 // Thins the body of f, whose lines are separated by semicolons. S is short for a store to @p.
 fn thinned(body: Str) -> Text {
   source = declared + body.replace("; ", "\n").replace("S", "store @p Node.next @q") + "\nend\n"
-  listing = thin(parser.parse(source)).listing(source)
+  original = parser.parse(source)
+  listing = thin(original).listing(original, source)
   listing.trim_prefix(declared)
     .trim_suffix("\nend\n")
     .replace("store @p Node.next @q", "S")
@@ -38,6 +39,46 @@ test "a store of null has no barrier, and so covers nothing" {
 
 test "a store that nothing reaches is left alone" { expect thinned("return; S") == "return; S" }
 
+test "a loop's barriers become one above it" {
+  expect thinned("x:; S; if n < 0 goto x") == "barrier @p; x:; bare; if n < 0 goto x"
+  expect thinned("x:; if n < 0 goto y; S; y:; S; goto x")
+    == "barrier @p; x:; if n < 0 goto y; bare; y:; bare; goto x"
+}
+
+test "a loop that may have no turns has its test copied" {
+  expect thinned("x:; if n < 0 goto y # done?; S; goto x; y:")
+    == "if n < 0 goto y; barrier @p; x:; if n < 0 goto y # done?; bare; goto x; y:"
+}
+
+test "the barrier goes above the outermost loop that allows it" {
+  expect thinned("x:; y:; S; if n < 0 goto y; goto x")
+    == "barrier @p; x:; y:; bare; if n < 0 goto y; goto x"
+  expect thinned("x:; poll; y:; S; if n < 0 goto y; goto x")
+    == "x:; poll; barrier @p; y:; bare; if n < 0 goto y; goto x"
+}
+
+test "it stays in a loop that might collect, changes the object or has another way in" {
+  body = each(
+    "x:; S; call busy; goto x",
+    "x:; S; @p = load @p Node.next; goto x",
+    "if n < 0 goto y; x:; print n; y:; S; goto x",
+    "x:; print n; y:; S; if n < 0 goto x; poll; goto y",
+  )
+
+  expect thinned(body) == body
+}
+
+test "and in one whose first turn might not store" {
+  body = each(
+    "x:; print n; if n < 0 goto y; S; goto x; y:",
+    "x:; if n < 0 goto y; S; y:; if n < 9 goto x",
+    "x:; if n < 0 goto y; if n < 9 goto x; S; goto x; y:",
+    "x:; if n < 0 goto y; return; y:; S; goto x",
+  )
+
+  expect thinned(body) == body
+}
+
 test "comments and indents stay" {
   expect thinned("S; \t S  # store it") == "S; \t bare  # store it"
 }
@@ -61,7 +102,7 @@ fn check_sample(seed: Int, patterns: [Pattern]) -> Int {
   source = samples.program_text(seed)
   original = parser.parse(source)
   thinning = thin(original)
-  listed = parser.parse(thinning.listing(source))
+  listed = parser.parse(thinning.listing(original, source))
   expect ops_of(listed) == ops_of(thinning.thinned.program)
   _ = verdicts.verify(listed)
 
@@ -89,6 +130,12 @@ test "a thinned program does what the original does" (seed: Int, patterns: List<
 
 test "and over many samples, it saves barriers" {
   var saved = 0
-  for seed in 0..500 { saved += check_sample(seed, samples.patterns(seed)) }
-  expect saved > 10_000
+  var copied_tests = 0
+  for seed in 0..500 {
+    saved += check_sample(seed, samples.patterns(seed))
+    copied_tests += thin(parser.parse(samples.program_text(seed))).hoists
+      .count(hoist => hoist.copies_test)
+  }
+
+  expect saved > 10_000 and copied_tests > 50
 }
