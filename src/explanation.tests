@@ -50,6 +50,11 @@ test "a barrier that isn't needed has a reason too" {
   expect reason_after("return") == "no path from main or an entry reaches it"
 }
 
+test "the barrier that's named is the latest one, and not one that a loop has made out of date" {
+  lines = "poll; barrier @a; x:; if @p == null goto y; poll; goto x; y:; barrier @a; z:"
+  expect reason_after(lines) == "@a is covered by the barrier at line 21"
+}
+
 test "every store has a row, and they're added up" {
   store = "store @p Node.next"
   original =

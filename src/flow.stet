@@ -183,7 +183,7 @@ fn Flow.give_result(edit self, id: FunctionId, result: Belief) {
 }
 
 fn Belief.record(edit self, line: Line) {
-  if not @implies(:covered) { self = Belief { reason: :recorded, line } }
+  if not @implies(:young) { self = Belief { reason: :recorded, line } }
 }
 
 // A collection makes young objects old, and clears the record.

@@ -1,5 +1,6 @@
 // Takes the needless barriers out of a program.
 import ./checker { Certified }
+import ./collecting { Collecting }
 import ./flow { Flow }
 import ./hoisting { Hoist }
 import ./program { Line, Program }
@@ -22,26 +23,15 @@ pub fn thin(original: Program) -> Thinning {
 
   // A store of null loses its barrier first, so that no other store comes to rely on that barrier.
   var program = copy original
-  for verdict in judge(program, Flow.of(program)) {
-    if verdict.stores_null() { drop_barrier(edit program, verdict) }
-  }
+  drop_barriers(edit program, verdict => verdict.stores_null())
 
-  var flow = Flow.of(program)
-  hoists = hoisting.find(program, flow.collecting, judge(program, flow))
-  if not hoists.is_empty() {
-    hoisting.insert(edit program, hoists)
-    flow = Flow.of(program)
-  }
+  hoists = hoisting.find(program, Collecting.of(program), judge(program, Flow.of(program)))
+  hoisting.insert(edit program, hoists)
+  drop_barriers(edit program, verdict => verdict.known is not none and not verdict.needs_barrier())
 
-  // The barriers that go now had nothing to record, so the flow stays true without them.
-  var decided = judge(program, flow)
-  for edit verdict in decided {
-    if verdict.known is not none and not verdict.needs_barrier() {
-      drop_barrier(edit program, verdict)
-      verdict.has_barrier = false
-    }
-  }
-
+  // The finished program is analyzed afresh, so that no reason names a barrier that has gone.
+  flow = Flow.of(program)
+  decided = judge(program, flow)
   summaries = flow.summaries(program)
   thinned = Certified.of(program, summaries) else panic("the checker disagrees with the analysis")
   Thinning { thinned, verdicts: decided, hoists }
@@ -57,10 +47,12 @@ fn require_every_barrier(program: Program) {
   }
 }
 
-fn drop_barrier(edit program: Program, verdict: Verdict) {
-  edit op = program.functions[verdict.function].code[verdict.at].op
-  :store_link(place, value, _) = op else panic("a verdict is about a link store")
-  op = :store_link(place, value, has_barrier: false)
+fn drop_barriers(edit program: Program, should_drop: fn(Verdict) -> Bool) {
+  for verdict in judge(program, Flow.of(program)).filter(should_drop) {
+    edit op = program.functions[verdict.function].code[verdict.at].op
+    :store_link(place, value, _) = op else panic("a verdict is about a link store")
+    op = :store_link(place, value, has_barrier: false)
+  }
 }
 
 // Returns the thinned program's text. It's an edit of the original's, so comments and layout stay.
