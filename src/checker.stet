@@ -6,6 +6,7 @@ import ./program { Function, Op, Program }
 
 // A program that has passed the check.
 pub type Certified { pub readonly program: Program, pub readonly summaries: List<Summary> }
+  claim is_valid(@program, @summaries)
 
 pub fn Certified.of(take program: Program, take summaries: List<Summary>) -> Certified? {
   if summaries.size != program.functions.size { return none }
@@ -17,6 +18,8 @@ pub fn Certified.of(take program: Program, take summaries: List<Summary>) -> Cer
 }
 
 fn check_function(summaries: [Summary], function: Function, own: Summary) -> Bool {
+  claim if result { is_valid_function(summaries, function, own) }
+
   if function.linkage == :entry and not takes_anything(function, own) { return false }
   if own.at_labels.size != function.labels.size { return false }
   if own.at_start is some(known) and not check_block(summaries, function, own, 0, known) {
@@ -47,8 +50,14 @@ fn check_block(
   start: Int,
   at_start: [Fact],
 ) -> Bool {
+  claim if result { is_safe_from(summaries, function, own, start, at_start) }
+
   var known = copy at_start
   for at in start..function.code.size {
+    invariant if is_safe_from(summaries, function, own, at, known) {
+      is_safe_from(summaries, function, own, start, at_start)
+    }
+
     op = function.code[at].op
     if not is_allowed(summaries, own, op, known) { return false }
     if op is :label(label) { return function.labels.get(label) == at }
@@ -60,7 +69,7 @@ fn check_block(
 }
 
 // Whether an instruction is safe, and keeps the promises that the summaries make to other code.
-fn is_allowed(summaries: [Summary], own: Summary, op: Op, known: [Fact]) -> Bool {
+pub fn is_allowed(summaries: [Summary], own: Summary, op: Op, known: [Fact]) -> Bool {
   if might_collect(summaries, op) and not own.might_collect { return false }
   match op {
     :store_link(place, value, false) =>
@@ -76,7 +85,7 @@ fn is_allowed(summaries: [Summary], own: Summary, op: Op, known: [Fact]) -> Bool
   }
 }
 
-fn might_collect(summaries: [Summary], op: Op) -> Bool {
+pub fn might_collect(summaries: [Summary], op: Op) -> Bool {
   match op {
     :poll | :allocate(_, _, true) => true
     :call(call) => summaries.get(call.callee) is not some(Summary { might_collect: false, .. })
@@ -86,6 +95,8 @@ fn might_collect(summaries: [Summary], op: Op) -> Bool {
 
 // Changes what's known before an instruction into what's known after it.
 fn apply(summaries: [Summary], op: Op, edit known: List<Fact>) {
+  claim known == facts_after(summaries, op, old known)
+
   if might_collect(summaries, op) {
     for edit fact in known { fact = after_collection(fact) }
   }
@@ -115,4 +126,56 @@ fn learned(summaries: [Summary], op: Op, known: [Fact]) -> (u32, Fact)? {
 }
 
 // Nothing is known of a register that a list of facts leaves out.
-fn fact_of(known: [Fact], register: Int) -> Fact { known.get(register) else :unknown }
+pub fn fact_of(known: [Fact], register: Int) -> Fact { known.get(register) else :unknown }
+
+// What a passed check means. reference.stet proves that it's enough.
+pub spec fn is_valid(program: Program, summaries: [Summary]) -> Bool {
+  summaries.size == program.functions.size and every id, function in program.functions {
+    is_valid_function(summaries, function, summaries[id])
+  }
+}
+
+pub spec fn is_valid_function(summaries: [Summary], function: Function, own: Summary) -> Bool {
+  if function.linkage == :entry and not takes_anything(function, own) { return false }
+  if own.at_start is some(known) and not is_safe_from(summaries, function, own, 0, known) {
+    return false
+  }
+
+  own.at_labels.size == function.labels.size and every label, at in function.labels {
+    if own.at_labels[label] is some(known) { is_safe_from(summaries, function, own, at + 1, known) }
+  }
+}
+
+// Whether each instruction from here to the end of the block is allowed.
+pub spec fn is_safe_from(
+  summaries: [Summary],
+  function: Function,
+  own: Summary,
+  at: Int,
+  known: [Fact],
+) -> Bool {
+  decreases function.code.size - at
+
+  if not 0 <= at < function.code.size { return false }
+  op = function.code[at].op
+  if not is_allowed(summaries, own, op, known) { return false }
+  if op is :label(label) { return function.labels.get(label) == at }
+  op is :jump(_) | :leave(_)
+    or is_safe_from(summaries, function, own, at + 1, facts_after(summaries, op, known))
+}
+
+pub spec fn facts_after(summaries: [Summary], op: Op, known: [Fact]) -> [Fact] {
+  claim result.size == known.size
+
+  kept = if might_collect(summaries, op) {
+    known.map(fact => after_collection(fact))
+  } else {
+    known
+  }
+
+  if learned(summaries, op, kept) is some((register, fact)) and register < kept.size {
+    kept.with_item_at(register, fact)
+  } else {
+    kept
+  }
+}
