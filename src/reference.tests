@@ -1,6 +1,7 @@
 import ./machine { Ending, Settings }
 import ./parser
 import ./samples
+import ./thinning
 
 // The reference doesn't track lines, so this leaves them out.
 fn summary_of(ending: Ending) -> Text {
@@ -15,7 +16,7 @@ fn summary_of(ending: Ending) -> Text {
 fn run_both(parsed: Program, pattern: Pattern) -> Text {
   start = parsed.find_function("main") else panic("a sample has a main")
   var world = World { pattern, fuel: 200 }, ending = "finished"
-  _ = run(parsed, start, Registers { links: [], numbers: [] }, edit world) catch e {
+  _ = run(parsed, start, Registers { links: [], numbers: [] }, edit world, proof_only([])) catch e {
     ending = match e {
       Fault(fault) => fault.name
       Missed(_) => "missed"
@@ -48,4 +49,18 @@ test "they agree on samples that end in each way" {
 
   expect endings["finished"] > 300 and endings["missed"] > 100
   expect endings["out_of_fuel"] > 20 and endings["null_link"] > 0
+}
+
+// The proof doesn't cover a run that panics, so this also shows that such runs don't.
+test "a thinned program runs on the reference without a miss" (seed: Int, pattern: Pattern) {
+  certified = thinning.thin(parser.parse(samples.program_text(seed))).thinned
+  start = certified.program.find_function("main") else panic("a sample has a main")
+  var world = World { pattern, fuel: 200 }
+  _ = call_entry(
+    certified,
+    start,
+    Registers { links: [], numbers: [] },
+    edit world,
+  ) catch Fault(_) {}
+  expect world.memory.is_all_on_record()
 }
