@@ -54,10 +54,6 @@ fn check_block(
 
   var known = copy at_start
   for at in start..function.code.size {
-    invariant if is_safe_from(summaries, function, own, at, known) {
-      is_safe_from(summaries, function, own, start, at_start)
-    }
-
     op = function.code[at].op
     if not is_allowed(summaries, own, op, known) { return false }
     if op is :label(label) { return function.labels.get(label) == at }
