@@ -83,6 +83,14 @@ test "comments and indents stay" {
   expect thinned("S; \t S  # store it") == "S; \t bare  # store it"
 }
 
+test "any byte that can indent a line is passed over" {
+  for byte in 0..128 {
+    source = "{declared}store @p Node.next @q\n{Char(u8(byte))}store @p Node.next @q\r\nend"
+    original = parser.parse(source) catch _ { continue }
+    _ = verdicts.verify(parser.parse(thin(original).listing(original, source)))
+  }
+}
+
 test "a program that's been thinned isn't thinned again" {
   expect thinned(each("barrier @p", "store.bare @p Node.next null")) fails AlreadyThinned {
     line: 5,

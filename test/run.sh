@@ -22,6 +22,22 @@ examples=$(dirname "$0")/../examples
 
 expect_exit 0 "$PROGRAM" run "$examples/bank.ir" 1000
 expect_text err 'The run finished.'
+mv out original_output
+
+expect_exit 0 "$PROGRAM" thin "$examples/bank.ir"
+mv out thinned.ir
+expect_exit 0 "$PROGRAM" verify thinned.ir
+expect_exit 0 "$PROGRAM" run thinned.ir 1000 --every 1
+diff original_output out
+
+expect_exit 0 "$PROGRAM" explain "$examples/bank.ir"
+expect_text out '16 link stores. Barriers: 7 dropped, 3 combined, 6 kept, 1 added.'
+
+expect_exit 0 "$PROGRAM" compare "$examples/bank.ir" 10000
+expect_text out 'Thinning saved 60,321 of 80,643 barriers (74.8%).'
+
+expect_exit 1 "$PROGRAM" verify "$examples/unsafe.ir"
+expect_text out 'line 10 needs a barrier'
 
 expect_exit 1 "$PROGRAM" run "$examples/unsafe.ir"
 expect_text err "isn't on record"

@@ -1,0 +1,46 @@
+#!/bin/sh
+# Runs the built program, $PROGRAM, on inputs that are large in each way that could make it slow.
+set -eu
+
+# Thins a program and checks the result, and then expects a line from each of explain and compare.
+check() {
+  "$PROGRAM" thin "$1" | "$PROGRAM" verify - > /dev/null
+  "$PROGRAM" explain "$1" | grep -F "$2"
+  "$PROGRAM" compare "$1" | grep -F "$3"
+}
+
+# A chain of 20,000 calls, each to a function that's declared above its caller.
+awk 'BEGIN {
+  print "record Node @next\nfunc f0 @p n\nend"
+  for (i = 1; i <= 20000; i++) {
+    print "func f" i " @p n\n@a = new Node\nstore @a Node.next @p"
+    print "again:\nstore @p Node.next @a\nn = n - 1\nif n > 0 goto again"
+    print "call f" i - 1 " @a 3\nend"
+  }
+  print "func main\n@a = new Node\ncall f20000 @a 3\nend"
+}' > chain.ir
+check chain.ir '20000 dropped, 20000 combined, 0 kept, 20000 added' 'saved 60,000 of 80,000'
+
+# One function with 2,000 link registers and as many labels.
+awk 'BEGIN {
+  print "record Node @next\nfunc main\n@r0 = new Node"
+  for (i = 1; i <= 2000; i++) {
+    print "@r" i " = new Node\nif 1 < 0 goto skip" i "\nstore @r" i " Node.next @r" i - 1
+    print "skip" i ":\nstore @r" i - 1 " Node.next @r" i
+  }
+  print "end"
+}' > wide.ir
+check wide.ir '2000 dropped, 0 combined, 2000 kept' 'saved 2,000 of 4,000'
+
+# Loops that are nested 2,000 deep.
+awk 'BEGIN {
+  print "record Node @next\nfunc main\n@a = new Node\npoll"
+  for (i = 1; i <= 2000; i++) print "top" i ":"
+  print "store @a Node.next @a"
+  for (i = 2000; i >= 1; i--) print "if 1 < 0 goto top" i
+  print "end"
+}' > deep.ir
+check deep.ir '1 combined, 0 kept, 1 added' 'saved 0 of 1 barrier'
+
+# A million transfers, which leave two million objects live.
+"$PROGRAM" compare "$(dirname "$0")/../examples/bank.ir" 1000000 | grep -F 'Both runs finished.'
