@@ -21,3 +21,27 @@ only safe on a runtime that agrees with them.
    ending.
 5. A run that finishes never pays for more barriers after thinning than before.
 6. Every barrier that remains comes with the reason why.
+
+## Other rules
+- `thin`, `explain` and `compare` refuse a program that already has a `store.bare` or a `barrier`.
+- A store that no path from main or an entry reaches keeps its barrier. `verify` accepts a bare one
+  there, so mark every function that outside code calls as an `entry`.
+- Every branch is taken to go both ways, whatever it tests.
+- A barrier covers its own register and later copies of it, but not a copy that was made before.
+- Where paths meet, an explanation gives the cause on one of the paths where the least is known.
+- A loop only gets a barrier above it if it's entered by running into its label. If it begins with
+  its exit test, a copy of that test goes above the barrier. A run that stops between that barrier
+  and the loop's first store has paid for it and saved nothing.
+- Registers and fields start as null or 0. A register that nothing in its function sets is refused.
+- A run faults on a null object, a field of another record, an index outside its table, an overflow,
+  a divisor of 0, or a heap of more than 2^32 words. Division rounds toward 0.
+- An extern has no result. In a run it does nothing but give the collector a chance, and it's trusted
+  to run its own barriers.
+- Every run ends with one more collection, even after a fault. A missed link counts even if the old
+  object has died.
+- A random schedule collects less often as the heap grows. `--every 1` doesn't find every miss, since
+  it can make both ends of a link old before the store.
+- Without `--fuel`, a program that loops forever runs forever, and endless recursion uses up memory.
+- `run` prints the program's numbers on standard output, and its counts on standard error.
+- The thinned text keeps the original's comments and layout, but its lines end with LF. `explain` and
+  `compare` give the original's line numbers.
