@@ -86,5 +86,5 @@ run, each collection looks at every link of every old object, and then traces th
 agrees with the plain interpreter; that a thinned program does what the original does, and runs no
 more barriers if it finishes; that needless barriers are found; and the explanations.
 
-It thins 900,000 lines of small functions in about three seconds. Within one function, its time and
+It thins 900,000 lines of small functions in two or three seconds. Within one function, its time and
 memory grow with the number of labels times the number of link registers.

@@ -87,7 +87,9 @@ test "any byte that can indent a line is passed over" {
   for byte in 0..128 {
     source = "{declared}store @p Node.next @q\n{Char(u8(byte))}store @p Node.next @q\r\nend"
     original = parser.parse(source) catch _ { continue }
-    _ = verdicts.verify(parser.parse(thin(original).listing(original, source)))
+    thinning = thin(original)
+    expect ops_of(parser.parse(thinning.listing(original, source)))
+      == ops_of(thinning.thinned.program)
   }
 }
 
