@@ -1,3 +1,4 @@
+import ./declarations { kind_of }
 import ./flow { Flow }
 import ./parser
 import ./samples
@@ -86,6 +87,6 @@ test "each barrier that remains has a row" (seed: Int) {
   explained = thinning_text(original, thinned)
   listing = thinned.listing(original, source)
   expect explained.count("  added  ") == listing.count("\nbarrier ")
-  expect explained.count("  kept  ")
-    == listing.lines().count(line => line.starts_with("store ") and not line.contains("Node.count"))
+  expect explained.count("  kept  ") == listing.lines()
+    .count(line => line.words().list() is ["store", _, _, value] and kind_of(value) == :link)
 }

@@ -49,6 +49,7 @@ test "they agree on samples that end in each way" {
 
   expect endings["finished"] > 300 and endings["missed"] > 100
   expect endings["out_of_fuel"] > 20 and endings["null_link"] > 0
+  expect ["wrong_record", "bad_index", "overflow", "zero_divisor"].all(name => endings.has(name))
 }
 
 // The proof doesn't cover a run that panics, so this also shows that such runs don't.

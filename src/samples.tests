@@ -1,5 +1,6 @@
-// Random programs for the other tests. They have branches, loops, stray jumps, recursion and every
-// instruction, and they seldom fault, because only @n and @t are ever null.
+// Random programs for the other tests. They have branches, loops, stray jumps, recursion, every
+// instruction and records of several shapes. They seldom fault, because @a, @b and @c are always
+// Nodes and @x is always a Box.
 import random
 import ./machine { Pattern }
 
@@ -7,10 +8,32 @@ type Writer { rng: random.Rng, text: Text = "", label_count: Int = 0, has_bare_s
 
 const functions = ["f0", "f1", "f2"]
 
+// A Box declares a number before its links, a Leaf has no links, and a Mark has no slots at all.
+const declarations = """
+  record Leaf weight
+  record Node @next @kids[2] @box count
+  record Mark
+  record Box tag @items[3] totals[2] @owner
+  extern busy @a
+  extern quiet @a nocollect
+  """
+
+// Numbers that a heap could take for addresses, or for a header's flags.
+const odd_numbers = ["k", "-1", "7", "4294967296", "8589934593", "-9223372036854775808"]
+
+const faults = [
+  "store @n Node.next @a",
+  "store @x Node.next @a",
+  "m = load @a Box.tag",
+  "store @x Box.items[k] @a",
+  "m = 9223372036854775805 + k",
+  "m = k % 2\nm = 5 / m",
+]
+
 // Returns a program whose main takes no arguments. Its bare stores, if it has any, may be unsafe.
 pub fn program_text(seed: Int, has_bare_stores: Bool = false) -> Text {
   var writer = Writer { rng: random.new(seed), has_bare_stores }
-  writer.add("record Node @next @kids[2] count\nextern busy @a\nextern quiet @a nocollect")
+  writer.add(declarations)
   writer.add("func main\n@a = new Node\n@b = new Node\n{writer.pick(["", "poll"])}\nk = 1")
   writer.add_body(result: "", may_collect: true)
   for name in functions {
@@ -18,6 +41,8 @@ pub fn program_text(seed: Int, has_bare_stores: Bool = false) -> Text {
     writer.add_body(result: writer.object(), may_collect: writer.rng.chance(0.4))
   }
 
+  writer.add("func score j @a @b k -> number\nk = k - j")
+  writer.add_body(result: "k", may_collect: writer.rng.chance(0.4))
   writer.text
 }
 
@@ -40,7 +65,7 @@ fn Writer.new_label(edit self) -> Text {
 
 fn Writer.add_body(edit self, result: Str, may_collect: Bool) {
   @label_count = 0
-  @add("@c = @b\n@n = null\n@t = null\nL0:")
+  @add("@c = @b\n@n = null\n@t = null\n@x = new Box nocollect\nL0:")
   @add_block(2 + @rng.below(9), depth: 0, result: result, may_collect: may_collect)
   @add("return {result}\nend")
 }
@@ -59,10 +84,16 @@ fn Writer.add_compound(edit self, depth: Int, result: Str, may_collect: Bool) {
   first = @new_label()
   last = @new_label()
   i = "i{first}"
-  (before, after) = match @rng.below(4) {
+  (before, after) = match @rng.below(5) {
     0 => ("{@condition()} goto {first}", "goto {last}\n{first}:\n{@store()}\n{last}:")
     1 => ("{@condition()} goto {last}\n{first}:", "{last}:")
     2 => ("{i} = 0\n{first}:", "{i} = {i} + 1\nif {i} < 3 goto {first}\n{last}:")
+    // This loop's exit is above it.
+    3 => (
+      "{i} = k % 4\ngoto {first}in\n{first}out:\ngoto {last}\n{first}in:\n{first}:\n"
+        + "if {i} <= 0 goto {first}out",
+      "{i} = {i} - 1\ngoto {first}\n{last}:",
+    )
     else =>
       ("{i} = k % 4\n{first}:\nif {i} <= 0 goto {last}", "{i} = {i} - 1\ngoto {first}\n{last}:")
   }
@@ -74,6 +105,7 @@ fn Writer.add_compound(edit self, depth: Int, result: Str, may_collect: Bool) {
 
 // Steps k through a cycle, so that a branch goes both ways in one run.
 fn Writer.condition(edit self) -> Text {
+  if @rng.chance(0.1) { return "if {@object()} {@pick(["==", "!="])} {@object()}" }
   "k = k * 7\nk = k % 11\nif k {@pick(["< 6", "> 7", "== 2"])}"
 }
 
@@ -83,11 +115,32 @@ fn Writer.store(edit self) -> Text {
   // A barrier is only missed if the value is young, so it often is.
   value = @pick(["@young", "@young", "@young", "@a", "@c", "@n", "null"])
   setup = if value == "@young" { "@young = new Node nocollect\n" } else { "" }
-  "{setup}{store} {@object()} {@field()} {value}"
+  match @rng.below(10) {
+    0 => {
+      item = @pick(["Leaf", "Mark", "Box", "Node"])
+      "j = k % 3\nj = j + 3\nj = j % 3\n@item = new {item} nocollect\n{store} @x Box.items[j] @item"
+    }
+    1 => "{setup}{store} @x Box.owner {value}"
+    2 => "{store} {@object()} Node.box @x"
+    else => "{setup}{store} {@object()} {@field()} {value}"
+  }
+}
+
+fn Writer.box_statement(edit self, may_collect: Bool) -> Text {
+  field = @pick(["Box.tag", "Box.totals[0]", "Box.totals[1]"])
+  match @rng.below(4) {
+    0 => if may_collect { "@x = new Box" } else { "@x = new Box nocollect" }
+    1 => {
+      skip = @new_label()
+      "@t = load {@object()} Node.box\nif @t == null goto {skip}\n@x = @t\n{skip}:"
+    }
+    2 => "m = load @x {field}\nprint m"
+    else => "store @x {field} {@pick(odd_numbers)}"
+  }
 }
 
 fn Writer.add_statement(edit self, result: Str, may_collect: Bool) {
-  statement = match @rng.below(24) {
+  statement = match @rng.below(28) {
     0..=2 if may_collect => "{@object()} = new Node"
     3 if may_collect => @pick(["poll", "call busy @a"])
     4 | 5 => "{@object()} = new Node nocollect"
@@ -106,7 +159,9 @@ fn Writer.add_statement(edit self, result: Str, may_collect: Bool) {
       "{@condition()} goto {skip}\nreturn {result}\n{skip}:"
     }
     14 => if @has_bare_stores { "barrier {@object()}" } else { "call quiet @a" }
-    15 if @rng.chance(0.1) => "store @n Node.next @a"
+    15 if @rng.chance(0.3) => @pick(faults)
+    16..=18 => @box_statement(may_collect)
+    19 if may_collect => "m = call score 1 {@object()} {@object()} k\nprint m"
     else => @store()
   }
 
