@@ -21,7 +21,7 @@ fn check_function(summaries: [Summary], function: Function, own: Summary) -> Boo
   claim if result { is_valid_function(summaries, function, own) }
 
   if function.linkage == :entry and not takes_anything(function, own) { return false }
-  if own.at_labels.size != function.labels.size { return false }
+  if own.at_labels.size != function.labels.size or not has_true_labels(function) { return false }
   if own.at_start is some(known) and not check_block(summaries, function, own, 0, known) {
     return false
   }
@@ -34,6 +34,12 @@ fn check_function(summaries: [Summary], function: Function, own: Summary) -> Boo
   }
 
   true
+}
+
+fn has_true_labels(function: Function) -> Bool {
+  every label, at in function.labels {
+    function.code.get(at)?.op is some(:label(found)) and found == label
+  }
 }
 
 // Whether the summary assumes nothing of the function's arguments.
@@ -133,6 +139,7 @@ pub spec fn is_valid(program: Program, summaries: [Summary]) -> Bool {
 
 pub spec fn is_valid_function(summaries: [Summary], function: Function, own: Summary) -> Bool {
   if function.linkage == :entry and not takes_anything(function, own) { return false }
+  if not has_true_labels(function) { return false }
   if own.at_start is some(known) and not is_safe_from(summaries, function, own, 0, known) {
     return false
   }

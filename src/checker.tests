@@ -48,6 +48,17 @@ test "a summary can't overstate what's known at a label, a start or a return" {
   expect not passes(returning, (edit summaries) => summaries[0].result = :young)
 }
 
+test "summaries or labels that don't fit the code are refused" {
+  source = "entry f; goto x; x:; poll; end"
+  expect not passes(source, (edit summaries) => summaries.clear())
+  expect not passes(source, (edit summaries) => summaries[0].at_labels.clear())
+
+  var parsed = parser.parse(source.replace("; ", "\n"))
+  summaries = Flow.of(parsed).summaries(parsed)
+  parsed.functions[0].labels[0] = 2
+  expect Certified.of(parsed, summaries) is none
+}
+
 test "what the analysis says of a program with all its barriers always passes" (seed: Int) {
   parsed = parser.parse(samples.program_text(seed))
   expect Certified.of(parsed, Flow.of(parsed).summaries(parsed)) is not none

@@ -6,7 +6,7 @@ import ./checker {
 }
 import ./facts { Fact, Summary }
 import ./machine { Fault, Pattern, compare, compute }
-import ./program { Call, Function, FunctionId, LabelId, Number, Op, Place, Program, RecordId, Test }
+import ./program { Call, Function, FunctionId, Number, Op, Place, Program, RecordId, Test, Value }
 
 pub type Link = Size?
 
@@ -104,84 +104,133 @@ fn slot_of(place: Place, registers: Registers, memory: Memory) -> Slot {
   (object, place.first_slot + index)
 }
 
-// Calls main or an entry from outside, with any arguments, on any heap.
-pub fn call_entry(
-  certified: Certified,
-  id: FunctionId,
-  arguments: Registers,
-  edit world: World,
-) -> Returned {
-  require id < certified.program.functions.size
-  require certified.program.functions[id].linkage == :entry
-  require arguments.links.size
-    == certified.program.functions[id].parameters.count(kind => kind == :link)
+// A call that's in progress. While it waits for another, `at` stays at that call.
+pub data Frame { function: FunctionId, at: Size, registers: Registers }
+
+pub type Ending = finished(Returned) | faulted(Fault) | missed
+
+// A run, between two instructions.
+pub type Run {
+  pub readonly world: World,
+  pub readonly frame: Frame,
+  pub readonly callers: List<Frame> = [],
+  pub readonly ending: Ending? = none,
+}
+
+pub fn Run.start(program: Program, id: FunctionId, arguments: Registers, take world: World) -> Run {
+  Run { world, frame: first_frame(program, id, arguments) }
+}
+
+// Calls main or an entry from outside, with any arguments, on any heap, and runs it to its end.
+pub fn call_entry(certified: Certified, id: FunctionId, arguments: Registers, world: World) -> Run {
+  require is_outside_call(certified.program, id, arguments)
 
   // On any path, and whenever the collector chooses to run, each collection finds every link from
   // old to young on record. They're all on record afterwards too, even after a fault.
-  claim if (old world.memory).is_all_on_record() {
-    not fails Missed and world.memory.is_all_on_record()
+  claim if world.memory.is_all_on_record() {
+    result.ending is some(:finished(_) | :faulted(_)) and result.world.memory.is_all_on_record()
   }
 
-  run(certified.program, id, arguments, edit world, proof_only(certified.summaries))
+  var run = Run.start(certified.program, id, arguments, world)
+  while run.ending is none {
+    invariant if world.memory.is_all_on_record() {
+      is_sound(certified.program, certified.summaries, run)
+    }
+
+    run.advance(certified.program)
+  }
+
+  run
 }
 
-// Runs a function to its end.
-fn run(
-  program: Program,
-  id: FunctionId,
-  arguments: Registers,
-  edit world: World,
-  summaries: ProofOnly<List<Summary>>,
-) -> Returned {
-  claim if is_fair_call(program, summaries, id, arguments.links, old world.memory) {
-    not fails Missed
-      and world.memory.is_all_on_record()
-      and (summaries[id].might_collect or keeps_cover(old world.memory, world.memory))
-      and if succeeds { holds(summaries[id].result, result.link, world.memory) }
+pub fn is_outside_call(program: Program, id: FunctionId, arguments: Registers) -> Bool {
+  function = program.functions.get(id) else return false
+  function.linkage == :entry
+    and arguments.links.size == function.parameters.count(kind => kind == :link)
+}
+
+// Runs one instruction.
+pub fn Run.advance(edit self, program: Program) {
+  require @ending is none
+  claim every summaries: List<Summary> {
+    if is_valid(program, summaries) and is_sound(program, summaries, old self) {
+      is_sound(program, summaries, self)
+    }
   }
 
-  spec is_fair = is_fair_call(program, summaries, id, arguments.links, world.memory)
-  spec var known: List<Fact> = if is_fair { summaries[id].at_start else [] } else { [] }
-
-  function = program.functions[id]
-  var registers = first_registers(function, arguments), at = 0
-  loop {
-    invariant if is_fair { world.memory.is_all_on_record() }
-    invariant if is_fair { all_hold(known, registers.links, world.memory) }
-    invariant if is_fair { is_safe_from(summaries, function, summaries[id], at, known) }
-    invariant if is_fair {
-      summaries[id].might_collect or keeps_cover(old world.memory, world.memory)
-    }
-
-    op = function.code[at].op
-    var target: LabelId? = none
+  function = program.functions[@frame.function]
+  op = function.code[@frame.at].op
+  {
     match op {
-      :label(label) | :jump(label) => target = label
-      :branch(test, label) => if registers.passes(test) { target = label }
-      :call(call) => {
-        world.burn_fuel()
-        returned = run(program, call.callee, arguments_of(call, registers), edit world, summaries)
-        match call.destination {
-          some(:link(to)) => registers.links[to] = returned.link
-          some(:number(to)) => registers.numbers[to] = returned.number
-          none => {}
-        }
+      :label(_) => @frame.at += 1
+      :jump(label) => @jump(function.labels[label])
+      :branch(test, label) => if @frame.registers.passes(test) {
+        @jump(function.labels[label])
+      } else {
+        @frame.at += 1
       }
-      :leave(some(:link(register))) => return Returned { link: registers.links[register] }
-      :leave(some(:number(number))) => return Returned { number: registers.number(number) }
-      :leave(none) => return Returned {}
-      else => step(op, edit registers, edit world)
+      :call(call) => @enter(program, call)
+      :leave(value) => @leave(program, value)
+      else => {
+        step(op, edit @frame.registers, edit @world)
+        @frame.at += 1
+      }
     }
-
-    if target is some(label) {
-      if function.labels[label] < at { world.burn_fuel() }
-      at = function.labels[label] + 1
-      spec known = if is_fair { summaries[id].at_labels[label] else [] } else { [] }
-    } else {
-      at += 1
-      spec known = if is_fair { facts_after(summaries, op, known) } else { [] }
+  } catch e {
+    @ending = match e {
+      Fault(fault) => :faulted(fault)
+      Missed(_) => :missed
     }
   }
+
+  prove every summaries: List<Summary> {
+    if is_valid(program, summaries) and is_sound(program, summaries, old self) {
+      are_waiting(program, summaries, old @callers, old @frame.function, @world.memory)
+    }
+  } by {
+    callers_stay_right(
+      program,
+      summaries,
+      old @callers,
+      old @frame.function,
+      old @world.memory,
+      @world.memory,
+    )
+  }
+}
+
+fn Run.jump(edit self, label_at: Size) {
+  if label_at < @frame.at { @world.burn_fuel() }
+  @frame.at = label_at + 1
+}
+
+fn Run.enter(edit self, program: Program, call: Call) {
+  @world.burn_fuel()
+  callee = first_frame(program, call.callee, arguments_of(call, @frame.registers))
+  @callers.push(replace(edit @frame, callee))
+}
+
+fn Run.leave(edit self, program: Program, value: Value?) {
+  returned = match value {
+    some(:link(register)) => Returned { link: @frame.registers.links[register] }
+    some(:number(number)) => Returned { number: @frame.registers.number(number) }
+    none => Returned {}
+  }
+
+  @frame = @callers.pop() else {
+    @ending = :finished(returned)
+    return
+  }
+
+  :call(call) =
+    program.functions[@frame.function].code[@frame.at].op else panic("a caller waits at its call")
+  match call.destination {
+    some(:link(to)) => @frame.registers.links[to] = returned.link
+    some(:number(to)) => @frame.registers.numbers[to] = returned.number
+    none => {}
+  }
+
+  @frame.at += 1
 }
 
 fn arguments_of(call: Call, registers: Registers) -> Registers {
@@ -192,11 +241,14 @@ fn arguments_of(call: Call, registers: Registers) -> Registers {
 }
 
 // Link register 0 is null, so the link arguments start at 1.
-fn first_registers(function: Function, arguments: Registers) -> Registers {
-  Registers {
+fn first_frame(program: Program, id: FunctionId, arguments: Registers) -> Frame {
+  function = program.functions[id]
+  registers = Registers {
     links: List.filled_by(function.link_names.size, i => arguments.links.get(i - 1) else none),
     numbers: List.filled_by(function.number_count, i => arguments.numbers.get(i) else 0),
   }
+
+  Frame { function: id, at: 0, registers }
 }
 
 // Runs an instruction that goes on to the next one, and isn't a call.
@@ -241,7 +293,7 @@ fn step(op: Op, edit registers: Registers, edit world: World) {
     :store_number(place, value) =>
       world.numbers[slot_of(place, registers, world.memory)] = registers.number(value)
     :print(value) => world.printed.push(registers.number(value))
-    :label(_) | :jump(_) | :branch(_, _) | :call(_) | :leave(_) => panic("run handles these itself")
+    :label(_) | :jump(_) | :branch(_, _) | :call(_) | :leave(_) => panic("advance handles these")
   }
 }
 
@@ -266,17 +318,92 @@ spec fn keeps_cover(before: Memory, after: Memory) -> Bool {
     and every object in before.on_record { after.on_record.has(object) }
 }
 
-// Whether a call is one that the summaries allow for, in a program that has passed the check.
-spec fn is_fair_call(
+// What the checker knew just before an instruction.
+spec fn known_at(summaries: [Summary], function: Function, own: Summary, at: Int) -> [Fact] {
+  claim result.size <= Size.max_items()
+  decreases at
+
+  if not 0 < at <= function.code.size { return own.at_start else [] }
+  op = function.code[at - 1].op
+  if op is :label(label) {
+    return if own.at_labels.get(label) is some(some(known)) { known } else { [] }
+  }
+
+  facts_after(summaries, op, known_at(summaries, function, own, at - 1))
+}
+
+// Whether the checker passed the rest of the frame's block, and what it knew there is true.
+spec fn is_running(program: Program, summaries: [Summary], frame: Frame, memory: Memory) -> Bool {
+  function = program.functions.get(frame.function) else return false
+  own = summaries.get(frame.function) else return false
+  known = known_at(summaries, function, own, frame.at)
+  is_safe_from(summaries, function, own, frame.at, known)
+    and all_hold(known, frame.registers.links, memory)
+}
+
+// The same for a frame that's calling `callee`. If that might collect, only its nulls are known.
+spec fn is_waiting(
   program: Program,
   summaries: [Summary],
-  id: FunctionId,
-  links: [Link],
+  frame: Frame,
+  callee: FunctionId,
   memory: Memory,
 ) -> Bool {
-  is_valid(program, summaries)
-    and memory.is_all_on_record()
-    and id < summaries.size
-    and summaries[id].at_start is some(known)
-    and every i, link in links { holds(fact_of(known, 1 + i), link, memory) }
+  function = program.functions.get(frame.function) else return false
+  own = summaries.get(frame.function) else return false
+  known = known_at(summaries, function, own, frame.at)
+  is_safe_from(summaries, function, own, frame.at, known)
+    and function.code.get(frame.at)?.op is some(:call(call))
+    and call.callee == callee
+    and every register, link in frame.registers.links {
+      fact = fact_of(known, register)
+      (might_collect(summaries, :call(call)) and fact != :null) or holds(fact, link, memory)
+    }
+}
+
+spec fn are_waiting(
+  program: Program,
+  summaries: [Summary],
+  callers: [Frame],
+  callee: FunctionId,
+  memory: Memory,
+) -> Bool {
+  last = callers.last() else return true
+  is_waiting(program, summaries, last, callee, memory)
+    and are_waiting(program, summaries, callers[..callers.size - 1], last.function, memory)
+}
+
+// What stays true at every step of a certified program.
+pub spec fn is_sound(program: Program, summaries: [Summary], run: Run) -> Bool {
+  memory = run.world.memory
+  if not memory.is_all_on_record() { return false }
+  if run.ending is some(ending) { return ending is not :missed }
+  is_running(program, summaries, run.frame, memory)
+    and are_waiting(program, summaries, run.callers, run.frame.function, memory)
+}
+
+// A function only ends what its callers know if they've allowed for a collection.
+proof fn callers_stay_right(
+  program: Program,
+  summaries: [Summary],
+  callers: [Frame],
+  callee: FunctionId,
+  before: Memory,
+  after: Memory,
+) {
+  require are_waiting(program, summaries, callers, callee, before)
+  require callee < summaries.size
+    and (summaries[callee].might_collect or keeps_cover(before, after))
+  claim are_waiting(program, summaries, callers, callee, after)
+
+  if callers.last() is some(last) {
+    callers_stay_right(
+      program,
+      summaries,
+      callers[..callers.size - 1],
+      last.function,
+      before,
+      after,
+    )
+  }
 }

@@ -1,10 +1,12 @@
-import ./machine { Ending, Settings }
+import ./machine { Settings }
 import ./parser
 import ./samples
 import ./thinning
 
+const no_arguments = Registers { links: [], numbers: [] }
+
 // The reference doesn't track lines, so this leaves them out.
-fn summary_of(ending: Ending) -> Text {
+fn summary_of(ending: machine.Ending) -> Text {
   match ending {
     :finished => "finished"
     :faulted(fault, _) => fault.name
@@ -15,12 +17,13 @@ fn summary_of(ending: Ending) -> Text {
 // Runs main on both, expects them to agree, and returns how they ended.
 fn run_both(parsed: Program, pattern: Pattern) -> Text {
   start = parsed.find_function("main") else panic("a sample has a main")
-  var world = World { pattern, fuel: 200 }, ending = "finished"
-  _ = run(parsed, start, Registers { links: [], numbers: [] }, edit world, proof_only([])) catch e {
-    ending = match e {
-      Fault(fault) => fault.name
-      Missed(_) => "missed"
-    }
+  var run = Run.start(parsed, start, no_arguments, World { pattern, fuel: 200 })
+  while run.ending is none { run.advance(parsed) }
+  world = run.world
+  var ending: Text = match run.ending {
+    some(:faulted(fault)) => fault.name
+    some(:missed) => "missed"
+    else => "finished"
   }
 
   if not world.memory.is_all_on_record() { ending = "missed" }
@@ -56,12 +59,6 @@ test "they agree on samples that end in each way" {
 test "a thinned program runs on the reference without a miss" (seed: Int, pattern: Pattern) {
   certified = thinning.thin(parser.parse(samples.program_text(seed))).thinned
   start = certified.program.find_function("main") else panic("a sample has a main")
-  var world = World { pattern, fuel: 200 }
-  _ = call_entry(
-    certified,
-    start,
-    Registers { links: [], numbers: [] },
-    edit world,
-  ) catch Fault(_) {}
-  expect world.memory.is_all_on_record()
+  run = call_entry(certified, start, no_arguments, World { pattern, fuel: 200 })
+  expect run.ending is some(:finished(_) | :faulted(_)) and run.world.memory.is_all_on_record()
 }
