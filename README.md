@@ -31,6 +31,8 @@ and `compare` prints:
     They printed the same, and had the same heap at each collection.
     Thinning saved 60,321 of 80,643 barriers (74.8%).
 
+It runs the two side by side, and compares their heaps word for word after each collection.
+
 A file of `-` is standard input. The numbers after the file are main's arguments. `compare` and `run`
 collect at random moments, which `--seed N` changes, or with `--every N` at every Nth chance.
 `--fuel N` stops a run after N calls and backward jumps.

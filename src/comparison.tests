@@ -2,7 +2,9 @@ import ./parser
 
 // The lines are separated by semicolons.
 fn with_main(body: Str) -> Program {
-  parser.parse("record Node @next count\nfunc main\n@a = new Node\n{body.replace("; ", "\n")}\nend")
+  parser.parse(
+    "record Node @next count total\nfunc main\n@a = new Node\n{body.replace("; ", "\n")}\nend"
+  )
 }
 
 fn agree(first: Str, second: Str) -> Bool {
@@ -24,4 +26,24 @@ test "other output, another heap or a missed link does" {
     "@b = new Node; store.bare @a Node.next @b",
   )
   expect not agree("n = 1 / 1", "n = 1 / 0")
+}
+
+// These two heaps had the same 64-bit hash, when that was all that was compared.
+test "so do changes to two words that would cancel out in a hash" {
+  changed = "store @a Node.count -9223372036854775808; store @a Node.total 4194304"
+  expect not agree("store @a Node.count 0; store @a Node.total 0", changed)
+}
+
+test "so does a heap that differs at just one collection" {
+  counts = each((1, 0, 0), (0, 1, 0), (0, 0, 1))
+  expect not agree(with_counts((0, 0, 0)), with_counts(counts))
+}
+
+fn with_counts(counts: (Int, Int, Int)) -> Text {
+  [counts.0, counts.1, counts.2].map(count => "store @a Node.count {count}").join("; poll; ")
+}
+
+test "so do other roots, and one more collection" {
+  expect not agree("@b = @a", "@b = null")
+  expect not agree("poll", "n = 0") and not agree("n = 0", "poll")
 }

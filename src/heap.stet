@@ -36,8 +36,6 @@ pub type Heap {
   pub readonly objects_recorded: Int = 0,
   // How many links from old to young the collections have found on record.
   pub readonly links_checked: Int = 0,
-  // A hash of all that was live at each collection so far.
-  pub readonly fingerprint: u64 = 0,
 }
 
 pub fn Heap.new(records: [Record]) -> Heap {
@@ -46,6 +44,8 @@ pub fn Heap.new(records: [Record]) -> Heap {
 
 pub fn Heap.old_words(self) -> Int { @young_start - 1 }
 pub fn Heap.young_words(self) -> Int { @words.size - @young_start }
+
+pub fn Heap.has_same_words(self, other: Heap) -> Bool { @words == other.words }
 
 // Returns a young object whose slots are all null or 0.
 pub fn Heap.allocate(edit self, record: RecordId) -> Address {
@@ -112,7 +112,7 @@ fn Heap.check_record(edit self) {
 }
 
 // Copies what's live, breadth first. The result depends only on the shape of what's live, and not
-// on where it was, so two runs' fingerprints can be compared.
+// on where it was, so two runs' heaps can be compared word for word.
 fn Heap.trace_from(edit self, edit roots: [Address]) {
   @spare.clear()
   @spare.push(0)
@@ -132,8 +132,6 @@ fn Heap.trace_from(edit self, edit roots: [Address]) {
 
   swap(edit @words, edit @spare)
   @young_start = @words.size
-  for root in roots { @fingerprint = mix(@fingerprint, u64(root)) }
-  for word in @words { @fingerprint = mix(@fingerprint, word) }
 }
 
 // Returns an object's new address, and copies it there if this is the first link to it.
@@ -149,5 +147,3 @@ inline fn Heap.evacuate(edit self, object: Address) -> Address {
   @words[object] = moved | u64(address)
   address
 }
-
-fn mix(hash: u64, word: u64) -> u64 { (hash.rotate_left(23) ^ word) *% 0x9e37_79b9_7f4a_7c15 }

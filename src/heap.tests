@@ -65,11 +65,11 @@ fn collected_ring(garbage: Int, number: Int) -> Heap {
   heap
 }
 
-test "only what's live is kept, and the fingerprint is of that" {
+test "only what's live is kept, and where it was makes no difference" {
   heap = collected_ring(garbage: 9, number: 7)
   expect heap.old_words() == 8 and heap.young_words() == 0
-  expect heap.fingerprint == collected_ring(garbage: 0, number: 7).fingerprint
-  expect heap.fingerprint != collected_ring(garbage: 9, number: 8).fingerprint
+  expect heap.has_same_words(collected_ring(garbage: 0, number: 7))
+  expect not heap.has_same_words(collected_ring(garbage: 9, number: 8))
 }
 
 test "an object that there are no addresses for is refused" {

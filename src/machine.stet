@@ -46,30 +46,39 @@ pub data Outcome {
   objects_recorded: Int,
   collections: Int,
   links_checked: Int,
-  fingerprint: u64,
 }
 
 // A call that's in progress. Its registers start at these positions in the two stacks.
 type Frame { function: FunctionId, next: Int, link_base: Int, number_base: Int }
 
-type Machine {
-  heap: Heap,
+// A run, which can be stopped after each collection.
+pub type Machine {
+  pub readonly heap: Heap,
   schedule: Schedule,
   rng: random.Rng,
   fuel: Size?,
-  links: List<Address> = [],
+  // The link registers of all the calls in progress, which are the collector's roots.
+  pub readonly links: List<Address> = [],
   numbers: List<Int> = [],
+  // The running call is the last.
+  frames: List<Frame> = [],
   // The line of the instruction that's running.
   line: Line = 0,
   chances: Int = 0,
   link_stores: Int = 0,
   barriers: Int = 0,
+  pub readonly ending: Ending? = none,
 }
 
-// Runs a function whose parameters are all numbers, and passes each number that it prints to
-// `print`. However the run ends, a last collection checks the links that it stored since the one
-// before.
+// Runs a function to its end, and passes each number that it prints to `print`.
 pub fn run(program: Program, start: FunctionId, settings: Settings, print: fn(Int)) -> Outcome {
+  var machine = Machine.new(program, start, settings)
+  while machine.ending is none { machine.advance(program, print) }
+  machine.outcome()
+}
+
+// Prepares to run a function whose parameters are all numbers.
+pub fn Machine.new(program: Program, start: FunctionId, settings: Settings) -> Machine {
   require program.functions[start].parameters == settings.arguments.map(_ => Kind.number)
 
   var machine = Machine {
@@ -79,39 +88,43 @@ pub fn run(program: Program, start: FunctionId, settings: Settings, print: fn(In
     fuel: settings.fuel,
   }
 
-  var ending = Ending.finished
-  machine.execute(program, start, settings.arguments, print) catch e {
-    ending = match e {
-      Fault(fault) => :faulted(fault, machine.line)
-      HeapFull(_) => :faulted(:heap_full, machine.line)
-      MissedLink(link) => :missed(link, machine.line)
+  frame = machine.push_frame(start, program.functions[start])
+  machine.frames.push(frame)
+  machine.numbers[..settings.arguments.size].copy_from(settings.arguments)
+  machine
+}
+
+// Runs to the end of the next instruction that collects. However the run ends, a last collection
+// checks the links that it stored since the one before.
+pub fn Machine.advance(edit self, program: Program, print: fn(Int)) {
+  require @ending is none
+
+  @execute(program, print) catch e {
+    @ending = match e {
+      Fault(fault) => :faulted(fault, @line)
+      HeapFull(_) => :faulted(:heap_full, @line)
+      MissedLink(link) => :missed(link, @line)
     }
   }
 
-  if ending is not :missed(_, _) {
-    machine.collect() catch link { ending = :missed(link, machine.line) }
-  }
-
-  Outcome {
-    ending,
-    link_stores: machine.link_stores,
-    barriers: machine.barriers,
-    objects_recorded: machine.heap.objects_recorded,
-    collections: machine.heap.collections,
-    links_checked: machine.heap.links_checked,
-    fingerprint: machine.heap.fingerprint,
+  if @ending is some(:finished | :faulted(..)) {
+    @collect() catch link { @ending = :missed(link, @line) }
   }
 }
 
-fn Machine.execute(
-  edit self,
-  program: Program,
-  start: FunctionId,
-  arguments: [Int],
-  print: fn(Int),
-) {
-  var frame = @push_frame(start, program.functions[start]), callers = List<Frame>()
-  @numbers[..arguments.size].copy_from(arguments)
+pub fn Machine.outcome(self) -> Outcome {
+  Outcome {
+    ending: @ending else panic("only a run that has ended has an outcome"),
+    link_stores: @link_stores,
+    barriers: @barriers,
+    objects_recorded: @heap.objects_recorded,
+    collections: @heap.collections,
+    links_checked: @heap.links_checked,
+  }
+}
+
+fn Machine.execute(edit self, program: Program, print: fn(Int)) {
+  var frame = @frames.pop() else panic("a run that hasn't ended has a call in progress")
   loop {
     function = program.functions[frame.function]
     match function.code[@run_to_transfer(function, edit frame, print)].op {
@@ -120,22 +133,36 @@ fn Machine.execute(
         callee = @push_frame(call.callee, program.functions[call.callee])
         for i, link in call.links { @links[callee.link_base + 1 + i] = @link(frame, link) }
         for i, number in call.numbers { @numbers[callee.number_base + i] = @number(frame, number) }
-        callers.push(frame)
+        @frames.push(frame)
         frame = callee
       }
       :leave(value) => {
-        caller = callers.pop() else return
+        caller = @frames.pop() else {
+          @ending = :finished
+          return
+        }
+
         @pass_result(value, frame, caller, program.functions[caller.function])
         @links.truncate(frame.link_base)
         @numbers.truncate(frame.number_base)
         frame = caller
       }
-      else => panic("run_to_transfer only stops at a call or a return")
+      :poll => {
+        @collect()
+        return @frames.push(frame)
+      }
+      :allocate(to, record, _) => {
+        @collect()
+        @links[frame.link_base + to] = @heap.allocate(record)
+        return @frames.push(frame)
+      }
+      else => panic("run_to_transfer runs every other instruction")
     }
   }
 }
 
-// The inner loop. It runs up to the next call or return, and returns that instruction's position.
+// The inner loop. It runs up to the next call, return or collection, and returns that
+// instruction's position.
 fn Machine.run_to_transfer(
   edit self,
   function: Function,
@@ -151,13 +178,10 @@ fn Machine.run_to_transfer(
       :label(_) => {}
       :jump(label) => next = @jump(next, function.labels[label])
       :branch(test, label) => if @passes(frame, test) { next = @jump(next, function.labels[label]) }
-      :call(_) | :leave(_) => {
-        frame.next = next
-        return next - 1
-      }
-      :poll => @offer_collection()
+      :call(_) | :leave(_) => break
+      :poll => if @takes_chance() { break }
       :allocate(to, record, may_collect) => {
-        if may_collect { @offer_collection() }
+        if may_collect and @takes_chance() { break }
         @links[frame.link_base + to] = @heap.allocate(record)
       }
       :move_link(to, from) => @links[frame.link_base + to] = @link(frame, from)
@@ -176,6 +200,9 @@ fn Machine.run_to_transfer(
       :print(value) => print(@number(frame, value))
     }
   }
+
+  frame.next = next
+  next - 1
 }
 
 fn Machine.push_frame(edit self, id: FunctionId, function: Function) -> Frame {
@@ -250,7 +277,8 @@ const words_per_chance = 32
 // It also collects once the young objects take this many words more than the old ones.
 const nursery_words = 1 << 20
 
-fn Machine.offer_collection(edit self) {
+// Whether the collector runs at this chance.
+fn Machine.takes_chance(edit self) -> Bool {
   is_due = match @schedule {
     :by_seed(_) => @rng.below(base_odds + @heap.old_words() / words_per_chance) == 0
       or @heap.young_words() > @heap.old_words() + nursery_words
@@ -259,7 +287,7 @@ fn Machine.offer_collection(edit self) {
   }
 
   @chances += 1
-  if is_due { @collect() }
+  is_due
 }
 
 fn Machine.collect(edit self) { @heap.collect(edit @links) }

@@ -75,6 +75,8 @@ test "a fault ends the run at its line" {
   expect ending_of("n = 9223372036854775807 + 1") == :faulted(:overflow, 4)
   expect ending_of("again:\ngoto again") == :faulted(:out_of_fuel, 5)
   expect ending_of("call main") == :faulted(:out_of_fuel, 4)
+  huge = "func main\n@a = new Huge {each("", "nocollect")}\nend\nrecord Huge @all[4294967295]"
+  expect run_main(huge, always).0.ending == :faulted(:heap_full, 4)
 }
 
 test "arithmetic is exact, or else a fault" {

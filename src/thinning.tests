@@ -1,4 +1,5 @@
-import ./machine { Outcome, Pattern, Settings }
+import ./comparison
+import ./machine { Pattern, Settings }
 import ./parser
 import ./program { Op }
 import ./samples
@@ -99,14 +100,6 @@ test "a program that's been thinned isn't thinned again" {
   }
 }
 
-fn run_main(program: Program, pattern: Pattern) -> (Outcome, List<Int>) {
-  var printed = List<Int>()
-  start = program.find_function("main") else panic("a sample has a main")
-  settings = Settings { schedule: :by_pattern(pattern), fuel: 200 }
-  outcome = machine.run(program, start, settings, number => printed.push(number))
-  (outcome, printed)
-}
-
 // Checks rules 3 to 5 on one sample, and returns how many barriers its runs saved.
 fn check_sample(seed: Int, patterns: [Pattern]) -> Int {
   source = samples.program_text(seed)
@@ -116,13 +109,15 @@ fn check_sample(seed: Int, patterns: [Pattern]) -> Int {
   expect ops_of(listed) == ops_of(thinning.thinned.program)
   _ = verdicts.verify(listed)
 
+  start = original.find_function("main") else panic("a sample has a main")
   var saved = 0
   for pattern in patterns {
-    (before, printed_before) = run_main(original, pattern)
-    (after, printed_after) = run_main(thinning.thinned.program, pattern)
+    settings = Settings { schedule: :by_pattern(pattern), fuel: 200 }
+    runs = comparison.compare(original, thinning.thinned.program, start, settings)
+    (before, after) = (runs.original, runs.thinned)
     expect after.ending is not :missed(..)
-    expect after.ending == before.ending and printed_after == printed_before
-    expect after.fingerprint == before.fingerprint and after.links_checked == before.links_checked
+    expect after.ending == before.ending and runs.is_same_output
+    expect runs.is_same_heap and after.links_checked == before.links_checked
     expect after.barriers <= before.barriers or after.ending is not :finished
     saved += before.barriers - after.barriers
   }
