@@ -1,39 +1,142 @@
-import ./machine { Settings }
+import ./heap { Address, MissedLink }
+import ./machine { Machine, Settings }
 import ./parser
+import ./program { Instruction }
 import ./samples
 import ./thinning
 
 const no_arguments = Registers { links: [], numbers: [] }
 
-// The reference doesn't track lines, so this leaves them out.
-fn summary_of(ending: machine.Ending) -> Text {
-  match ending {
-    :finished => "finished"
-    :faulted(fault, _) => fault.name
-    :missed(_, _) => "missed"
+// What the machine counts, and the reference doesn't.
+data Tally { link_stores: Int = 0, objects_recorded: Int = 0, links_checked: Int = 0 }
+
+fn Run.instruction(self, parsed: Program) -> Instruction {
+  parsed.functions[@frame.function].code[@frame.at]
+}
+
+fn Tally.add_collection(edit self, memory: Memory) {
+  @objects_recorded += memory.on_record.size
+  @links_checked += memory.links.count(
+    (slot, link) => slot.0 < memory.old_count and memory.is_young(link)
+  )
+}
+
+// Runs as far as Machine.advance does, and returns the line of the last instruction.
+fn Run.advance_to_collection(edit self, parsed: Program, edit tally: Tally) -> u32 {
+  loop {
+    Instruction { line, op } = @instruction(parsed)
+    collects =
+      op is :poll | :allocate(_, _, true) and @world.pattern[@world.chances % @world.pattern.size]
+    if collects { tally.add_collection(@world.memory) }
+    @advance(parsed)
+    if op is :store_link(..) and @ending is none { tally.link_stores += 1 }
+    if @ending is some(:finished(_) | :faulted(_)) { tally.add_collection(@world.memory) }
+    if collects or @ending is not none { return line }
   }
 }
 
-// Runs main on both, expects them to agree, and returns how they ended.
-fn run_both(parsed: Program, pattern: Pattern) -> Text {
-  start = parsed.find_function("main") else panic("a sample has a main")
-  var run = Run.start(parsed, start, no_arguments, World { pattern, fuel: 200 })
-  while run.ending is none { run.advance(parsed) }
-  world = run.world
-  var ending: Text = match run.ending {
-    some(:faulted(fault)) => fault.name
-    some(:missed) => "missed"
-    else => "finished"
+// Pairs each live object of the reference with its address in the machine.
+type Pairing { addresses: Map<Size, Address> = Map(), objects: List<Size> = [] }
+
+fn Pairing.expect_same(edit self, link: Link, address: Address) {
+  expect (link is none) == (address == heap.null)
+  object = link else return
+  if not @addresses.has(object) { @objects.push(object) }
+  expect @addresses.get_or_insert(object, address) == address
+}
+
+// Expects the machine's heap to hold just what the reference's registers can reach.
+fn expect_same_heap(parsed: Program, run: Run, fast: Machine) {
+  var pairing = Pairing {}
+  roots = (run.callers + [run.frame]).flat_map(frame => frame.registers.links)
+  expect roots.size == fast.links.size
+  for i, root in roots { pairing.expect_same(root, fast.links[i]) }
+
+  var done = 0, old_words = 0, young_words = 0
+  while pairing.objects.get(done) is some(object) {
+    address = pairing.addresses[object]
+    record = parsed.records[run.world.memory.objects[object]]
+    expect fast.heap.record_of(address) == run.world.memory.objects[object]
+    for slot in 0..Int(record.slots) {
+      at = heap.slot_at(address, slot)
+      if slot < record.link_slots {
+        link = run.world.memory.links.get((object, slot)) else none
+        pairing.expect_same(link, fast.heap.load_link(at))
+      } else {
+        expect fast.heap.load_number(at) == (run.world.numbers.get((object, slot)) else 0)
+      }
+    }
+
+    is_old = object < run.world.memory.old_count or run.ending is not none
+    expect is_old == (address <= fast.heap.old_words())
+    if is_old { old_words += 1 + record.slots } else { young_words += 1 + record.slots }
+    done += 1
   }
 
-  if not world.memory.is_all_on_record() { ending = "missed" }
+  expect Set.of(pairing.addresses.values()).size == pairing.objects.size
+  expect young_words == fast.heap.young_words()
 
+  // A `new` that has just collected may have overwritten the only link to an old object.
+  expect old_words == fast.heap.old_words()
+    or (young_words > 0 and old_words < fast.heap.old_words())
+}
+
+// Expects the link that the machine reports to be one that the reference missed.
+fn expect_missed(parsed: Program, memory: Memory, missed: MissedLink) {
+  expect memory.links.any(
+    (slot, link) => slot.0 < memory.old_count
+      and not memory.on_record.has(slot.0)
+      and link is some(target)
+      and target >= memory.old_count
+      and (memory.objects[slot.0], slot.1) == (missed.holder, Int(missed.slot))
+      and memory.objects[target] == missed.target
+  )
+
+  code = parsed.functions.flat_map(function => function.code)
+  expect code.any(
+    instruction => instruction.line == missed.stored_at
+      and instruction.op is :store_link(place, _, false)
+      and place.record == missed.holder
+  )
+}
+
+// Runs main on both, expects them to agree after each collection, and returns how they ended.
+fn run_both(parsed: Program, pattern: Pattern) -> Text {
+  start = parsed.find_function("main") else panic("a sample has a main")
+  var run = Run.start(parsed, start, no_arguments, World { pattern, fuel: 200 }), tally = Tally {}
+  var fast = Machine.new(parsed, start, Settings { schedule: :by_pattern(pattern), fuel: 200 })
   var printed = List<Int>()
-  settings = Settings { schedule: :by_pattern(pattern), fuel: 200 }
-  outcome = machine.run(parsed, start, settings, number => printed.push(number))
-  expect summary_of(outcome.ending) == ending
-  expect printed == world.printed and outcome.barriers == world.barriers
-  ending
+  loop {
+    line = run.advance_to_collection(parsed, edit tally)
+    fast.advance(parsed, number => printed.push(number))
+    expect printed == run.world.printed
+    if fast.ending is not none { expect fast.outcome().barriers == run.world.barriers }
+
+    if not run.world.memory.is_all_on_record() {
+      some(:missed(link, found_at)) = fast.ending else panic("the machine overlooked a miss")
+      expect run.ending is not none and found_at == line
+      expect_missed(parsed, run.world.memory, link)
+      return "missed"
+    }
+
+    expect_same_heap(parsed, run, fast)
+    expect (fast.ending is none) == (run.ending is none)
+    ending = run.ending else continue
+    outcome = fast.outcome()
+    expect tally == Tally {
+      link_stores: outcome.link_stores,
+      objects_recorded: outcome.objects_recorded,
+      links_checked: outcome.links_checked,
+    }
+
+    if ending is :faulted(fault) {
+      expect outcome.ending == :faulted(fault, line)
+      return fault.name
+    }
+
+    expect ending is :finished(_) and outcome.ending == :finished
+    return "finished"
+  }
 }
 
 test "the machine agrees with the reference, and misses the same links" (
