@@ -23,7 +23,7 @@ pub data MissedLink { holder: RecordId, slot: u32, target: RecordId, stored_at: 
 // The objects no longer fit in the addresses that there are.
 pub data HeapFull {}
 
-type Shape { link_slots: u32, slots: u32 }
+type Shape { link_slots: u32, slots: u32 } where link_slots <= slots
 
 pub type Heap {
   shapes: List<Shape>,
@@ -67,11 +67,19 @@ pub fn Heap.load_number(self, at: Int) -> Int { Int.wrap(@words[at]) }
 pub fn Heap.store_number(edit self, at: Int, number: Int) { @words[at] = u64.wrap(number) }
 
 pub fn Heap.store_link(edit self, at: Int, target: Address, line: Line) {
+  claim @load_link(at) == target and @line_at(at) == line
+  claim @words == (old @words).with_item_at(at, @words[at])
+
   @words[at] = (u64(line) << 32) | u64(target)
 }
 
 // Puts an old object on record until the next collection. It ignores null and young objects.
 pub fn Heap.barrier(edit self, object: Address) {
+  // It puts that object on record, and no other.
+  claim every at in 0..@words.size {
+    @is_on_record(at) == ((old self).is_on_record(at) or (at == object and 0 < at < @young_start))
+  }
+
   if object != null and object < @young_start and (@words[object] & on_record) == 0 {
     @words[object] |= on_record
     @objects_recorded += 1
@@ -80,16 +88,40 @@ pub fn Heap.barrier(edit self, object: Address) {
 
 // Runs a test collection, and updates the roots to where their objects have moved.
 pub fn Heap.collect(edit self, edit roots: [Address]) {
+  // It fails just if some link from old to young isn't on record, and then it names such a link.
+  claim fails == not (old self).is_all_on_record()
+  claim if fails MissedLink(link) { (old self).has_missed(link) }
+
+  // Otherwise all that's left is old and off the record, so no earlier barrier can hide a miss.
+  claim if succeeds {
+    @young_words() == 0 and every at in 1..@young_start {
+      if @is_object(at) { not @is_on_record(at) }
+    }
+  }
+
   @collections += 1
   @check_record()
   @trace_from(edit roots)
+  proof fresh_is_off_record(@shapes, @words, 1, @words.size)
 }
 
 // This looks at dead objects too, since a collection of only the young can't tell that they're
 // dead.
 fn Heap.check_record(edit self) {
+  claim fails == not (old self).is_all_on_record()
+  claim if fails MissedLink(link) { (old self).has_missed(link) }
+
   var object = 1
   while object < @young_start {
+    invariant object >= 1
+    invariant every at in object..@young_start {
+      (old self).is_object(at) == leads_to(@shapes, @words, object, at)
+    }
+
+    invariant every at in 1..min(object, @young_start) {
+      if (old self).is_object(at) { (old self).has_links_on_record(at) }
+    }
+
     header = @words[object]
     shape = @shapes[low_half(header)]
     for slot in 0..Int(shape.link_slots) {
@@ -114,20 +146,45 @@ fn Heap.check_record(edit self) {
 // Copies what's live, breadth first. The result depends only on the shape of what's live, and not
 // on where it was, so two runs' heaps can be compared word for word.
 fn Heap.trace_from(edit self, edit roots: [Address]) {
+  claim @young_start == @words.size and is_fresh(@shapes, @words, 1, @words.size)
+
   @spare.clear()
   @spare.push(0)
-  for edit root in roots { root = @evacuate(root) }
+  for edit root in roots {
+    invariant is_fresh(@shapes, @spare, 1, @spare.size)
+
+    spec before = @spare
+    root = @evacuate(root)
+    proof stays_fresh(@shapes, before, @spare, 1, before.size)
+    proof joins_fresh(@shapes, @spare, 1, before.size, @spare.size)
+  }
 
   var object = 1
   while object < @spare.size {
+    invariant is_fresh(@shapes, @spare, 1, object)
+      and is_fresh(@shapes, @spare, object, @spare.size)
+
     shape = @shapes[low_half(@spare[object])]
+    next = object + 1 + Int(shape.slots)
+    spec header = @spare[object]
     for at in object + 1..object + 1 + Int(shape.link_slots) {
+      invariant is_fresh(@shapes, @spare, 1, object)
+        and is_fresh(@shapes, @spare, next, @spare.size)
+      invariant @spare.get(object) == header
+
+      spec before = @spare
       link = @spare[at]
       target = @evacuate(low_half(link))
+      spec grown = @spare
       @spare[at] = (link & high_half) | u64(target)
+      proof stays_fresh(@shapes, before, @spare, 1, object)
+      proof stays_fresh(@shapes, before, @spare, next, before.size)
+      proof stays_fresh(@shapes, grown, @spare, before.size, grown.size)
+      proof joins_fresh(@shapes, @spare, next, before.size, @spare.size)
     }
 
-    object += 1 + Int(shape.slots)
+    proof joins_fresh(@shapes, @spare, 1, object, next)
+    object = next
   }
 
   swap(edit @words, edit @spare)
@@ -136,6 +193,9 @@ fn Heap.trace_from(edit self, edit roots: [Address]) {
 
 // Returns an object's new address, and copies it there if this is the first link to it.
 inline fn Heap.evacuate(edit self, object: Address) -> Address {
+  claim (old @spare).is_prefix_of(@spare)
+    and is_fresh(@shapes, @spare, old @spare.size, @spare.size)
+
   if object == null { return null }
   header = @words[object]
   if (header & moved) != 0 { return low_half(header) }
@@ -146,4 +206,80 @@ inline fn Heap.evacuate(edit self, object: Address) -> Address {
   @spare.extend(@words[slot_at(object, 0)..slot_at(object, @shapes[record].slots)])
   @words[object] = moved | u64(address)
   address
+}
+
+// The objects lie end to end from word 1, each with as many slots as its header's record has.
+spec fn Heap.is_object(self, at: Int) -> Bool { leads_to(@shapes, @words, 1, at) }
+
+spec fn leads_to(shapes: [Shape], words: [u64], from: Int, at: Int) -> Bool {
+  decreases at - from
+
+  if from >= at { return from == at }
+  leads_to(shapes, words, from + 1 + shape_at(shapes, words, from).slots, at)
+}
+
+spec fn word_at(words: [u64], at: Int) -> u64 { words.get(at) else 0 }
+
+spec fn shape_at(shapes: [Shape], words: [u64], object: Int) -> Shape {
+  shapes.get(low_half(word_at(words, object))) else Shape { link_slots: 0, slots: 0 }
+}
+
+spec fn Heap.is_on_record(self, object: Int) -> Bool { (word_at(@words, object) & on_record) != 0 }
+spec fn Heap.line_at(self, at: Int) -> Int { word_at(@words, at) >> 32 }
+
+// Whether this slot of an old object is a link to a young one that isn't on record.
+spec fn Heap.is_missed(self, object: Int, slot: Int) -> Bool {
+  0 <= slot < shape_at(@shapes, @words, object).link_slots
+    and low_half(word_at(@words, object + 1 + slot)) >= @young_start
+    and not @is_on_record(object)
+}
+
+spec fn Heap.has_links_on_record(self, object: Int) -> Bool {
+  every slot in 0..shape_at(@shapes, @words, object).link_slots { not @is_missed(object, slot) }
+}
+
+// Whether every link from an old object to a young one is on record.
+spec fn Heap.is_all_on_record(self) -> Bool {
+  every at in 1..@young_start {
+    if @is_object(at) { @has_links_on_record(at) }
+  }
+}
+
+spec fn Heap.has_missed(self, link: MissedLink) -> Bool {
+  any object in 1..@young_start {
+    at = object + 1 + link.slot
+    @is_object(object)
+      and @is_missed(object, link.slot)
+      and link.holder == low_half(word_at(@words, object))
+      and link.target == low_half(word_at(@words, low_half(word_at(@words, at))))
+      and link.stored_at == @line_at(at)
+  }
+}
+
+// Whether the words from one position to another are whole objects, with no flags set.
+spec fn is_fresh(shapes: [Shape], words: [u64], from: Int, to: Int) -> Bool {
+  claim if result { 0 <= from <= to <= words.size }
+  decreases to - from
+
+  if not 0 <= from < to { return from == to and 0 <= to <= words.size }
+  word_at(words, from) <= u32.max_value()
+    and is_fresh(shapes, words, from + 1 + shape_at(shapes, words, from).slots, to)
+}
+
+proof fn stays_fresh(shapes: [Shape], before: [u64], after: [u64], from: Int, to: Int) {
+  require is_fresh(shapes, before, from, to) and to <= after.size
+  require every at in from..to { word_at(before, at) == word_at(after, at) }
+  claim is_fresh(shapes, after, from, to)
+}
+
+proof fn joins_fresh(shapes: [Shape], words: [u64], from: Int, middle: Int, to: Int) {
+  require is_fresh(shapes, words, from, middle) and is_fresh(shapes, words, middle, to)
+  claim is_fresh(shapes, words, from, to)
+}
+
+proof fn fresh_is_off_record(shapes: [Shape], words: [u64], from: Int, to: Int) {
+  require is_fresh(shapes, words, from, to)
+  claim every at in from..to {
+    if leads_to(shapes, words, from, at) { word_at(words, at) <= u32.max_value() }
+  }
 }

@@ -99,6 +99,16 @@ pub fn Machine.new(program: Program, start: FunctionId, settings: Settings) -> M
 pub fn Machine.advance(edit self, program: Program, print: fn(Int)) {
   require @ending is none
 
+  // A collection that finds a miss ends the run, which reports that link, and nothing else does.
+  claim every Heap.collect(_, _) failed link {
+    @ending is some(:missed(found, _)) and found == link
+  }
+
+  claim if @ending is some(:missed(..)) { Heap.collect failed _ }
+
+  // No link is stored after the last collection, so none goes unchecked.
+  claim after Heap.store_link(_, _, _, _) returned _ { Heap.collect called }
+
   @execute(program, print) catch e {
     @ending = match e {
       Fault(fault) => :faulted(fault, @line)
