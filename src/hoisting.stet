@@ -5,6 +5,7 @@
 // the loop begins with its exit test, a copy of that test goes above the barrier, so that a loop of
 // no turns pays nothing.
 import ./collecting { Collecting }
+import ./matching { Pin }
 import ./program { Function, FunctionId, Instruction, Program, Register }
 import ./verdicts { Verdict }
 
@@ -137,4 +138,46 @@ pub fn insert(edit program: Program, hoists: [Hoist]) {
     code.extend(function.code[done..])
     function.set_code(code)
   }
+}
+
+// Says how each function lines up with the original, once the hoists have been inserted.
+pub fn pins(original: Program, hoists: [Hoist]) -> List<List<Pin>> {
+  var by_function = List.filled(original.functions.size, List<Pin>()), done: Size = 0
+  for id, function in original.functions {
+    count = hoists[done..].partition_point(hoist => hoist.function == id)
+    by_function[id] = pins_in(function, hoists[done..done + count])
+    done += count
+  }
+
+  by_function
+}
+
+// A barrier above a loop puts the thinned run one ahead, up to the store that it was taken from.
+fn pins_in(function: Function, hoists: [Hoist]) -> List<Pin> {
+  var changes = List.filled(function.code.size, 0)
+  for hoist in hoists {
+    // Only a later turn can leave by a test that's been copied, and it isn't ahead by then.
+    changes[hoist.top + 1 + Int(hoist.copies_test)] += hoist.stores.size
+    for store in hoist.stores { changes[store.at + 1] -= 1 }
+  }
+
+  var found = List<Pin>(), lead = 0, done: Size = 0
+  for at, change in changes {
+    lead += change
+    var pin = Pin { at, lead: u32(lead) }
+    if hoists.get(done) is some(hoist) and hoist.top == at {
+      if hoist.copies_test { found.push(pin) }
+      pin.is_tested = hoist.copies_test
+      for _ in hoist.stores {
+        found.push(pin)
+        pin.lead += 1
+      }
+
+      done += 1
+    }
+
+    found.push(pin)
+  }
+
+  found
 }

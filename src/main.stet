@@ -79,14 +79,7 @@ fn status_of(ending: Ending) -> Status {
 
 fn thin(source: Str) -> Status {
   original = parser.parse(source)
-  listing = thinning.thin(original).listing(original, source)
-
-  // It's the text that gets used, so that's read back and checked too.
-  _ = verdicts.verify(parser.parse(listing)) catch _ {
-    panic("the listing isn't the thinned program")
-  }
-
-  io.write_stdout(listing)
+  io.write_stdout(thinning.thin(original).listing(original, source))
   :ok
 }
 

@@ -64,6 +64,9 @@ pub type Op =
   | store_number(Place, Number)
   | print(Number)
 
+// Whether it's one of the two instructions that only a thinned program has.
+pub fn Op.is_thinned(self) -> Bool { self is :barrier(_) | :store_link(_, _, false) }
+
 pub type Number = register(Register) | literal(Int)
 pub type Value = link(Register) | number(Number)
 pub type Destination = link(Register) | number(Register)

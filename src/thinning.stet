@@ -3,6 +3,8 @@ import ./checker { Certified }
 import ./collecting { Collecting }
 import ./flow { Flow }
 import ./hoisting { Hoist }
+import ./matching { Pin, is_matched }
+import ./parser
 import ./program { Line, Program }
 import ./verdicts { Verdict, judge }
 
@@ -12,6 +14,7 @@ pub data Thinning {
   verdicts: List<Verdict>,
   // Their positions are in the original.
   hoists: List<Hoist>,
+  pins: List<List<Pin>>,
 }
 
 // The program has a bare store or a barrier instruction at this line. Dropping one of its barriers
@@ -19,6 +22,8 @@ pub data Thinning {
 pub data AlreadyThinned { line: Line }
 
 pub fn thin(original: Program) -> Thinning {
+  claim if succeeds { is_matched(original, result.thinned.program, result.pins) }
+
   require_every_barrier(original)
 
   // A store of null loses its barrier first, so that no other store comes to rely on that barrier.
@@ -34,15 +39,15 @@ pub fn thin(original: Program) -> Thinning {
   decided = judge(program, flow)
   summaries = flow.summaries(program)
   thinned = Certified.of(program, summaries) else panic("the checker disagrees with the analysis")
-  Thinning { thinned, verdicts: decided, hoists }
+  pins = hoisting.pins(original, hoists)
+  if not is_matched(original, thinned.program, pins) { panic("thinning has changed the program") }
+  Thinning { thinned, verdicts: decided, hoists, pins }
 }
 
 fn require_every_barrier(program: Program) {
   for function in program.functions {
     for instruction in function.code {
-      if instruction.op is :barrier(_) | :store_link(_, _, false) {
-        fail AlreadyThinned { line: instruction.line }
-      }
+      if instruction.op.is_thinned() { fail AlreadyThinned { line: instruction.line } }
     }
   }
 }
@@ -55,8 +60,26 @@ fn drop_barriers(edit program: Program, should_drop: fn(Verdict) -> Bool) {
   }
 }
 
-// Returns the thinned program's text. It's an edit of the original's, so comments and layout stay.
-pub fn Thinning.listing(self, original: Program, source: Str) -> Text {
+// Returns the thinned program's text. It's the text that gets used, so that's read back and checked
+// too.
+pub fn Thinning.listing(take self, original: Program, source: Str) -> Text {
+  claim is_thinned_text(result, original, old @pins)
+
+  // The thinned program is freed before its text is read back.
+  pins = copy @pins
+  text = @edit_source(original, source)
+  if not is_thinned_text(text, original, pins) { panic("the listing isn't the thinned program") }
+  text
+}
+
+// Whether the text is a safe program, and is the original but for its barriers.
+fn is_thinned_text(text: Str, original: Program, pins: [List<Pin>]) -> Bool {
+  listed = verdicts.verify(parser.parse(text)) catch _ { return false }
+  is_matched(original, listed.program, pins)
+}
+
+// The listing is an edit of the original's text, so comments and layout stay.
+fn Thinning.edit_source(take self, original: Program, source: Str) -> Text {
   var lines = source.lines().map(line => Text(line))
   for verdict in @verdicts {
     if verdict.has_barrier { continue }

@@ -1,3 +1,4 @@
+import random
 import ./comparison
 import ./machine { Pattern, Settings }
 import ./parser
@@ -92,6 +93,47 @@ test "any byte that can indent a line is passed over" {
     expect ops_of(parser.parse(thinning.listing(original, source)))
       == ops_of(thinning.thinned.program)
   }
+}
+
+test "a listing is the source, but for its barriers, however that's laid out" (seed: Int) {
+  var rng = random.new(seed), source = ""
+  for line in samples.program_text(seed).lines() {
+    before = rng.choice(["", "", "  ", "\t", "\n", "# store\n"]) else ""
+    after = rng.choice(["\n", "\n", "\r\n", " \n", "#é\n", " # goto L0\r\n"]) else ""
+    source.add("{before}{line}{after}")
+  }
+
+  original = parser.parse(source)
+  thinning = thin(original)
+  lines = source.lines()
+  var done = 0, added = 0
+  for line in thinning.listing(original, source).lines() {
+    if lines.get(done) == line.replace("store.bare", "store") { done += 1 } else { added += 1 }
+  }
+
+  expect done == lines.size
+  expect added == thinning.hoists.sum(hoist => hoist.stores.size + Int(hoist.copies_test))
+}
+
+test "a listing that has lost or gained a line is refused" {
+  source = samples.program_text(each(0..4))
+  original = parser.parse(source)
+  thinning = thin(original)
+  listing = thinning.listing(original, source)
+  lines = listing.lines().filter(line => not line.is_blank())
+  for at, line in lines {
+    // A function's `end` does the work of a last `return` that has no value.
+    is_needless = line.trim() == "return" and lines[at + 1] == "end"
+    lost = (lines[..at] + lines[at + 1..]).join("\n")
+    expect is_thinned_text(lost, original, thinning.pins) == is_needless
+    expect not is_thinned_text((lines[..=at] + lines[at..]).join("\n"), original, thinning.pins)
+  }
+}
+
+test "and so is one that has lost a barrier that it needs" {
+  original = parser.parse("{declared}store @p Node.next @q\nend")
+  listing = "{declared}store.bare @p Node.next @q\nend"
+  expect not is_thinned_text(listing, original, thin(original).pins)
 }
 
 test "a program that's been thinned isn't thinned again" {

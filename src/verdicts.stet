@@ -44,11 +44,11 @@ pub fn judge(program: Program, flow: Flow) -> List<Verdict> {
 // These bare stores need their barriers.
 pub data Unsafe { verdicts: List<Verdict> }
 
-pub fn verify(program: Program) -> Certified {
+pub fn verify(take program: Program) -> Certified {
   flow = Flow.of(program)
   unsafe =
     judge(program, flow).filter(verdict => verdict.needs_barrier() and not verdict.has_barrier)
   if not unsafe.is_empty() { fail Unsafe { verdicts: unsafe } }
-  Certified.of(program, flow.summaries(program))
-    else panic("the checker disagrees with the analysis")
+  summaries = flow.summaries(program)
+  Certified.of(program, summaries) else panic("the checker disagrees with the analysis")
 }
