@@ -11,14 +11,14 @@ import ./program { Call, Function, FunctionId, Number, Op, Place, Program, Recor
 pub type Link = Size?
 
 // An object's number, and one of its slots.
-type Slot = (Size, Int)
+pub type Slot = (Size, Int)
 
 pub type Memory {
-  objects: List<RecordId> = [],
+  pub readonly objects: List<RecordId> = [],
   // The objects below this number are old.
-  old_count: Size = 0,
+  pub readonly old_count: Size = 0,
   on_record: Set<Size> = Set(),
-  links: Map<Slot, Link> = Map(),
+  pub readonly links: Map<Slot, Link> = Map(),
 }
   claim @old_count <= @objects.size
   claim every _, link in @links {
@@ -89,7 +89,7 @@ fn Registers.number(self, number: Number) -> Int {
   }
 }
 
-fn Registers.passes(self, test: Test) -> Bool {
+pub fn Registers.passes(self, test: Test) -> Bool {
   match test {
     :numbers(comparison, a, b) => compare(comparison, @number(a), @number(b))
     :links(a, b, are_same) => (@links[a] == @links[b]) == are_same
