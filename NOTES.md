@@ -29,6 +29,8 @@ only safe on a runtime that agrees with them.
 - Every branch is taken to go both ways, whatever it tests.
 - A barrier covers its own register and later copies of it, but not a copy that was made before.
 - Where paths meet, an explanation gives the cause on one of the paths where the least is known.
+- A function's callers all share what's known of its result. So where it returns an argument, the
+  cause may be another caller's, and the explanation says so.
 - A loop only gets a barrier above it if it's entered by running into its label. If it begins with
   its exit test, a copy of that test goes above the barrier. A run that stops between that barrier
   and the loop's first store has paid for it and saved nothing.

@@ -63,9 +63,9 @@ fn Explainer.reason(self, verdict: Verdict) -> Text {
   if verdict.stores_null() { return "it only ever stores null" }
 
   object = @program.functions[verdict.function].link_names[verdict.object]
-  Belief { reason, line } = store.object
-  match reason {
-    :null => "{object} is always null, so the store can only fault"
+  Belief { reason, line, route } = store.object
+  cause = match reason {
+    :null => return "{object} is always null, so the store can only fault"
     :allocated => "{object} is still young, from line {line}"
     :recorded if @op_at(line) is :label(_) =>
       "{object} is covered by the barrier above the loop at line {line}"
@@ -74,6 +74,12 @@ fn Explainer.reason(self, verdict: Verdict) -> Text {
     :from_outside => "{object} may be old, as outside code can pass it to {@function_at(line).name}"
     :aged => "{object} was young, but {@collection_at(line)}"
     :forgotten => "{object} was on record, but {@collection_at(line)}"
+  }
+
+  if route == :pooled {
+    "{cause} (perhaps for another caller of a function that returned it)"
+  } else {
+    cause
   }
 }
 

@@ -56,6 +56,17 @@ test "the barrier that's named is the latest one, and not one that a loop has ma
   expect reason_after(lines) == "@a is covered by the barrier at line 21"
 }
 
+test "a reason says when it may be about another caller's object" {
+  same = "end; func same @x -> link; return @x; end; entry g @p; @a = new Node"
+  hedge = " (perhaps for another caller of a function that returned it)"
+  loaded = "@b = load @a Node.next; @b = call same @b"
+  expect reason_after("{loaded}; {same}; @a = call same @a")
+    == "@a may be old, as it was loaded at line 14{hedge}"
+  expect reason_after("{same.replace("func", "entry")}; @a = call same @a")
+    == "@a may be old, as outside code can pass it to same{hedge}"
+  expect reason_after("{same}; @a = call same @a") == "@a is still young, from line 19"
+}
+
 test "every store has a row, and they're added up" {
   store = "store @p Node.next"
   original =

@@ -19,8 +19,15 @@ pub table Reason | fact: Fact {
   forgotten      | :unknown  // What might have collected while it was on record.
 }
 
+// How the link came into the function, on the path that gives the reason.
+pub type Route =
+  | own
+  | passed  // It may have been an argument.
+  // A function handed its argument back, and the reason may be from another of its callers.
+  | pooled
+
 // The fact holds on every path. The reason is from one of the paths on which the least is known.
-pub data Belief { reason: Reason, line: Line }
+pub data Belief { reason: Reason, line: Line, route: Route = :own }
 
 const null_belief = Belief { reason: :null, line: 0 }
 
@@ -43,6 +50,7 @@ type Block { function: FunctionId, start: Size, beliefs: List<Belief>? = none }
 type FunctionFlow {
   // The block of label n is `first_block + 1 + n`.
   first_block: Size,
+  is_entry: Bool,
   result: Belief = null_belief,
   calling_blocks: List<Size> = [],
   // By position in the code.
@@ -102,6 +110,7 @@ fn Block.facts(self) -> List<Fact>? { (try @beliefs).map(belief => belief.reason
 fn Flow.add_function(edit self, id: FunctionId, function: Function) {
   @functions.push(FunctionFlow {
     first_block: @blocks.size,
+    is_entry: function.linkage == :entry,
     stores: List.filled(function.code.size, none),
   })
 
@@ -124,7 +133,11 @@ fn Flow.block_of(self, id: FunctionId, label: u32) -> Size {
 // Notes that a function is called, with these beliefs about its link arguments.
 fn Flow.enter(edit self, id: FunctionId, function: Function, argument: fn(Int) -> Belief) {
   var beliefs = List.filled(function.link_names.size, null_belief)
-  for i in 0..function.parameters.count(kind => kind == :link) { beliefs[1 + i] = argument(i) }
+  for i in 0..function.parameters.count(kind => kind == :link) {
+    beliefs[1 + i] = argument(i)
+    if beliefs[1 + i].route == :own { beliefs[1 + i].route = :passed }
+  }
+
   @arrive(@functions[id].first_block, beliefs)
 }
 
@@ -176,20 +189,23 @@ fn Flow.walk(edit self, program: Program, block: Size) {
   }
 }
 
-fn Flow.give_result(edit self, id: FunctionId, result: Belief) {
+fn Flow.give_result(edit self, id: FunctionId, returned: Belief) {
+  var result = returned
+  has_several_callers = @functions[id].is_entry or @functions[id].calling_blocks.size > 1
+  if result.route == :passed and has_several_callers { result.route = :pooled }
   if @functions[id].result.weaken(result) {
     for block in @functions[id].calling_blocks { @stale.add(block) }
   }
 }
 
 fn Belief.record(edit self, line: Line) {
-  if not @implies(:young) { self = Belief { reason: :recorded, line } }
+  if not @implies(:young) { self = Belief { ..self, reason: :recorded, line } }
 }
 
 // A collection makes young objects old, and clears the record.
 fn age(edit beliefs: [Belief], line: Line) {
   for edit belief in beliefs {
-    if belief.reason == :allocated { belief = Belief { reason: :aged, line } }
-    if belief.reason == :recorded { belief = Belief { reason: :forgotten, line } }
+    if belief.reason == :allocated { belief = Belief { ..belief, reason: :aged, line } }
+    if belief.reason == :recorded { belief = Belief { ..belief, reason: :forgotten, line } }
   }
 }
