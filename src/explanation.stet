@@ -35,9 +35,8 @@ pub fn thinning_text(original: Program, thinning: Thinning) -> Text {
   for hoist in thinning.hoists {
     function = original.functions[hoist.function]
     for store in hoist.stores {
-      line = function.code[hoist.top].line
       reason = "once for the whole loop: {explainer.reason(store)}"
-      rows.push(Row { line, function: function.name, fate: :added, reason })
+      rows.push(Row { line: hoist.line, function: function.name, fate: :added, reason })
     }
   }
 

@@ -91,6 +91,14 @@ test "a barrier above a loop has a row too" {
     """
 }
 
+test "its reason isn't from a path that the barrier above another loop covers" {
+  body = "poll; x:; call g @a; store @a Node.next @p; if @p == null goto x; call g @p; end"
+  inner = "func g @b; y:; store @b Node.next @b; goto y; end"
+  original = parser.parse(declared + "{body}; {inner}".replace("; ", "\n"))
+  expect thinning_text(original, thinning.thin(original))
+    .contains("once for the whole loop: @b may be old, as outside code can pass it to f")
+}
+
 test "each barrier that remains has a row" (seed: Int) {
   source = samples.program_text(seed)
   original = parser.parse(source)

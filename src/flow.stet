@@ -6,7 +6,7 @@
 import bitset { BitSet }
 import ./collecting { Collecting }
 import ./facts { Fact, Summary }
-import ./program { Call, Function, FunctionId, Instruction, Line, Program }
+import ./program { Call, Function, FunctionId, Instruction, Line, Program, Register }
 
 // Why a fact holds, or why nothing is known. The comments say what's at the Belief's line.
 pub table Reason | fact: Fact {
@@ -61,6 +61,8 @@ pub type Flow {
   pub readonly collecting: Collecting,
   functions: List<FunctionFlow> = [],
   blocks: List<Block> = [],
+  // What's known of each `barrier` instruction's object, by its line and register.
+  barriers: Map<(Line, Register), Belief> = Map(),
   // The blocks that have to be walked again.
   stale: BitSet = BitSet.new(),
 }
@@ -89,6 +91,10 @@ pub fn Flow.of(program: Program) -> Flow {
 
 // Returns none if no path reaches the store.
 pub fn Flow.store_at(self, id: Int, at: Int) -> Store? { @functions[id].stores[at] }
+
+pub fn Flow.before_barrier(self, line: Line, object: Register) -> Belief? {
+  @barriers.get((line, object))
+}
 
 pub fn Flow.summaries(self, program: Program) -> List<Summary> {
   List.filled_by(@functions.size, id => {
@@ -183,7 +189,10 @@ fn Flow.walk(edit self, program: Program, block: Size) {
         @functions[id].stores[at] = Store { object: beliefs[place.object], value: beliefs[value] }
         if has_barrier { beliefs[place.object].record(line) }
       }
-      :barrier(object) => beliefs[object].record(line)
+      :barrier(object) => {
+        @barriers[(line, object)] = beliefs[object]
+        beliefs[object].record(line)
+      }
       :poll | :compute(..) | :load_number(..) | :store_number(..) | :print(_) => {}
     }
   }

@@ -5,14 +5,16 @@
 // the loop begins with its exit test, a copy of that test goes above the barrier, so that a loop of
 // no turns pays nothing.
 import ./collecting { Collecting }
+import ./flow { Flow }
 import ./matching { Pin }
-import ./program { Function, FunctionId, Instruction, Program, Register }
+import ./program { Function, FunctionId, Instruction, Line, Program, Register }
 import ./verdicts { Verdict }
 
 pub data Hoist {
   function: FunctionId,
-  // The position of the loop's label.
+  // The position and the line of the loop's label.
   top: Size,
+  line: Line,
   copies_test: Bool,
   // For each object that gets a barrier above the loop, the store that would have run one first.
   stores: List<Verdict>,
@@ -63,7 +65,7 @@ fn find_in(
     }
 
     if not stores.is_empty() {
-      hoists.push(Hoist { function: id, top, copies_test, stores })
+      hoists.push(Hoist { function: id, top, line: function.code[top].line, copies_test, stores })
     }
   }
 
@@ -131,13 +133,30 @@ pub fn insert(edit program: Program, hoists: [Hoist]) {
       done = hoist.top
       if hoist.copies_test { code.push(function.code[hoist.top + 1]) }
       for store in hoist.stores {
-        code.push(Instruction { line: function.code[hoist.top].line, op: :barrier(store.object) })
+        code.push(Instruction { line: hoist.line, op: :barrier(store.object) })
       }
     }
 
     code.extend(function.code[done..])
     function.set_code(code)
   }
+}
+
+// Gives each hoisted store what's known above its loop, now that the hoists have been inserted, and
+// leaves out those that need no barrier there. Returns true if it left any out.
+pub fn review(edit hoists: List<Hoist>, flow: Flow) -> ignorable Bool {
+  count = hoists.sum(hoist => hoist.stores.size)
+  for edit hoist in hoists {
+    for edit store in hoist.stores {
+      edit known = store.known else panic("a hoisted store is reached")
+      known.object = flow.before_barrier(hoist.line, store.object) else panic("so is its barrier")
+    }
+
+    hoist.stores.retain(store => store.needs_barrier())
+  }
+
+  hoists.retain(hoist => not hoist.stores.is_empty())
+  hoists.sum(hoist => hoist.stores.size) < count
 }
 
 // Says how each function lines up with the original, once the hoists have been inserted.

@@ -26,16 +26,27 @@ pub fn thin(original: Program) -> Thinning {
 
   require_every_barrier(original)
 
-  // A store of null loses its barrier first, so that no other store comes to rely on that barrier.
-  var program = copy original
-  drop_barriers(edit program, verdict => verdict.stores_null())
-
-  hoists = hoisting.find(program, Collecting.of(program), judge(program, Flow.of(program)))
+  var program = without_null_barriers(original)
+  var hoists = hoisting.find(program, Collecting.of(program), judge(program, Flow.of(program)))
   hoisting.insert(edit program, hoists)
-  drop_barriers(edit program, verdict => verdict.known is not none and not verdict.needs_barrier())
+
+  // The barrier above one loop may cover the object of another, such as one in a function it calls.
+  var flow = Flow.of(program)
+  if hoisting.review(edit hoists, flow) {
+    program = without_null_barriers(original)
+    hoisting.insert(edit program, hoists)
+    flow = Flow.of(program)
+  }
+
+  drop_barriers(
+    edit program,
+    flow,
+    verdict => verdict.known is not none and not verdict.needs_barrier(),
+  )
 
   // The finished program is analyzed afresh, so that no reason names a barrier that has gone.
   flow = Flow.of(program)
+  hoisting.review(edit hoists, flow)
   decided = judge(program, flow)
   summaries = flow.summaries(program)
   thinned = Certified.of(program, summaries) else panic("the checker disagrees with the analysis")
@@ -52,8 +63,15 @@ fn require_every_barrier(program: Program) {
   }
 }
 
-fn drop_barriers(edit program: Program, should_drop: fn(Verdict) -> Bool) {
-  for verdict in judge(program, Flow.of(program)).filter(should_drop) {
+// A store of null loses its barrier first, so that no other store comes to rely on that barrier.
+fn without_null_barriers(original: Program) -> Program {
+  var program = copy original
+  drop_barriers(edit program, Flow.of(original), verdict => verdict.stores_null())
+  program
+}
+
+fn drop_barriers(edit program: Program, take flow: Flow, should_drop: fn(Verdict) -> Bool) {
+  for verdict in judge(program, flow).filter(should_drop) {
     edit op = program.functions[verdict.function].code[verdict.at].op
     :store_link(place, value, _) = op else panic("a verdict is about a link store")
     op = :store_link(place, value, has_barrier: false)
@@ -97,7 +115,7 @@ fn Thinning.edit_source(take self, original: Program, source: Str) -> Text {
       added.add("{indent}barrier {function.link_names[store.object]}\n")
     }
 
-    lines[function.code[hoist.top].line - 1].insert(0, added)
+    lines[hoist.line - 1].insert(0, added)
   }
 
   var text = ""

@@ -59,6 +59,12 @@ test "the barrier goes above the outermost loop that allows it" {
     == "x:; poll; barrier @p; y:; bare; if n < 0 goto y; goto x"
 }
 
+test "a loop gets no barrier if the one above another loop covers its object" {
+  inner = "end; func g n @p @q; y:; if n < 0 goto z"
+  expect thinned("x:; call g n @p @q; S; goto x; {inner}; S; goto y; z:")
+    == "barrier @p; x:; call g n @p @q; bare; goto x; {inner}; bare; goto y; z:"
+}
+
 test "it stays in a loop that might collect, changes the object or has another way in" {
   body = each(
     "x:; S; call busy; goto x",
