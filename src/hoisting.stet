@@ -144,7 +144,7 @@ pub fn insert(edit program: Program, hoists: [Hoist]) {
 
 // Gives each hoisted store what's known above its loop, now that the hoists have been inserted, and
 // leaves out those that need no barrier there. Returns true if it left any out.
-pub fn review(edit hoists: List<Hoist>, flow: Flow) -> ignorable Bool {
+pub fn review(edit hoists: List<Hoist>, flow: Flow) -> Bool {
   count = hoists.sum(hoist => hoist.stores.size)
   for edit hoist in hoists {
     for edit store in hoist.stores {

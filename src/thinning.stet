@@ -46,7 +46,6 @@ pub fn thin(original: Program) -> Thinning {
 
   // The finished program is analyzed afresh, so that no reason names a barrier that has gone.
   flow = Flow.of(program)
-  hoisting.review(edit hoists, flow)
   decided = judge(program, flow)
   summaries = flow.summaries(program)
   thinned = Certified.of(program, summaries) else panic("the checker disagrees with the analysis")
