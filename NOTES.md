@@ -20,13 +20,16 @@ only safe on a runtime that agrees with them.
 4. The thinned program does what the original does: the same output, the same heap and the same
    ending.
 5. A run that finishes never pays for more barriers after thinning than before.
-6. Every barrier that remains comes with the reason why.
+6. Every barrier that remains comes with the reason why. A reason is true of the thinned program:
+   the line that it blames might collect, and a barrier that it names is still there.
 
 ## Other rules
 - `thin`, `explain` and `compare` refuse a program that already has a `store.bare` or a `barrier`.
 - A store that no path from main or an entry reaches keeps its barrier. `verify` accepts a bare one
   there, so mark every function that outside code calls as an `entry`.
-- Every branch is taken to go both ways, whatever it tests.
+- Every branch is taken to go both ways, whatever it tests, and every call is taken to return.
+- A function might collect if it has a `poll`, a `new` or a call that might, even one that no path
+  reaches. An explanation can blame that line.
 - A barrier covers its own register and later copies of it, but not a copy that was made before.
 - Where paths meet, an explanation gives the cause on one of the paths where the least is known.
 - A function's callers all share what's known of its result. So where it returns an argument, the
@@ -34,6 +37,7 @@ only safe on a runtime that agrees with them.
 - A loop only gets a barrier above it if it's entered by running into its label. If it begins with
   its exit test, a copy of that test goes above the barrier. A run that stops between that barrier
   and the loop's first store has paid for it and saved nothing.
+- A loop gets no barrier above it if the one above another loop already covers its object.
 - Registers and fields start as null or 0. A register that nothing in its function sets is refused.
 - A run faults on a null object, a field of another record, an index outside its table, an overflow,
   a divisor of 0, or a heap of more than 2^32 words. Division rounds toward 0.

@@ -75,18 +75,45 @@ with `@` holds a link, and any other holds a 64-bit number. examples/bank.ir is 
 NOTES.md lists what this assumes of your runtime. Read that before you use the output.
 
 ## How sure it is
-**Proved:** a program that passes the checker (src/checker.stet) never misses a link. On every path,
-and whenever the collector chooses to run, each collection finds every link from old to young on
-record. The proof is about the plain interpreter in src/reference.stet, where a collection makes
-every object old, and it believes each `nocollect`.
+**Checked on every call.** The analysis and the thinning aren't proved. Their result has to pass two
+checkers before anything is printed, or the command panics. `thin` also reads its own text back, and
+puts that through both. `verify` uses the first.
+- src/checker.stet checks that each bare store is safe.
+- src/matching.stet checks that the declarations and instructions are still the original's, but for
+  the barriers and the copied tests, and that each barrier above a loop is paid for on every path.
 
-**Checked on every call:** the analysis and the thinning aren't proved. Their result has to pass that
-checker before anything is printed, and `thin` also reads its own text back and checks that. In a
-run, each collection looks at every link of every old object, and then traces the whole heap.
+**Proved of a program that passes them.** Call main or an entry with any arguments, on a heap whose
+links from old to young are all on record. Then, whenever the collector chooses to run:
+- It never misses a link. Each collection finds every link from old to young on record, and they
+  still are when it ends (src/reference.stet).
+- It prints what the original does, leaves the same heap, and ends with the same result or the same
+  kind of fault (src/lockstep.stet). The heaps can differ in which objects are on record.
+- If it finishes, it has run no more barriers than the original.
 
-**Only tested,** by examples and on random programs: reading a program; that the fast simulator
-agrees with the plain interpreter; that a thinned program does what the original does, and runs no
-more barriers if it finishes; that needless barriers are found; and the explanations.
+Those proofs are about the plain interpreter in src/reference.stet, which the command doesn't run.
+There a collection makes every object old, nothing moves or dies, an extern at most gives the
+collector a chance, and each `nocollect` is believed. They cover a run with any amount of fuel,
+unless the interpreter panics. They start from the program as it was read, and not from its text.
+
+**Proved of the simulator** that `run` and `compare` use (src/heap.stet and src/machine.stet):
+- A collection fails for a missed link just if some link from an old object to a young one isn't on
+  record, and then it names such a link. The run ends there, with that link as its ending.
+- A barrier puts its object on record if that's old, and puts no other there. A collection that
+  passes leaves nothing young or on record.
+- In a run that ends, a collection follows the last link store.
+
+Those proofs find the objects by walking the heap from header to header. It's only tested that each
+link and register points at one of them, that each instruction does the right thing to the heap, and
+that a collection copies all that's live and keeps it as it was.
+
+**Only tested,** by examples and on random programs:
+- Reading a program, and that the thinned text keeps its comments and layout.
+- That needless barriers are found, and that the checkers accept what the thinning makes.
+- That neither interpreter panics, and that the simulator agrees with the plain one: on the output
+  and the heap after each collection, on the counts, and on how and where a run ends.
+- What `compare` reports, and the wording of each report.
+- That each link store and each barrier has a row in `explain`, and that its reason is true. A slow
+  model checks each row against every path of the thinned program.
 
 It thins 900,000 lines of small functions in two or three seconds. Within one function, its time and
 memory grow with the number of labels times the number of link registers.
