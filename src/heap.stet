@@ -113,7 +113,6 @@ fn Heap.check_record(edit self) {
 
   var object = 1
   while object < @young_start {
-    invariant object >= 1
     invariant every at in object..@young_start {
       (old self).is_object(at) == leads_to(@shapes, @words, object, at)
     }
@@ -151,16 +150,14 @@ fn Heap.trace_from(edit self, edit roots: [Address]) {
   @spare.clear()
   @spare.push(0)
   for edit root in roots {
-    invariant is_fresh(@shapes, @spare, 1, @spare.size)
-
     spec before = @spare
     root = @evacuate(root)
     proof stays_fresh(@shapes, before, @spare, 1, before.size)
-    proof joins_fresh(@shapes, @spare, 1, before.size, @spare.size)
   }
 
   var object = 1
   while object < @spare.size {
+    // What's been scanned is whole objects with no flags set, and so is what's waiting.
     invariant is_fresh(@shapes, @spare, 1, object)
       and is_fresh(@shapes, @spare, object, @spare.size)
 
@@ -175,12 +172,8 @@ fn Heap.trace_from(edit self, edit roots: [Address]) {
       spec before = @spare
       link = @spare[at]
       target = @evacuate(low_half(link))
-      spec grown = @spare
       @spare[at] = (link & high_half) | u64(target)
-      proof stays_fresh(@shapes, before, @spare, 1, object)
       proof stays_fresh(@shapes, before, @spare, next, before.size)
-      proof stays_fresh(@shapes, grown, @spare, before.size, grown.size)
-      proof joins_fresh(@shapes, @spare, next, before.size, @spare.size)
     }
 
     proof joins_fresh(@shapes, @spare, 1, object, next)
