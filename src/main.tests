@@ -78,6 +78,13 @@ test "verify says why a bare store isn't safe" with scenarios {
   })
 }
 
+test "verify doesn't take a file whose lines end with CR for one long comment" with scenarios {
+  with_tool(() => {
+    expect run_command("verify -", input: unsafe.replace("\n", "\r"))
+      == refusal("line 1: a line has to end with LF or CR LF, but this has another line break")
+  })
+}
+
 test "run prints the program's output, and counts its barriers" with scenarios {
   with_tool(() => {
     result = run_command("run - -4 --every 1", input: "func main n\n  print n\n  poll\nend")
