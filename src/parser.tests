@@ -1,3 +1,6 @@
+import random
+import ./samples
+
 const declared = """
   record Node @next @kids[2] count
   extern audit @a n
@@ -85,4 +88,38 @@ test "other mistakes are refused" {
   expect refusal("n = 9223372036854775808")
     == "7: \"9223372036854775808\" isn't a 64-bit whole number"
   expect parse("func f @a @a\nend") fails declarations.SyntaxError { line: 1, .. }
+}
+
+// Unicode's other line breaks, after which a reader may see a new line.
+const odd_breaks = ["\r", "\u{b}", "\u{c}", "\u{85}", "\u{2028}", "\u{2029}"]
+
+// Leaves out the lines, which a layout can change.
+fn meaning_of(source: Str) -> Program {
+  var parsed = parse(source)
+  for edit function in parsed.functions {
+    function.line = 0
+    for edit instruction in function.code { instruction.line = 0 }
+  }
+
+  parsed
+}
+
+test "however its lines end, a program is read whole or else refused" (seed: Int) {
+  var rng = random.new(seed)
+  plain = samples.program_text(seed)
+  expected = meaning_of(plain)
+  lines = plain.lines()
+  comments = lines.map(_ => Text(rng.choice(["", " # é → …", "#"]) else ""))
+  breaks = lines.map(_ => Text(rng.choice(["\n", "\r\n", "\n\r", "\n\u{c}"]) else ""))
+  var laid_out = List.filled_by(lines.size, i => lines[i] + comments[i] + breaks[i])
+  expect meaning_of(laid_out.join("")) == expected
+
+  for odd_break in odd_breaks {
+    at = rng.below(lines.size)
+    usual = replace(edit laid_out[at], lines[at] + comments[at] + odd_break)
+    source = laid_out.join("")
+    laid_out[at] = usual
+    is_misread = (meaning_of(source) != expected) catch _ { false }
+    expect not is_misread
+  }
 }
