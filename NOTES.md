@@ -49,5 +49,7 @@ only safe on a runtime that agrees with them.
   it can make both ends of a link old before the store.
 - Without `--fuel`, a program that loops forever runs forever, and endless recursion uses up memory.
 - `run` prints the program's numbers on standard output, and its counts on standard error.
+- Lines end with LF or CR LF. Another line break within a line, such as a lone CR or a NEL, is
+  refused, even in a comment.
 - The thinned text keeps the original's comments and layout, but its lines end with LF. `explain` and
   `compare` give the original's line numbers.

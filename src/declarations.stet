@@ -28,6 +28,10 @@ pub fn scan(source: Str) -> (Declarations, List<Body>) {
   var declarations = Declarations {}, bodies = List<Body>(), is_in_body = false
   for index, text in source.lines() {
     line = Line.of(index + 1) else refuse(Line.max_value(), "the file has too many lines")
+    if text.trim().chars.any(is_line_break) {
+      refuse(line, "a line has to end with LF or CR LF, but this has another line break")
+    }
+
     words = text.cut('#').0.words().list()
     if words.is_empty() { continue }
 
@@ -54,6 +58,11 @@ pub fn scan(source: Str) -> (Declarations, List<Body>) {
   }
 
   (declarations, bodies)
+}
+
+// A reader may see a new line after one of these, though it would still be in the comment before.
+fn is_line_break(char: Char) -> Bool {
+  char is '\r' | '\u{b}' | '\u{c}' | '\u{85}' | '\u{2028}' | '\u{2029}'
 }
 
 fn Declarations.add_record(edit self, line: Line, name: Str, words: [Str]) {
