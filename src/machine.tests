@@ -67,6 +67,12 @@ test "each schedule collects when it says" {
   expect 3 < run_main(polls, Settings { schedule: :by_seed(each(0..5)) }).0.collections < 20
 }
 
+test "a random schedule seldom collects in deep recursion, even with an empty heap" {
+  source = "func main n\nif n == 0 goto done\npoll\nn = n - 1\ncall main n\ndone:\nend"
+  outcome = run_main(source, Settings { arguments: [6000] }).0
+  expect outcome.ending == :finished and 10 < outcome.collections < 300
+}
+
 test "a fault ends the run at its line" {
   expect ending_of("store null Node.next null") == :faulted(:null_link, 4)
   expect ending_of("@a = new Leaf\nn = load @a Node.count") == :faulted(:wrong_record, 5)
