@@ -73,6 +73,38 @@ test "a random schedule seldom collects in deep recursion, even with an empty he
   expect outcome.ending == :finished and 10 < outcome.collections < 300
 }
 
+type Amount = Int where 0 <= it <= 40
+
+// Recurses with some registers in each call, over a list that's kept and nodes that aren't.
+fn growing_source(registers: Amount, kept: Amount, garbage: Amount) -> Text {
+  names = List.filled_by(registers, i => "@r{i} = @list\n").join("")
+  keep = "@node = new Node nocollect\nstore @node Node.next @list\n@list = @node\n".repeat(kept)
+  waste = "@node = new Node nocollect\n".repeat(garbage)
+  "func main n\ncall grow null n\nend\nfunc grow @list n\nif n == 0 goto done\n"
+    + "{names}{keep}{waste}poll\nn = n - 1\ncall grow @list n\ndone:\nend"
+}
+
+test "whatever grows, a random schedule's tracing stays in proportion to the run" (
+  seed: Int,
+  registers: Amount,
+  kept: Amount,
+  garbage: Amount,
+) {
+  chances = 2000
+  parsed = parser.parse(records + growing_source(registers, kept, garbage))
+  var machine = Machine.new(parsed, 0, Settings { arguments: [chances], schedule: :by_seed(seed) })
+  var traced = 0, largest = 0
+  while machine.ending is none {
+    machine.advance(parsed, _ => {})
+    live = machine.links.size + machine.heap.old_words()
+    traced += live
+    largest = max(largest, live)
+  }
+
+  // That's twice the average for each chance, and enough more that luck can't exceed it.
+  expect machine.ending == :finished and traced <= 64 * chances + 20 * largest
+}
+
 test "a fault ends the run at its line" {
   expect ending_of("store null Node.next null") == :faulted(:null_link, 4)
   expect ending_of("@a = new Leaf\nn = load @a Node.count") == :faulted(:wrong_record, 5)
