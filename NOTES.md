@@ -45,8 +45,9 @@ only safe on a runtime that agrees with them.
   to run its own barriers.
 - Every run ends with one more collection, even after a fault. A missed link counts even if the old
   object has died.
-- A random schedule collects less often as the heap grows. `--every 1` doesn't find every miss, since
-  it can make both ends of a link old before the store.
+- A random schedule collects less often as the heap grows, and as the calls in progress hold more
+  link registers. `--every 1` doesn't find every miss, since it can make both ends of a link old
+  before the store.
 - Without `--fuel`, a program that loops forever runs forever, and endless recursion uses up memory.
 - `run` prints the program's numbers on standard output, and its counts on standard error.
 - Lines end with LF or CR LF. Another line break within a line, such as a lone CR or a NEL, is

@@ -7,7 +7,7 @@ import ./program {
 
 // Says at which of its chances the collector runs. A chance is a poll, or a `new` that may collect.
 pub type Schedule =
-  // At random, and less often as the heap grows, so that tracing it doesn't take over the run.
+  // At random, and less often as the heap and the roots grow, so that tracing doesn't take over.
   | by_seed(Int)
   // At those chances whose flag is set. The flags repeat.
   | by_pattern(Pattern)
@@ -280,18 +280,20 @@ inline fn Machine.barrier(edit self, object: Address) {
 // On a small heap, a seeded schedule takes one chance in this many.
 const base_odds = 3
 
-// It makes those odds longer by one for each so many old words, so a chance costs on average the
-// tracing of about this many.
+// It makes those odds longer by one for each so many old words or roots, so a chance costs on
+// average the tracing of about this many.
 const words_per_chance = 32
 
-// It also collects once the young objects take this many words more than the old ones.
+// It also collects once the young objects take this many words more than it has to trace.
 const nursery_words = 1 << 20
 
 // Whether the collector runs at this chance.
 fn Machine.takes_chance(edit self) -> Bool {
   is_due = match @schedule {
-    :by_seed(_) => @rng.below(base_odds + @heap.old_words() / words_per_chance) == 0
-      or @heap.young_words() > @heap.old_words() + nursery_words
+    :by_seed(_) => {
+      odds = base_odds + @heap.old_words() / words_per_chance + @links.size / words_per_chance
+      @rng.below(odds) == 0 or @heap.young_words() > @heap.old_words() + @links.size + nursery_words
+    }
     :by_pattern(flags) => flags[@chances % flags.size]
     :every_nth(interval) => (@chances + 1) % interval == 0
   }

@@ -42,5 +42,9 @@ awk 'BEGIN {
 }' > deep.ir
 check deep.ir '1 combined, 0 kept, 1 added' 'saved 0 of 1 barrier'
 
+# Recursion that's a million calls deep, with a chance to collect in each.
+printf 'func main n\nif n == 0 goto done\npoll\nn = n - 1\ncall main n\ndone:\nend\n' > recursive.ir
+"$PROGRAM" compare recursive.ir 1000000 | grep -F 'Both runs finished.'
+
 # A million transfers, which leave two million objects live.
 "$PROGRAM" compare "$(dirname "$0")/../examples/bank.ir" 1000000 | grep -F 'Both runs finished.'
