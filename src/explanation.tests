@@ -43,6 +43,13 @@ test "a call that might collect is traced to where it would" {
     == "@a was young, but the call to wrapper at line 14 might collect, by the allocation at line 7"
 }
 
+test "a poll that can never run isn't blamed, and keeps no barrier" {
+  caller = "end; entry h @p; @a = new Node; call g"
+  expect reason_after("end; func g; goto x; poll; x:; poll; {caller}")
+    == "@a was young, but the call to g at line 23 might collect, by the poll at line 19"
+  expect reason_after("end; func g; return; poll; {caller}") == "@a is still young, from line 20"
+}
+
 test "a barrier that isn't needed has a reason too" {
   expect reason_after("") == "@a is still young, from line 13"
   expect reason_after("poll; barrier @a") == "@a is covered by the barrier at line 15"
