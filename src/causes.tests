@@ -49,6 +49,7 @@ pub fn Model.line(self, point: Point) -> Line {
 }
 
 // Returns each poll, and each allocation that may collect, that an instruction is or may call.
+// One that no path reaches can't collect.
 pub fn Model.collections_in(self, point: Point) -> List<Point> {
   var points: List<Point> = [point], called = Set<FunctionId>(), done = 0
   while points.get(done) is some(next) {
@@ -57,7 +58,8 @@ pub fn Model.collections_in(self, point: Point) -> List<Point> {
     if called.has(call.callee) { continue }
     called.add(call.callee)
     for at in 0..@program.functions[call.callee].code.size {
-      points.push(Point { function: call.callee, at })
+      inner = Point { function: call.callee, at }
+      if @is_reached(inner) { points.push(inner) }
     }
   }
 

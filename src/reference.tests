@@ -148,13 +148,13 @@ test "the machine agrees with the reference, and misses the same links" (
 
 test "they agree on samples that end in each way" {
   var endings = Map<Text, Int>()
-  for seed in 0..200 {
+  for seed in 0..400 {
     parsed = parser.parse(samples.program_text(seed, has_bare_stores: true))
     for pattern in samples.patterns(seed) { endings.increment(run_both(parsed, pattern)) }
   }
 
-  expect endings["finished"] > 300 and endings["missed"] > 100
-  expect endings["out_of_fuel"] > 20 and endings["null_link"] > 0
+  expect endings["finished"] > 600 and endings["missed"] > 200
+  expect endings["out_of_fuel"] > 40 and endings["null_link"] > 0
   expect ["wrong_record", "bad_index", "overflow", "zero_divisor"].all(name => endings.has(name))
 }
 

@@ -1,6 +1,6 @@
-// Random programs for the other tests. They have branches, loops, stray jumps, recursion, every
-// instruction and records of several shapes. They seldom fault, because @a, @b and @c are always
-// Nodes and @x is always a Box.
+// Random programs for the other tests. They have branches, loops, stray jumps, dead code,
+// recursion, every instruction and records of several shapes. They seldom fault, because @a, @b and
+// @c are always Nodes and @x is always a Box.
 import random
 import ./machine { Pattern }
 
@@ -139,8 +139,15 @@ fn Writer.box_statement(edit self, may_collect: Bool) -> Text {
   }
 }
 
+// Jumps over something that would collect.
+fn Writer.dead_code(edit self) -> Text {
+  skip = @new_label()
+  dead = @pick(["poll", "@a = new Node", "call busy @a", "{skip}dead:\npoll\ngoto {skip}dead"])
+  "goto {skip}\n{dead}\n{skip}:"
+}
+
 fn Writer.add_statement(edit self, result: Str, may_collect: Bool) {
-  statement = match @rng.below(28) {
+  statement = match @rng.below(29) {
     0..=2 if may_collect => "{@object()} = new Node"
     3 if may_collect => @pick(["poll", "call busy @a"])
     4 | 5 => "{@object()} = new Node nocollect"
@@ -162,6 +169,7 @@ fn Writer.add_statement(edit self, result: Str, may_collect: Bool) {
     15 if @rng.chance(0.3) => @pick(faults)
     16..=18 => @box_statement(may_collect)
     19 if may_collect => "m = call score 1 {@object()} {@object()} k\nprint m"
+    20 => @dead_code()
     else => @store()
   }
 
