@@ -28,8 +28,8 @@ only safe on a runtime that agrees with them.
 - A store that no path from main or an entry reaches keeps its barrier. `verify` accepts a bare one
   there, so mark every function that outside code calls as an `entry`.
 - Every branch is taken to go both ways, whatever it tests, and every call is taken to return.
-- A function might collect if it has a `poll`, a `new` or a call that might, even one that no path
-  reaches. An explanation can blame that line.
+- A function might collect if some path from its start reaches a `poll`, a `new` or a call that
+  might. But a loop gets no barrier above it if any of its lines is one of those, reached or not.
 - A barrier covers its own register and later copies of it, but not a copy that was made before.
 - Where paths meet, an explanation gives the cause on one of the paths where the least is known.
 - A function's callers all share what's known of its result. So where it returns an argument, the

@@ -1,5 +1,6 @@
 // Works out which functions might collect, directly or through the functions that they call.
-import ./program { FunctionId, Op, Program }
+import bitset { BitSet }
+import ./program { Function, FunctionId, Op, Program }
 
 // A poll, or an allocation that may collect.
 pub data Point { function: FunctionId, at: Size }
@@ -13,11 +14,12 @@ pub fn Collecting.of(program: Program) -> Collecting {
   var points = List<Point?>(), queue = Deque<Int>()
   var callers = List.filled(program.functions.size, List<Int>())
   for id, function in program.functions {
-    own = function.code.find_where(instruction => is_collection_point(instruction.op))
+    reached = reached_positions(function)
+    own = reached.first_where(at => is_collection_point(function.code[at].op))
     points.push(own.map(at => Point { function: FunctionId(id), at }))
     if own is not none { queue.push_back(id) }
-    for instruction in function.code {
-      if instruction.op is :call(call) { callers[call.callee].push(id) }
+    for at in reached {
+      if function.code[at].op is :call(call) { callers[call.callee].push(id) }
     }
   }
 
@@ -31,6 +33,19 @@ pub fn Collecting.of(program: Program) -> Collecting {
   }
 
   Collecting { points }
+}
+
+// Returns, in order, the positions that some path from the function's start reaches.
+fn reached_positions(function: Function) -> List<Size> {
+  var reached = BitSet.new(), waiting: List<Size> = [0]
+  while waiting.pop() is some(at) {
+    if not reached.add(at) { continue }
+    op = function.code[at].op
+    if op is :jump(label) | :branch(_, label) { waiting.push(function.labels[label]) }
+    if op is not :jump(_) | :leave(_) { waiting.push(at + 1) }
+  }
+
+  reached.list()
 }
 
 fn is_collection_point(op: Op) -> Bool { op is :poll | :allocate(_, _, true) }

@@ -22,6 +22,12 @@ test "so might their callers, however far up, and through recursion" {
   expect collectors("{cycle}extern c nocollect") == ""
 }
 
+test "but not by code that no path reaches" {
+  dead = each("poll", "@x = new Node", "call c", "y:\npoll\ngoto y")
+  expect collectors("func a\nreturn\n{dead}\nend\nfunc b\ngoto x\n{dead}\nx:\nend\nextern c") == "c"
+  expect collectors("func a\ngoto y\nx:\npoll\nreturn\ny:\nif 1 < 0 goto x\nend") == "a"
+}
+
 test "each is traced to a point where it collects, even through a cycle" {
   parsed = parser.parse("func a\ncall a\ncall b\nend\nfunc b\ncall a\npoll\nend")
   found = Collecting.of(parsed)
