@@ -45,5 +45,32 @@ expect_text err "isn't on record"
 expect_exit 2 "$PROGRAM" run missing
 expect_text err 'no such file or folder'
 
+# Lost output isn't bad input, and each command reports it in the same way.
+to_full_disk() { "$@" > /dev/full; }
+if [ -w /dev/full ]; then
+  for command in thin explain verify; do
+    expect_exit 101 to_full_disk "$PROGRAM" "$command" "$examples/bank.ir"
+    expect_text err 'standard output'
+  done
+  for command in compare run; do
+    expect_exit 101 to_full_disk "$PROGRAM" "$command" "$examples/bank.ir" 10
+    expect_text err 'standard output'
+  done
+fi
+
+# A reader that stops early ends a command quietly. Each prints far more than a pipe holds.
+awk 'BEGIN {
+  print "record Node @next\nfunc main\n@a = new Node"
+  for (i = 0; i < 50000; i++) print "store @a Node.next @a\nprint 1234567890123456789"
+  print "end"
+}' > long.ir
+for command in thin explain run; do
+  { code=0; "$PROGRAM" "$command" long.ir 2> err || code=$?; echo "$code" > code; } | head -n 1 > out
+  if [ "$(cat code)" != 141 ] || [ -s err ]; then
+    echo "$command | head: expected a quiet 141, but got $(cat code): $(cat err)"
+    exit 1
+  fi
+done
+
 expect_exit 0 "$PROGRAM" --help
 expect_text out usage
