@@ -38,7 +38,8 @@ collect at random moments, which `--seed N` changes, or with `--every N` at ever
 `--fuel N` stops a run after N calls and backward jumps.
 
 The exit code is 0 for success, 1 if a link may be missed or was, or the two runs differ, 2 for bad
-input, and 3 if the simulated program faulted or ran out of fuel.
+input, and 3 if the simulated program faulted or ran out of fuel. It's 101 for a panic, or in place
+of 0 if output couldn't be written, 102 if memory ran out, and 141 if the reader closed the pipe.
 
 ## Programs
 Each line is one record, with spaces between its words, and `#` starts a comment. A name that begins

@@ -79,13 +79,13 @@ fn status_of(ending: Ending) -> Status {
 
 fn thin(source: Str) -> Status {
   original = parser.parse(source)
-  io.write_stdout(thinning.thin(original).listing(original, source))
+  Stdout.write(thinning.thin(original).listing(original, source))
   :ok
 }
 
 fn explain(source: Str) -> Status {
   original = parser.parse(source)
-  io.write_stdout(explanation.thinning_text(original, thinning.thin(original)))
+  Stdout.write(explanation.thinning_text(original, thinning.thin(original)))
   :ok
 }
 
@@ -93,18 +93,18 @@ fn compare(source: Str, settings: Settings) -> Status {
   original = parser.parse(source)
   start = find_main(original, settings.arguments)
   runs = comparison.compare(original, thinning.thin(original).thinned.program, start, settings)
-  io.write_stdout(report.comparison_text(original, runs))
+  Stdout.write(report.comparison_text(original, runs))
   if runs.agree() { status_of(runs.thinned.ending) } else { :unsafe }
 }
 
 fn verify(source: Str) -> Status {
   parsed = parser.parse(source)
   _ = verdicts.verify(parsed) catch unsafe {
-    io.write_stdout(explanation.unsafe_text(parsed, unsafe.verdicts))
+    Stdout.write(explanation.unsafe_text(parsed, unsafe.verdicts))
     return :unsafe
   }
 
-  io.write_stdout("Every bare store is safe on every path.\n")
+  Stdout.write("Every bare store is safe on every path.\n")
   :ok
 }
 
