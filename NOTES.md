@@ -12,6 +12,16 @@ only safe on a runtime that agrees with them.
 - **Can another thread start a collection?** Not here. One only starts at a `new`, a `poll` or a call.
 - **What's an instruction record?** Here it's one line of text, in the format that README.md gives.
 
+The spec leaves these open too.
+- **Should `verify` pass a bare store that nothing reaches?** Here it does, so a file with no `main`
+  and no `entry` is called safe whatever it holds. Mark every function that outside code calls as an
+  `entry`. The alternative is to refuse such a store, which `thin` never makes.
+- **Should it see that a call never returns, or that a branch can only go one way?** Here it takes
+  each call to return and each branch to go both ways. That's safe, but can keep a needless barrier,
+  and `explain` calls the result of a function that never returns "always null".
+- **How small are "small programs"?** Here one function of thousands of lines can take seconds, as
+  README.md says. Much larger ones would need a different analysis.
+
 ## Rules that must always hold
 1. A barrier is dropped only when it's unnecessary on every path.
 2. Any call that might collect ends the assumption that an object is young, or is on record.
@@ -25,9 +35,7 @@ only safe on a runtime that agrees with them.
 
 ## Other rules
 - `thin`, `explain` and `compare` refuse a program that already has a `store.bare` or a `barrier`.
-- A store that no path from main or an entry reaches keeps its barrier. `verify` accepts a bare one
-  there, so mark every function that outside code calls as an `entry`.
-- Every branch is taken to go both ways, whatever it tests, and every call is taken to return.
+- A store that no path from main or an entry reaches keeps its barrier.
 - A function might collect if some path from its start reaches a `poll`, a `new` or a call that
   might. But a loop gets no barrier above it if any of its lines is one of those, reached or not.
 - A barrier covers its own register and later copies of it, but not a copy that was made before.
@@ -36,7 +44,8 @@ only safe on a runtime that agrees with them.
   cause may be another caller's, and the explanation says so.
 - A loop only gets a barrier above it if it's entered by running into its label. If it begins with
   its exit test, a copy of that test goes above the barrier. A run that stops between that barrier
-  and the loop's first store has paid for it and saved nothing.
+  and the loop's first store has paid for it and saved nothing, so `compare` can report a saving
+  below 0.
 - A loop gets no barrier above it if the one above another loop already covers its object.
 - Registers and fields start as null or 0. A register that nothing in its function sets is refused.
 - A run faults on a null object, a field of another record, an index outside its table, an overflow,
@@ -49,6 +58,7 @@ only safe on a runtime that agrees with them.
   link registers. `--every 1` doesn't find every miss, since it can make both ends of a link old
   before the store.
 - Without `--fuel`, a program that loops forever runs forever, and endless recursion uses up memory.
+  So does endless printing under `compare`, which keeps all that both runs print.
 - `run` prints the program's numbers on standard output, and its counts on standard error.
 - Lines end with LF or CR LF. Another line break within a line, such as a lone CR or a NEL, is
   refused, even in a comment.

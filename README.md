@@ -95,6 +95,9 @@ Those proofs are about the plain interpreter in src/reference.stet, which the co
 There a collection makes every object old, nothing moves or dies, an extern at most gives the
 collector a chance, and each `nocollect` is believed. They cover a run with any amount of fuel,
 unless the interpreter panics. They start from the program as it was read, and not from its text.
+The last two are proved of the two versions stepped side by side. That each then runs just as it
+would alone is only tested. None of them covers a function that outside code calls but that isn't
+marked as an `entry`.
 
 **Proved of the simulator** that `run` and `compare` use (src/heap.stet and src/machine.stet):
 - A collection fails for a missed link just if some link from an old object to a young one isn't on
@@ -112,9 +115,12 @@ that a collection copies all that's live and keeps it as it was.
 - That needless barriers are found, and that the checkers accept what the thinning makes.
 - That neither interpreter panics, and that the simulator agrees with the plain one: on the output
   and the heap after each collection, on the counts, and on how and where a run ends.
-- What `compare` reports, and the wording of each report.
+- What `compare` reports, the wording of each report, and the exit codes.
 - That each link store and each barrier has a row in `explain`, and that its reason is true. A slow
   model checks each row against every path of the thinned program.
 
-It thins 900,000 lines of small functions in two or three seconds. Within one function, its time and
-memory grow with the number of labels times the number of link registers.
+It thins 900,000 lines of small functions in two or three seconds. One very large function can be
+much slower. Its memory grows with the number of labels times the number of link registers, and its
+time with at least the number of lines times that of link registers. Time also grows with the square
+of how deep its loops nest, and of how many calls in a row each take the link that the last returned:
+1,000 such calls take 0.1 s, and 10,000 take 11 s.
