@@ -7,6 +7,8 @@ import ./program { Function, Op, Program }
 // A program that has passed the check.
 pub type Certified { pub readonly program: Program, pub readonly summaries: List<Summary> }
   claim is_valid(@program, @summaries)
+  // Being valid says nothing of code that's never reached, so none of that may hold a bare store.
+  claim is_each_bare_store_reached(@program)
 
 pub fn Certified.of(take program: Program, take summaries: List<Summary>) -> Certified? {
   if summaries.size != program.functions.size { return none }
@@ -181,4 +183,46 @@ pub spec fn facts_after(summaries: [Summary], op: Op, known: [Fact]) -> [Fact] {
   } else {
     kept
   }
+}
+
+// The instruction at a position in a function's code.
+data Point { function: Size, at: Size }
+
+spec data Steps { count: Int }
+
+spec fn is_each_bare_store_reached(program: Program) -> Bool {
+  every id, function in program.functions {
+    every at, instruction in function.code {
+      if instruction.op is :store_link(_, _, false) {
+        is_reached(program, Point { function: id, at })
+      }
+    }
+  }
+}
+
+// Whether some path from main or an entry reaches the point.
+spec fn is_reached(program: Program, point: Point) -> Bool {
+  any steps: Steps { is_reached_in(program, point, steps.count) }
+}
+
+spec fn is_reached_in(program: Program, point: Point, steps: Int) -> Bool {
+  decreases steps
+
+  if steps <= 0 {
+    return point.at == 0 and program.functions.get(point.function)?.linkage == :entry
+  }
+
+  any from: Point {
+    is_reached_in(program, from, steps - 1) and leads_to(program, from, point)
+  }
+}
+
+// Each call is taken to return, and each branch to go both ways.
+spec fn leads_to(program: Program, from: Point, to: Point) -> Bool {
+  function = program.functions.get(from.function) else return false
+  op = function.code.get(from.at)?.op else return false
+  if op is :call(call) and to == Point { function: call.callee, at: 0 } { return true }
+  if to.function != from.function { return false }
+  if op is :jump(label) | :branch(_, label) and function.labels.get(label) == to.at { return true }
+  op is not :jump(_) | :leave(_) and to.at == from.at + 1
 }
