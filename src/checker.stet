@@ -16,7 +16,53 @@ pub fn Certified.of(take program: Program, take summaries: List<Summary>) -> Cer
     if not check_function(summaries, function, summaries[id]) { return none }
   }
 
+  if not reaches_each_bare_store(program) { return none }
   Certified { program, summaries }
+}
+
+// The instruction at a position in a function's code.
+data Point { function: Size, at: Size }
+
+// A summary can have facts for a place that nothing reaches, so this follows the paths itself. The
+// functions have to pass their check first, which keeps each path inside the code.
+fn reaches_each_bare_store(program: Program) -> Bool {
+  claim if result { is_each_bare_store_reached(program) }
+
+  var seen = program.functions.map(function => List.filled(function.code.size, false))
+  var waiting = List<Point>()
+  for id, function in program.functions {
+    invariant every point in waiting { is_reached(program, point) }
+
+    if function.linkage == :entry {
+      prove is_reached_in(program, Point { function: id, at: 0 }, 0)
+      proof name_steps(program, Point { function: id, at: 0 }, Steps { count: 0 })
+      waiting.push(Point { function: id, at: 0 })
+    }
+  }
+
+  while waiting.pop() is some(point) {
+    invariant every next in waiting { is_reached(program, next) }
+    invariant every id, marks in seen {
+      every at, is_seen in marks {
+        if is_seen { is_reached(program, Point { function: id, at }) }
+      }
+    }
+
+    if seen[point.function][point.at] { continue }
+    seen[point.function][point.at] = true
+    proof one_more_step(program, point)
+    function = program.functions[point.function]
+    op = function.code[point.at].op
+    if op is :call(call) { waiting.push(Point { function: call.callee, at: 0 }) }
+    if op is :jump(to) | :branch(_, to) { waiting.push(Point { ..point, at: function.labels[to] }) }
+    if op is not :jump(_) | :leave(_) { waiting.push(Point { ..point, at: point.at + 1 }) }
+  }
+
+  every id, function in program.functions {
+    every at, instruction in function.code {
+      seen[id][at] or instruction.op is not :store_link(_, _, false)
+    }
+  }
 }
 
 fn check_function(summaries: [Summary], function: Function, own: Summary) -> Bool {
@@ -185,9 +231,6 @@ pub spec fn facts_after(summaries: [Summary], op: Op, known: [Fact]) -> [Fact] {
   }
 }
 
-// The instruction at a position in a function's code.
-data Point { function: Size, at: Size }
-
 spec data Steps { count: Int }
 
 spec fn is_each_bare_store_reached(program: Program) -> Bool {
@@ -225,4 +268,26 @@ spec fn leads_to(program: Program, from: Point, to: Point) -> Bool {
   if to.function != from.function { return false }
   if op is :jump(label) | :branch(_, label) and function.labels.get(label) == to.at { return true }
   op is not :jump(_) | :leave(_) and to.at == from.at + 1
+}
+
+proof fn name_steps(program: Program, point: Point, steps: Steps) {
+  require is_reached_in(program, point, steps.count)
+  claim is_reached(program, point)
+}
+
+proof fn one_more_step(program: Program, from: Point) {
+  require is_reached(program, from)
+  claim every to: Point {
+    if leads_to(program, from, to) { is_reached(program, to) }
+  }
+
+  prove every steps: Steps {
+    every to: Point {
+      if is_reached_in(program, from, steps.count) and leads_to(program, from, to) {
+        is_reached(program, to)
+      }
+    }
+  } by {
+    name_steps(program, to, Steps { count: max(steps.count, 0) + 1 })
+  }
 }

@@ -25,6 +25,22 @@ test "a bare store needs a young object, one on record, or a null value" {
   expect not is_safe("entry f @a; barrier @a; poll; {bare}; end")
 }
 
+test "and a path that reaches it" {
+  safe = "@a = new Node; {bare}"
+  expect is_safe("func g; {safe}; end; entry f; goto x; return; x:; call g; end")
+  expect not is_safe("func g; {safe}; end")
+  expect not is_safe("func g; {safe}; call g; end; entry f; return; call g; end")
+  expect not is_safe("entry f; {each("return", "goto x", "return; y:")}; {safe}; x:; end")
+}
+
+test "a summary can't make up a path" {
+  uncalled = "func g; @a = new Node nocollect; {bare}; end"
+  expect not passes(uncalled, (edit summaries) => summaries[0].at_start = [:null, :null])
+
+  cut_off = "entry f; return; x:; @a = new Node nocollect; {bare}; goto x; end"
+  expect not passes(cut_off, (edit summaries) => summaries[0].at_labels[0] = [:null, :unknown])
+}
+
 test "a summary can't hide a collection" {
   source = "extern g; func h; call g; end; entry f; @a = new Node; call h; {bare}; end"
   expect not passes(source, (edit summaries) => summaries[1].might_collect = false)
@@ -67,7 +83,7 @@ test "what the analysis says of a program with all its barriers always passes" (
 test "no program that passes ever misses a link" {
   var passed = 0
   for seed in 0..1000 {
-    parsed = parser.parse(samples.program_text(seed, has_bare_stores: true))
+    parsed = samples.with_reached_bare_stores(seed)
     if Certified.of(parsed, Flow.of(parsed).summaries(parsed)) is none { continue }
     passed += 1
     start = parsed.find_function("main") else panic("a sample has a main")

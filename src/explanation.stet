@@ -51,7 +51,8 @@ pub fn unsafe_text(program: Program, unsafe: [Verdict]) -> Text {
   explainer = Explainer(program)
   var text = ""
   for verdict in unsafe {
-    text.add("line {verdict.line} needs a barrier: {explainer.reason(verdict)}\n")
+    problem = if verdict.known is none { "can't be checked" } else { "needs a barrier" }
+    text.add("line {verdict.line} {problem}: {explainer.reason(verdict)}\n")
   }
 
   text

@@ -33,7 +33,7 @@ Simulation is cli.Cli {}
 
 table Status | code: u8 {
   ok         | 0
-  unsafe     | 1  // A link may be missed, or was.
+  unsafe     | 1  // A link may be missed, or was, or a bare store can't be checked.
   bad_input  | 2
   faulted    | 3  // The simulated program stopped early.
 }

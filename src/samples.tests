@@ -2,7 +2,10 @@
 // recursion, every instruction and records of several shapes. They seldom fault, because @a, @b and
 // @c are always Nodes and @x is always a Box.
 import random
+import ./causes { Model, Point }
 import ./machine { Pattern }
+import ./parser
+import ./program { FunctionId, Program }
 
 type Writer { rng: random.Rng, text: Text = "", label_count: Int = 0, has_bare_stores: Bool }
 
@@ -44,6 +47,24 @@ pub fn program_text(seed: Int, has_bare_stores: Bool = false) -> Text {
   writer.add("func score j @a @b k -> number\nk = k - j")
   writer.add_body(result: "k", may_collect: writer.rng.chance(0.4))
   writer.text
+}
+
+// Nearly every sample has a store that nothing reaches. Here those keep their barriers, so that
+// it's the other bare stores that decide whether the program is safe.
+pub fn with_reached_bare_stores(seed: Int) -> Program {
+  careless = parser.parse(program_text(seed, has_bare_stores: true))
+  model = Model(careless)
+  var mended = copy careless
+  for id, edit function in mended.functions {
+    for at, edit instruction in function.code {
+      :store_link(place, value, _) = instruction.op else continue
+      if not model.is_reached(Point { function: FunctionId(id), at }) {
+        instruction.op = :store_link(place, value, has_barrier: true)
+      }
+    }
+  }
+
+  mended
 }
 
 // Returns schedules that range from always collecting to seldom doing so.

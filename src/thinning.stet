@@ -38,11 +38,7 @@ pub fn thin(original: Program) -> Thinning {
     flow = Flow.of(program)
   }
 
-  drop_barriers(
-    edit program,
-    flow,
-    verdict => verdict.known is not none and not verdict.needs_barrier(),
-  )
+  drop_barriers(edit program, flow, verdict => verdict.can_be_bare())
 
   // The finished program is analyzed afresh, so that no reason names a barrier that has gone.
   flow = Flow.of(program)

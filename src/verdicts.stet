@@ -21,6 +21,9 @@ pub fn Verdict.needs_barrier(self) -> Bool {
   @known is some(store) and not store.object.implies(:covered) and not @stores_null()
 }
 
+// Whether a path reaches the store, and no path needs its barrier.
+pub fn Verdict.can_be_bare(self) -> Bool { @known is not none and not @needs_barrier() }
+
 // Returns a verdict for each link store, in the order of the program's text.
 pub fn judge(program: Program, flow: Flow) -> List<Verdict> {
   var found = List<Verdict>()
@@ -41,13 +44,13 @@ pub fn judge(program: Program, flow: Flow) -> List<Verdict> {
   found
 }
 
-// These bare stores need their barriers.
+// These bare stores need their barriers, or can't be checked because no path reaches them.
 pub data Unsafe { verdicts: List<Verdict> }
 
 pub fn verify(take program: Program) -> Certified {
   flow = Flow.of(program)
   unsafe =
-    judge(program, flow).filter(verdict => verdict.needs_barrier() and not verdict.has_barrier)
+    judge(program, flow).filter(verdict => not verdict.has_barrier and not verdict.can_be_bare())
   if not unsafe.is_empty() { fail Unsafe { verdicts: unsafe } }
   summaries = flow.summaries(program)
   Certified.of(program, summaries) else panic("the checker disagrees with the analysis")

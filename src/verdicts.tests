@@ -2,7 +2,12 @@ import ./parser
 import ./samples
 
 test "the analysis and the checker accept the same programs" (seed: Int) {
-  parsed = parser.parse(samples.program_text(seed, has_bare_stores: true))
+  parsed = if each(true, false) {
+    samples.with_reached_bare_stores(seed)
+  } else {
+    parser.parse(samples.program_text(seed, has_bare_stores: true))
+  }
+
   is_certified = Certified.of(parsed, Flow.of(parsed).summaries(parsed)) is not none
   var is_verified = true
   _ = verify(parsed) catch _ { is_verified = false }
