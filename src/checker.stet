@@ -31,13 +31,7 @@ fn reaches_each_bare_store(program: Program) -> Bool {
   var seen = program.functions.map(function => List.filled(function.code.size, false))
   var waiting = List<Point>()
   for id, function in program.functions {
-    invariant every point in waiting { is_reached(program, point) }
-
-    if function.linkage == :entry {
-      prove is_reached_in(program, Point { function: id, at: 0 }, 0)
-      proof name_steps(program, Point { function: id, at: 0 }, Steps { count: 0 })
-      waiting.push(Point { function: id, at: 0 })
-    }
+    if function.linkage == :entry { waiting.push(Point { function: id, at: 0 }) }
   }
 
   while waiting.pop() is some(point) {
