@@ -21,6 +21,13 @@ awk 'BEGIN {
 }' > chain.ir
 check chain.ir '20000 dropped, 20000 combined, 0 kept, 20000 added' 'saved 60,000 of 80,000'
 
+# Without its main, none of that chain's bare stores is reached.
+"$PROGRAM" thin chain.ir | sed 's/^func main$/func Main/' > unreached.ir
+code=0
+"$PROGRAM" verify unreached.ir > report || code=$?
+[ "$code" = 1 ]
+[ "$(grep -cF "can't be checked" report)" = 40000 ]
+
 # One function with 2,000 link registers and as many labels.
 awk 'BEGIN {
   print "record Node @next\nfunc main\n@r0 = new Node"
