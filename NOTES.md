@@ -1,26 +1,7 @@
 # Notes
 
 ## Open questions about the spec
-The spec doesn't describe the runtime. These are the choices made here, and a thinned program is
-only safe on a runtime that agrees with them.
-- **What does a barrier record?** Here it puts the whole old object on record until the next
-  collection, whatever value was stored. That's what lets one barrier stand for several stores. A
-  runtime that records single fields or cards, or that first looks at the value, can't combine them.
-- **Can an allocation collect?** Here it can, so each `new` ends the youth of earlier objects, unless
-  it's marked `nocollect`.
-- **Is every object born young?** Here it is, however large it is.
-- **Can another thread start a collection?** Not here. One only starts at a `new`, a `poll` or a call.
-- **What's an instruction record?** Here it's one line of text, in the format that README.md gives.
-
-The spec leaves these open too.
-- **Should `verify` pass a bare store that nothing reaches?** Here it does, so a file with no `main`
-  and no `entry` is called safe whatever it holds. Mark every function that outside code calls as an
-  `entry`. The alternative is to refuse such a store, which `thin` never makes.
-- **Should it see that a call never returns, or that a branch can only go one way?** Here it takes
-  each call to return and each branch to go both ways. That's safe, but can keep a needless barrier,
-  and `explain` calls the result of a function that never returns "always null".
-- **How small are "small programs"?** Here one function of thousands of lines can take seconds, as
-  README.md says. Much larger ones would need a different analysis.
+None.
 
 ## Rules that must always hold
 1. A barrier is dropped only when it's unnecessary on every path.
@@ -32,10 +13,30 @@ The spec leaves these open too.
 5. A run that finishes never pays for more barriers after thinning than before.
 6. Every barrier that remains comes with the reason why. A reason is true of the thinned program:
    the line that it blames might collect, and a barrier that it names is still there.
+7. When `verify` says that every bare store is safe, a path from main or an entry reaches each one,
+   and each is safe on every such path.
+8. Whatever `thin` prints passes `verify`.
 
 ## Other rules
+### The runtime
+A thinned program is only safe on a runtime that agrees with all four of these, so check yours.
+- **A barrier puts the whole old object on record** until the next collection, whatever was stored.
+  That's what lets one barrier stand for several stores. A runtime that records single fields or
+  cards, or that first looks at the value, can't combine them.
+- **A `new` might collect,** and so ends the youth of earlier objects, unless it's marked `nocollect`.
+- **Every object is born young,** however large it is.
+- **No other thread starts a collection.** One only starts at a `new`, a `poll` or a call.
+
+### The command
+- An instruction record is one line of text, in the format that README.md gives.
+- There's no limit on a program's size. README.md says how time grows.
+- Each call is taken to return, and each branch to go both ways. That also decides what a path
+  reaches. It's safe, but can keep a needless barrier, and `explain` calls the result of a function
+  that never returns "always null".
 - `thin`, `explain` and `compare` refuse a program that already has a `store.bare` or a `barrier`.
-- A store that no path from main or an entry reaches keeps its barrier.
+- A store that no path from main or an entry reaches keeps its barrier. If it's bare, `verify` says
+  that it can't be checked, even if it stores null or its object is new, but `run` still runs the
+  file. An unreached `store` or `barrier` is no fault, and nor is a file with no main or entry.
 - A function might collect if some path from its start reaches a `poll`, a `new` or a call that
   might. But a loop gets no barrier above it if any of its lines is one of those, reached or not.
 - A barrier covers its own register and later copies of it, but not a copy that was made before.

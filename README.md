@@ -33,13 +33,23 @@ and `compare` prints:
 
 It runs the two side by side, and compares their heaps word for word after each collection.
 
+`verify` prints a line for each bare store that it can't pass, in order of line number:
+
+    line 3 can't be checked: no path from main or an entry reaches it
+    line 6 needs a barrier: @account may be old, as outside code can pass it to post
+
+**Mark every function that outside code calls as an `entry`.** A function that the file itself calls,
+and that outside code calls too, is only checked for outside callers if it's marked. Otherwise `thin`
+and `verify` go by the file's own calls alone, and can't tell that the mark is missing.
+
 A file of `-` is standard input. The numbers after the file are main's arguments. `compare` and `run`
 collect at random moments, which `--seed N` changes, or with `--every N` at every Nth chance.
 `--fuel N` stops a run after N calls and backward jumps.
 
-The exit code is 0 for success, 1 if a link may be missed or was, or the two runs differ, 2 for bad
-input, and 3 if the simulated program faulted or ran out of fuel. It's 101 for a panic, or in place
-of 0 if output couldn't be written, 102 if memory ran out, and 141 if the reader closed the pipe.
+The exit code is 0 for success, 1 if a link may be missed or was, a bare store can't be checked or
+the two runs differ, 2 for bad input, and 3 if the simulated program faulted or ran out of fuel. It's
+101 for a panic, or in place of 0 if output couldn't be written, 102 if memory ran out, and 141 if
+the reader closed the pipe.
 
 ## Programs
 Each line is one record, with spaces between its words, and `#` starts a comment. A name that begins
@@ -79,19 +89,22 @@ NOTES.md lists what this assumes of your runtime. Read that before you use the o
 **Checked on every call.** The analysis and the thinning aren't proved. Their result has to pass two
 checkers before anything is printed, or the command panics. `thin` also reads its own text back, and
 puts that through both. `verify` uses the first.
-- src/checker.stet checks that each bare store is safe.
+- src/checker.stet checks that a path reaches each bare store, and that each is safe.
 - src/matching.stet checks that the declarations and instructions are still the original's, but for
   the barriers and the copied tests, and that each barrier above a loop is paid for on every path.
 
-**Proved of a program that passes them.** Call main or an entry with any arguments, on a heap whose
-links from old to young are all on record. Then, whenever the collector chooses to run:
+**Proved of a program that passes them.** A path from main or an entry reaches each of its bare
+stores, if each call is taken to return and each branch to go both ways (src/checker.stet).
+
+Call main or an entry with any arguments, on a heap whose links from old to young are all on record.
+Then, whenever the collector chooses to run:
 - It never misses a link. Each collection finds every link from old to young on record, and they
   still are when it ends (src/reference.stet).
 - It prints what the original does, leaves the same heap, and ends with the same result or the same
   kind of fault (src/lockstep.stet). The heaps can differ in which objects are on record.
 - If it finishes, it has run no more barriers than the original.
 
-Those proofs are about the plain interpreter in src/reference.stet, which the command doesn't run.
+Those three are about the plain interpreter in src/reference.stet, which the command doesn't run.
 There a collection makes every object old, nothing moves or dies, an extern at most gives the
 collector a chance, and each `nocollect` is believed. They cover a run with any amount of fuel,
 unless the interpreter panics. They start from the program as it was read, and not from its text.
@@ -115,6 +128,8 @@ that a collection copies all that's live and keeps it as it was.
 - That needless barriers are found, and that the checkers accept what the thinning makes.
 - That neither interpreter panics, and that the simulator agrees with the plain one: on the output
   and the heap after each collection, on the counts, and on how and where a run ends.
+- That `verify` lists just the bare stores that are unreached or unsafe, once each and in order, and
+  only says "safe" if there are none. A slow model checks the whole list.
 - What `compare` reports, the wording of each report, and the exit codes.
 - That each link store and each barrier has a row in `explain`, and that its reason is true. A slow
   model checks each row against every path of the thinned program.
