@@ -4,31 +4,42 @@
 None.
 
 ## Rules that must always hold
+Each holds on the runtime that `--barrier` and `--large` describe.
 1. A barrier is dropped only when it's unnecessary on every path.
 2. Any call that might collect ends the assumption that an object is young, or is on record.
-3. At each test collection, every link from old to young is on record, or the run fails and says
-   which link isn't.
+3. At each test collection, every link from old to young is in a slot that's on record, or the run
+   fails and says which link isn't.
 4. The thinned program does what the original does: the same output, the same heap and the same
    ending.
 5. A run that finishes never pays for more barriers after thinning than before.
 6. Every barrier that remains comes with the reason why. A reason is true of the thinned program:
    the line that it blames might collect, and a barrier that it names is still there.
 7. When `verify` says that every bare store is safe, a path from main or an entry reaches each one,
-   and each is safe on every such path.
-8. Whatever `thin` prints passes `verify`.
+   and each is safe on every such path. So the program never misses a link.
+8. Whatever `thin` prints passes `verify` with the same options.
+9. Giving neither option is the same as `--barrier object` with every object born young, and the
+   other runtimes cost that one no time.
 
 ## Other rules
 ### The runtime
 A thinned program is only safe on a runtime that agrees with all four of these, so check yours.
-- **A barrier puts the whole old object on record** until the next collection, whatever was stored.
-  That's what lets one barrier stand for several stores. A runtime that records single fields or
-  cards, or that first looks at the value, can't combine them.
+- **A barrier on an old object records what `--barrier` says,** until the next collection. A slot is
+  one plain field, or one entry of a table.
+  - `object`, the default: the whole object, whatever was stored.
+  - `card`: all the plain fields, for a store to one of them or a `barrier`. For a store to a table,
+    even of size 1, just that entry. So only stores to plain fields are combined, or get a barrier
+    above a loop, and a store to a table covers nothing.
+  - `slot`: just the slot that's stored to, and only if the link is young. A `barrier` records
+    nothing. So nothing is combined or added.
 - **A `new` might collect,** and so ends the youth of earlier objects, unless it's marked `nocollect`.
-- **Every object is born young,** however large it is.
+- **An object is born young, unless it has at least `--large` slots,** links and numbers alike. Then
+  it's born old and not on record, even with `nocollect`, and is old at either end of a link. Its
+  barriers combine as any old object's do, and storing it is no reason to drop one.
 - **No other thread starts a collection.** One only starts at a `new`, a `poll` or a call.
 
 ### The command
 - An instruction record is one line of text, in the format that README.md gives.
+- `--large` takes a 64-bit number, as the other options do.
 - There's no limit on a program's size. README.md says how time grows.
 - Each call is taken to return, and each branch to go both ways. That also decides what a path
   reaches. It's safe, but can keep a needless barrier, and `explain` calls the result of a function
@@ -40,6 +51,8 @@ A thinned program is only safe on a runtime that agrees with all four of these, 
 - A function might collect if some path from its start reaches a `poll`, a `new` or a call that
   might. But a loop gets no barrier above it if any of its lines is one of those, reached or not.
 - A barrier covers its own register and later copies of it, but not a copy that was made before.
+- Where a store can never be combined, its reason says why the object may be old, as if no barrier
+  had run.
 - Where paths meet, an explanation gives the cause on one of the paths where the least is known.
 - A function's callers all share what's known of its result. So where it returns an argument, the
   cause may be another caller's, and the explanation says so.
@@ -55,6 +68,11 @@ A thinned program is only safe on a runtime that agrees with all four of these, 
   to run its own barriers.
 - Every run ends with one more collection, even after a fault. A missed link counts even if the old
   object has died.
+- A slot stays on record until the next collection, whatever is stored in it later.
+- A barrier that records nothing still counts as run. An object counts as put on record once between
+  collections, at the first barrier that records any of it. A number is a plain field too, so under
+  `card` a `barrier` counts any old object but one that has only tables, or no fields.
+- `--barrier` and `--large` don't change when a run collects.
 - A random schedule collects less often as the heap grows, and as the calls in progress hold more
   link registers. `--every 1` doesn't find every miss, since it can make both ends of a link old
   before the store.
@@ -63,5 +81,5 @@ A thinned program is only safe on a runtime that agrees with all four of these, 
 - `run` prints the program's numbers on standard output, and its counts on standard error.
 - Lines end with LF or CR LF. Another line break within a line, such as a lone CR or a NEL, is
   refused, even in a comment.
-- The thinned text keeps the original's comments and layout, but its lines end with LF. `explain` and
-  `compare` give the original's line numbers.
+- The thinned text keeps the original's comments and layout, but its lines end with LF. It doesn't
+  name the options. `explain` and `compare` give the original's line numbers.
