@@ -1,9 +1,10 @@
-// A simulated generational heap, in one block of words. The old objects come first, and the young
-// ones are allocated after them. An object is a header word and then its slots.
+// A simulated generational heap, in one block of words. The survivors of the last collection come
+// first, and are old. New objects are allocated after them, and are young unless they're large. An
+// object is a header word and then its slots.
 //
 // A test collection doesn't rely on the barriers' record, but checks it. It looks at every link of
 // every old object, and then traces the whole heap and makes all that survives old.
-import ./program { Line, Record, RecordId }
+import ./program { Line, Record, RecordId, Runtime }
 
 // The position of an object's header. Word 0 is unused, so that 0 can be null.
 pub type Address = u32
@@ -26,28 +27,31 @@ pub data HeapFull {}
 type Shape { link_slots: u32, slots: u32 } where link_slots <= slots
 
 pub type Heap {
+  runtime: Runtime,
   shapes: List<Shape>,
   words: List<u64> = [0],
   // The other half of a copying collection, which is kept to save allocating it each time.
   spare: List<u64> = [],
-  young_start: Size = 1,
+  new_start: Size = 1,
   pub readonly collections: Int = 0,
   // How many times a barrier found an old object that wasn't yet on record.
   pub readonly objects_recorded: Int = 0,
   // How many links from old to young the collections have found on record.
   pub readonly links_checked: Int = 0,
 }
+  claim 1 <= @new_start <= @words.size
 
-pub fn Heap.new(records: [Record]) -> Heap {
-  Heap { shapes: records.map(each => Shape { link_slots: each.link_slots, slots: each.slots }) }
+pub fn Heap.new(records: [Record], runtime: Runtime) -> Heap {
+  shapes = records.map(each => Shape { link_slots: each.link_slots, slots: each.slots })
+  Heap { runtime, shapes }
 }
 
-pub fn Heap.old_words(self) -> Int { @young_start - 1 }
-pub fn Heap.young_words(self) -> Int { @words.size - @young_start }
+pub fn Heap.old_words(self) -> Int { @new_start - 1 }
+pub fn Heap.new_words(self) -> Int { @words.size - @new_start }
 
 pub fn Heap.has_same_words(self, other: Heap) -> Bool { @words == other.words }
 
-// Returns a young object whose slots are all null or 0.
+// Returns a new object whose slots are all null or 0.
 pub fn Heap.allocate(edit self, record: RecordId) -> Address {
   slots = @shapes[record].slots
   if @words.size + slots >= Address.max_value() { fail HeapFull {} }
@@ -58,6 +62,12 @@ pub fn Heap.allocate(edit self, record: RecordId) -> Address {
 }
 
 pub fn Heap.record_of(self, object: Address) -> RecordId { low_half(@words[object]) }
+
+// Null isn't young. On a runtime with no large objects, this doesn't have to read the header.
+inline fn Heap.is_young(self, link: Address) -> Bool {
+  link >= @new_start
+    and (@runtime.large is none or not @runtime.is_large(@shapes[@record_of(link)].slots))
+}
 
 // Returns the position of one of an object's slots, which is valid until the next collection.
 pub fn slot_at(object: Address, slot: Int) -> Int { Int(object) + 1 + slot }
@@ -77,10 +87,10 @@ pub fn Heap.store_link(edit self, at: Int, target: Address, line: Line) {
 pub fn Heap.barrier(edit self, object: Address) {
   // It puts that object on record, and no other.
   claim every at in 0..@words.size {
-    @is_on_record(at) == ((old self).is_on_record(at) or (at == object and 0 < at < @young_start))
+    @is_on_record(at) == ((old self).is_on_record(at) or (at == object and @is_old(at)))
   }
 
-  if object != null and object < @young_start and (@words[object] & on_record) == 0 {
+  if object != null and not @is_young(object) and (@words[object] & on_record) == 0 {
     @words[object] |= on_record
     @objects_recorded += 1
   }
@@ -94,7 +104,7 @@ pub fn Heap.collect(edit self, edit roots: [Address]) {
 
   // Otherwise all that's left is old and off the record, so no earlier barrier can hide a miss.
   claim if succeeds {
-    @young_words() == 0 and every at in 1..@young_start {
+    @new_words() == 0 and every at in 1..@new_start {
       if @is_object(at) { not @is_on_record(at) }
     }
   }
@@ -111,31 +121,35 @@ fn Heap.check_record(edit self) {
   claim fails == not (old self).is_all_on_record()
   claim if fails MissedLink(link) { (old self).has_missed(link) }
 
+  // Only a large object can be old and lie among the new ones.
+  end = if @runtime.large is none { @new_start } else { @words.size }
   var object = 1
-  while object < @young_start {
-    invariant every at in object..@young_start {
+  while object < end {
+    invariant every at in object..end {
       (old self).is_object(at) == leads_to(@shapes, @words, object, at)
     }
 
-    invariant every at in 1..min(object, @young_start) {
+    invariant every at in 1..min(object, end) {
       if (old self).is_object(at) { (old self).has_links_on_record(at) }
     }
 
     header = @words[object]
     shape = @shapes[low_half(header)]
-    for slot in 0..Int(shape.link_slots) {
-      link = @words[object + 1 + slot]
-      if low_half(link) < @young_start { continue }
-      if (header & on_record) == 0 {
-        fail MissedLink {
-          holder: low_half(header),
-          slot: u32(slot),
-          target: @record_of(low_half(link)),
-          stored_at: Line(link >> 32),
+    if not @is_young(Address(object)) {
+      for slot in 0..Int(shape.link_slots) {
+        link = @words[object + 1 + slot]
+        if not @is_young(low_half(link)) { continue }
+        if (header & on_record) == 0 {
+          fail MissedLink {
+            holder: low_half(header),
+            slot: u32(slot),
+            target: @record_of(low_half(link)),
+            stored_at: Line(link >> 32),
+          }
         }
-      }
 
-      @links_checked += 1
+        @links_checked += 1
+      }
     }
 
     object += 1 + Int(shape.slots)
@@ -145,7 +159,7 @@ fn Heap.check_record(edit self) {
 // Copies what's live, breadth first. The result depends only on the shape of what's live, and not
 // on where it was, so two runs' heaps can be compared word for word.
 fn Heap.trace_from(edit self, edit roots: [Address]) {
-  claim @young_start == @words.size and is_fresh(@shapes, @words, 1, @words.size)
+  claim @new_start == @words.size and is_fresh(@shapes, @words, 1, @words.size)
 
   @spare.clear()
   @spare.push(0)
@@ -181,7 +195,7 @@ fn Heap.trace_from(edit self, edit roots: [Address]) {
   }
 
   swap(edit @words, edit @spare)
-  @young_start = @words.size
+  @new_start = @words.size
 }
 
 // Returns an object's new address, and copies it there if this is the first link to it.
@@ -217,13 +231,27 @@ spec fn shape_at(shapes: [Shape], words: [u64], object: Int) -> Shape {
   shapes.get(low_half(word_at(words, object))) else Shape { link_slots: 0, slots: 0 }
 }
 
+// Whether the object has survived a collection, or was born old.
+spec fn Heap.is_old(self, object: Int) -> Bool {
+  0 < object < @new_start
+    or (object > 0
+      and @runtime.large is some(limit)
+      and shape_at(@shapes, @words, object).slots >= limit)
+}
+
+spec fn Heap.links_to_young(self, at: Int) -> Bool {
+  target = low_half(word_at(@words, at))
+  target != null and not @is_old(target)
+}
+
 spec fn Heap.is_on_record(self, object: Int) -> Bool { (word_at(@words, object) & on_record) != 0 }
 spec fn Heap.line_at(self, at: Int) -> Int { word_at(@words, at) >> 32 }
 
-// Whether this slot of an old object is a link to a young one that isn't on record.
+// Whether this slot is a link from an old object to a young one, and isn't on record.
 spec fn Heap.is_missed(self, object: Int, slot: Int) -> Bool {
   0 <= slot < shape_at(@shapes, @words, object).link_slots
-    and low_half(word_at(@words, object + 1 + slot)) >= @young_start
+    and @is_old(object)
+    and @links_to_young(object + 1 + slot)
     and not @is_on_record(object)
 }
 
@@ -233,13 +261,13 @@ spec fn Heap.has_links_on_record(self, object: Int) -> Bool {
 
 // Whether every link from an old object to a young one is on record.
 spec fn Heap.is_all_on_record(self) -> Bool {
-  every at in 1..@young_start {
+  every at in 1..@words.size {
     if @is_object(at) { @has_links_on_record(at) }
   }
 }
 
 spec fn Heap.has_missed(self, link: MissedLink) -> Bool {
-  any object in 1..@young_start {
+  any object in 1..@words.size {
     at = object + 1 + link.slot
     @is_object(object)
       and @is_missed(object, link.slot)

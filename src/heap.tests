@@ -1,6 +1,6 @@
 // A node has two links and then a number.
 fn node_heap() -> Heap {
-  Heap.new([Record { name: "Node", fields: [], link_slots: 2, slots: 3 }])
+  Heap.new([Record { name: "Node", fields: [], link_slots: 2, slots: 3 }], Runtime {})
 }
 
 // Returns a heap with an old object that links to a young one, and the old one as its only root.
@@ -67,12 +67,13 @@ fn collected_ring(garbage: Int, number: Int) -> Heap {
 
 test "only what's live is kept, and where it was makes no difference" {
   heap = collected_ring(garbage: 9, number: 7)
-  expect heap.old_words() == 8 and heap.young_words() == 0
+  expect heap.old_words() == 8 and heap.new_words() == 0
   expect heap.has_same_words(collected_ring(garbage: 0, number: 7))
   expect not heap.has_same_words(collected_ring(garbage: 9, number: 8))
 }
 
 test "an object that there are no addresses for is refused" {
-  var heap = Heap.new([Record { name: "Huge", fields: [], link_slots: 0, slots: u32.max_value() }])
+  huge = Record { name: "Huge", fields: [], link_slots: 0, slots: u32.max_value() }
+  var heap = Heap.new([huge], Runtime {})
   expect heap.allocate(0) fails HeapFull {}
 }

@@ -154,7 +154,7 @@ fn op_of(program: Program, frame: Frame) -> read Op? {
 spec fn are_alike(a: World, b: World) -> Bool {
   a.printed == b.printed
     and a.memory.objects == b.memory.objects
-    and a.memory.old_count == b.memory.old_count
+    and identical(a.memory.young, b.memory.young)
     and identical(a.memory.links, b.memory.links)
     and identical(a.numbers, b.numbers)
     and a.pattern == b.pattern

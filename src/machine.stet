@@ -82,7 +82,7 @@ pub fn Machine.new(program: Program, start: FunctionId, settings: Settings) -> M
   require program.functions[start].parameters == settings.arguments.map(_ => Kind.number)
 
   var machine = Machine {
-    heap: Heap.new(program.records),
+    heap: Heap.new(program.records, program.runtime),
     schedule: settings.schedule,
     rng: random.new(if settings.schedule is :by_seed(seed) { seed } else { 0 }),
     fuel: settings.fuel,
@@ -284,7 +284,7 @@ const base_odds = 3
 // average the tracing of about this many.
 const words_per_chance = 32
 
-// It also collects once the young objects take this many words more than it has to trace.
+// It also collects once the new objects take this many words more than it has to trace.
 const nursery_words = 1 << 20
 
 // Whether the collector runs at this chance.
@@ -292,7 +292,7 @@ fn Machine.takes_chance(edit self) -> Bool {
   is_due = match @schedule {
     :by_seed(_) => {
       odds = base_odds + @heap.old_words() / words_per_chance + @links.size / words_per_chance
-      @rng.below(odds) == 0 or @heap.young_words() > @heap.old_words() + @links.size + nursery_words
+      @rng.below(odds) == 0 or @heap.new_words() > @heap.old_words() + @links.size + nursery_words
     }
     :by_pattern(flags) => flags[@chances % flags.size]
     :every_nth(interval) => (@chances + 1) % interval == 0

@@ -1,10 +1,15 @@
 import ./parser
+import ./program { Runtime }
 
 const records = "record Node @next @kids[2] count\nrecord Leaf\n"
 
 // Runs main, whose heading is line 3, and returns what it printed too.
-fn run_main(source: Str, settings: Settings = Settings {}) -> (Outcome, List<Int>) {
-  parsed = parser.parse(records + source)
+fn run_main(
+  source: Str,
+  settings: Settings = Settings {},
+  runtime: Runtime = Runtime {},
+) -> (Outcome, List<Int>) {
+  parsed = parser.parse(records + source, runtime)
   var printed = List<Int>()
   start = parsed.find_function("main") else panic("the test has no main")
   outcome = run(parsed, start, settings, number => printed.push(number))
@@ -53,6 +58,31 @@ test "a missing barrier is found by the next collection, even if that's the last
   expect run_main("{store}print 1\nend", always).0.ending == :missed(link, 8)
   expect run_main("{store}n = 1 / 0\nend", always).0.ending == :missed(link, 7)
   expect run_main("{store}barrier @a\nend", always).0.ending == :finished
+}
+
+// Runs the body of main, whose lines are separated by semicolons and start at line 4.
+fn run_on(runtime: Runtime, body: Str) -> Outcome {
+  run_main("func main\n{body.replace("; ", "\n")}\nend", always, runtime).0
+}
+
+// A Node has three links and a number.
+const large_nodes = Runtime { large: 4 }
+
+test "a large object is born old and off the record" {
+  made = "@a = new Node {each("", "nocollect")}; @b = new Leaf nocollect"
+  expect run_on(large_nodes, "{made}; store.bare @a Node.next @b").ending
+    == :missed(MissedLink { holder: 0, slot: 0, target: 1, stored_at: 6 }, 7)
+  expect run_on(Runtime { large: 5 }, "{made}; store.bare @a Node.next @b").ending == :finished
+
+  outcome = run_on(large_nodes, "{made}; store @a Node.next @b")
+  expect outcome.ending == :finished and outcome.objects_recorded == 1
+  expect outcome.links_checked == 1
+}
+
+test "a link to it needs no record" {
+  body = "@a = new Node; poll; @b = new Node nocollect; store.bare @a Node.next @b"
+  outcome = run_on(large_nodes, body)
+  expect outcome.ending == :finished and outcome.links_checked == 0 and outcome.collections == 3
 }
 
 test "nothing that's marked nocollect collects" {

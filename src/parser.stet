@@ -3,17 +3,17 @@
 import ./declarations { Body, Declarations, check_name, cut_index, kind_of, refuse }
 import ./program {
   Call, Comparison, Destination, Function, Instruction, Kind, Line, Number, Op, Operator, Place,
-  Program, Register, Test, Value,
+  Program, Register, Runtime, Test, Value,
 }
 
-pub fn parse(source: Str) -> Program {
+pub fn parse(source: Str, runtime: Runtime = Runtime {}) -> Program {
   (declared, bodies) = declarations.scan(source)
   var functions = List<Function>()
   for id, body in bodies {
     functions.push(read_function(declared, declared.functions[id], body))
   }
 
-  Program { records: declared.records, functions }
+  Program { records: declared.records, functions, runtime }
 }
 
 // Gives each name a number, in the order that they're first added.

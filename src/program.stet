@@ -17,7 +17,17 @@ pub type FunctionId = u32
 
 pub type Kind = link | number
 
-pub data Program { records: List<Record>, functions: List<Function> }
+// The runtime isn't part of the text, but it decides what the instructions do.
+pub data Program { records: List<Record>, functions: List<Function>, runtime: Runtime }
+
+pub data Runtime {
+  // An object with at least this many slots is born old.
+  large: SlotCount? = none,
+}
+
+pub type SlotCount = Int where it >= 1
+
+pub fn Runtime.is_large(self, slots: u32) -> Bool { @large is some(limit) and slots >= limit }
 
 // An object's slots hold all of its links, and then all of its numbers.
 pub data Record { name: Text, fields: List<Field>, link_slots: u32, slots: u32 }

@@ -15,12 +15,12 @@ pub type Slot = (Size, Int)
 
 pub type Memory {
   pub readonly objects: List<RecordId> = [],
-  // The objects below this number are old.
-  pub readonly old_count: Size = 0,
+  // The others are old.
+  pub readonly young: Set<Size> = Set(),
   on_record: Set<Size> = Set(),
   pub readonly links: Map<Slot, Link> = Map(),
 }
-  claim @old_count <= @objects.size
+  claim every object in @young { object < @objects.size }
   claim every _, link in @links {
     if link is some(object) { object < @objects.size }
   }
@@ -47,21 +47,24 @@ pub data Returned { link: Link = none, number: Int = 0 }
 // Whether every link from an old object to a young one is on record.
 pub fn Memory.is_all_on_record(self) -> Bool {
   every slot, link in @links {
-    slot.0 >= @old_count or @on_record.has(slot.0) or not @is_young(link)
+    @young.has(slot.0) or @on_record.has(slot.0) or not @is_young(link)
   }
 }
 
-fn Memory.is_young(self, link: Link) -> Bool { link is some(object) and object >= @old_count }
+fn Memory.is_young(self, link: Link) -> Bool { link is some(object) and @young.has(object) }
 
 fn Memory.collect(edit self) {
   if not @is_all_on_record() { fail Missed {} }
-  @old_count = @objects.size
+  @young.clear()
   @on_record.clear()
 }
 
-fn Memory.allocate(edit self, record: RecordId) -> Link {
+fn Memory.allocate(edit self, program: Program, record: RecordId) -> Link {
+  object = @objects.size
   @objects.push(record)
-  @objects.size - 1
+  is_large = program.runtime.large is some(limit) and program.records[record].slots >= limit
+  if not is_large { @young.add(object) }
+  object
 }
 
 fn Memory.store(edit self, slot: Slot, link: Link) {
@@ -71,7 +74,7 @@ fn Memory.store(edit self, slot: Slot, link: Link) {
 }
 
 fn Memory.barrier(edit self, link: Link) {
-  if link is some(object) and object < @old_count { @on_record.add(object) }
+  if link is some(object) and not @young.has(object) { @on_record.add(object) }
 }
 
 fn World.offer_collection(edit self) {
@@ -172,7 +175,7 @@ pub fn Run.advance(edit self, program: Program) {
       :call(call) => @enter(program, call)
       :leave(value) => @leave(program, value)
       else => {
-        step(op, edit @frame.registers, edit @world)
+        step(program, op, edit @frame.registers, edit @world)
         @frame.at += 1
       }
     }
@@ -252,7 +255,7 @@ fn first_frame(program: Program, id: FunctionId, arguments: Registers) -> Frame 
 }
 
 // Runs an instruction that goes on to the next one, and isn't a call.
-fn step(op: Op, edit registers: Registers, edit world: World) {
+fn step(program: Program, op: Op, edit registers: Registers, edit world: World) {
   claim every summaries: List<Summary>, own: Summary, known: List<Fact> {
     if is_allowed(summaries, own, op, known)
         and all_hold(known, old registers.links, old world.memory)
@@ -270,7 +273,7 @@ fn step(op: Op, edit registers: Registers, edit world: World) {
     :poll => world.offer_collection()
     :allocate(to, record, may_collect) => {
       if may_collect { world.offer_collection() }
-      registers.links[to] = world.memory.allocate(record)
+      registers.links[to] = world.memory.allocate(program, record)
     }
     :move_link(to, from) => registers.links[to] = registers.links[from]
     :load_link(to, place) => registers.links[to] =
@@ -302,8 +305,8 @@ spec fn holds(fact: Fact, link: Link, memory: Memory) -> Bool {
   object = link else return true
   match fact {
     :null => false
-    :young => object >= memory.old_count
-    :covered => object >= memory.old_count or memory.on_record.has(object)
+    :young => memory.young.has(object)
+    :covered => memory.young.has(object) or memory.on_record.has(object)
     :unknown => true
   }
 }
@@ -314,7 +317,7 @@ spec fn all_hold(known: [Fact], links: [Link], memory: Memory) -> Bool {
 
 // Whether all that was young or on record still is.
 spec fn keeps_cover(before: Memory, after: Memory) -> Bool {
-  after.old_count == before.old_count
+  every object in before.young { after.young.has(object) }
     and every object in before.on_record { after.on_record.has(object) }
 }
 

@@ -17,7 +17,7 @@ fn Run.instruction(self, parsed: Program) -> Instruction {
 fn Tally.add_collection(edit self, memory: Memory) {
   @objects_recorded += memory.on_record.size
   @links_checked += memory.links.count(
-    (slot, link) => slot.0 < memory.old_count and memory.is_young(link)
+    (slot, link) => not memory.young.has(slot.0) and memory.is_young(link)
   )
 }
 
@@ -45,14 +45,15 @@ fn Pairing.expect_same(edit self, link: Link, address: Address) {
   expect @addresses.get_or_insert(object, address) == address
 }
 
-// Expects the machine's heap to hold just what the reference's registers can reach.
-fn expect_same_heap(parsed: Program, run: Run, fast: Machine) {
+// Expects the machine's heap to hold just what the reference's registers can reach. The objects
+// below `survivors` were made before the last collection.
+fn expect_same_heap(parsed: Program, run: Run, fast: Machine, survivors: Size) {
   var pairing = Pairing {}
   roots = (run.callers + [run.frame]).flat_map(frame => frame.registers.links)
   expect roots.size == fast.links.size
   for i, root in roots { pairing.expect_same(root, fast.links[i]) }
 
-  var done = 0, old_words = 0, young_words = 0
+  var done = 0, old_words = 0, new_words = 0
   while pairing.objects.get(done) is some(object) {
     address = pairing.addresses[object]
     record = parsed.records[run.world.memory.objects[object]]
@@ -67,27 +68,26 @@ fn expect_same_heap(parsed: Program, run: Run, fast: Machine) {
       }
     }
 
-    is_old = object < run.world.memory.old_count or run.ending is not none
+    is_old = object < survivors or run.ending is not none
     expect is_old == (address <= fast.heap.old_words())
-    if is_old { old_words += 1 + record.slots } else { young_words += 1 + record.slots }
+    if is_old { old_words += 1 + record.slots } else { new_words += 1 + record.slots }
     done += 1
   }
 
   expect Set.of(pairing.addresses.values()).size == pairing.objects.size
-  expect young_words == fast.heap.young_words()
+  expect new_words == fast.heap.new_words()
 
   // A `new` that has just collected may have overwritten the only link to an old object.
-  expect old_words == fast.heap.old_words()
-    or (young_words > 0 and old_words < fast.heap.old_words())
+  expect old_words == fast.heap.old_words() or (new_words > 0 and old_words < fast.heap.old_words())
 }
 
 // Expects the link that the machine reports to be one that the reference missed.
 fn expect_missed(parsed: Program, memory: Memory, missed: MissedLink) {
   expect memory.links.any(
-    (slot, link) => slot.0 < memory.old_count
+    (slot, link) => not memory.young.has(slot.0)
       and not memory.on_record.has(slot.0)
       and link is some(target)
-      and target >= memory.old_count
+      and memory.young.has(target)
       and (memory.objects[slot.0], slot.1) == (missed.holder, Int(missed.slot))
       and memory.objects[target] == missed.target
   )
@@ -119,7 +119,12 @@ fn run_both(parsed: Program, pattern: Pattern) -> Text {
       return "missed"
     }
 
-    expect_same_heap(parsed, run, fast)
+    // A `new` makes its object just after it collects.
+    is_new = parsed.functions.any(
+      function => function.code.any(each => each.line == line and each.op is :allocate(..))
+    )
+
+    expect_same_heap(parsed, run, fast, survivors: run.world.memory.objects.size - Int(is_new))
     expect (fast.ending is none) == (run.ending is none)
     ending = run.ending else continue
     outcome = fast.outcome()
@@ -143,7 +148,8 @@ test "the machine agrees with the reference, and misses the same links" (
   seed: Int,
   pattern: Pattern,
 ) {
-  _ = run_both(parser.parse(samples.program_text(seed, has_bare_stores: true)), pattern)
+  source = samples.program_text(seed, has_bare_stores: true)
+  for runtime in samples.runtimes { _ = run_both(parser.parse(source, runtime), pattern) }
 }
 
 test "they agree on samples that end in each way" {
@@ -156,6 +162,20 @@ test "they agree on samples that end in each way" {
   expect endings["finished"] > 600 and endings["missed"] > 200
   expect endings["out_of_fuel"] > 40 and endings["null_link"] > 0
   expect ["wrong_record", "bad_index", "overflow", "zero_divisor"].all(name => endings.has(name))
+}
+
+test "and on samples that another runtime makes miss a link, or stops from missing one" {
+  runtime = each(samples.runtimes[1..])
+  var changed = 0
+  for seed in 0..100 {
+    source = samples.program_text(seed, has_bare_stores: true)
+    (usual, other) = (parser.parse(source), parser.parse(source, runtime))
+    for pattern in samples.patterns(seed) {
+      if run_both(usual, pattern) != run_both(other, pattern) { changed += 1 }
+    }
+  }
+
+  expect changed >= 5
 }
 
 // The proof doesn't cover a run that panics, so this also shows that such runs don't.

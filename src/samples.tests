@@ -5,7 +5,7 @@ import random
 import ./causes { Model, Point }
 import ./machine { Pattern }
 import ./parser
-import ./program { FunctionId, Program }
+import ./program { FunctionId, Program, Runtime }
 
 type Writer { rng: random.Rng, text: Text = "", label_count: Int = 0, has_bare_stores: Bool }
 
@@ -20,6 +20,14 @@ const declarations = """
   extern busy @a
   extern quiet @a nocollect
   """
+
+// A Node has 5 slots and a Box has 7, so these make neither, one or both large, or all but a Mark.
+pub const runtimes: List<Runtime> = [
+  Runtime {},
+  Runtime { large: 7 },
+  Runtime { large: 5 },
+  Runtime { large: 1 },
+]
 
 // Numbers that a heap could take for addresses, or for a header's flags.
 const odd_numbers = ["k", "-1", "7", "4294967296", "8589934593", "-9223372036854775808"]
