@@ -1,12 +1,18 @@
 // A slow model for the tests of explanations. It finds every cause that a reason could truly give,
 // by following a link backward along each path. It shares no code with the analysis, and unlike
 // that, it can match each return with its call.
-import ./program { FunctionId, Line, Op, Place, Program, Register }
+import ./program { FunctionId, Line, Op, Place, Program, RecordId, Register }
 
 // The moment just before an instruction.
 pub data Point { function: FunctionId, at: Size }
 
-pub type Event = null | made(Line) | loaded(Line) | outside(FunctionId) | barrier(Line)
+pub type Event =
+  | null
+  | made(Line)  // It was born young.
+  | born_old(Line)
+  | loaded(Line)
+  | outside(FunctionId)
+  | barrier(Line)
 
 // What lies between an event and the point that's asked about, on one path.
 pub data Since {
@@ -46,6 +52,15 @@ pub fn Model.op(self, point: Point) -> read Op {
 
 pub fn Model.line(self, point: Point) -> Line {
   @program.functions[point.function].code[point.at].line
+}
+
+fn Model.birth(self, record: RecordId, line: Line) -> Event {
+  slots = @program.records[record].fields.sum(field => Int(field.table_size else 1))
+  if @program.runtime.large is some(limit) and slots >= limit {
+    :born_old(line)
+  } else {
+    :made(line)
+  }
 }
 
 // Returns each poll, and each allocation that may collect, that an instruction is or may call.
@@ -127,7 +142,8 @@ fn Search.undo(edit self, after: Spot) {
   var before = after
   match @model.op(after.point) {
     :jump(_) | :leave(_) => return
-    :allocate(to, _, _) if to == after.register => return @note(:made(line), after)
+    :allocate(to, record, _) if to == after.register =>
+      return @note(@model.birth(record, line), after)
     :load_link(to, _) if to == after.register => return @note(:loaded(line), after)
     :call(call) if call.destination == :link(after.register) =>
       return @go_to_returns(call.callee, after)

@@ -2,7 +2,7 @@
 // nothing in them, and calls none of the analysis: it walks each block once, and checks that every
 // step follows from the one before.
 import ./facts { Fact, Summary }
-import ./program { Function, Op, Program }
+import ./program { Function, Op, Program, RecordId }
 
 // A program that has passed the check.
 pub type Certified { pub readonly program: Program, pub readonly summaries: List<Summary> }
@@ -13,7 +13,7 @@ pub type Certified { pub readonly program: Program, pub readonly summaries: List
 pub fn Certified.of(take program: Program, take summaries: List<Summary>) -> Certified? {
   if summaries.size != program.functions.size { return none }
   for id, function in program.functions {
-    if not check_function(summaries, function, summaries[id]) { return none }
+    if not check_function(program, summaries, function, summaries[id]) { return none }
   }
 
   if not reaches_each_bare_store(program) { return none }
@@ -59,18 +59,23 @@ fn reaches_each_bare_store(program: Program) -> Bool {
   }
 }
 
-fn check_function(summaries: [Summary], function: Function, own: Summary) -> Bool {
-  claim if result { is_valid_function(summaries, function, own) }
+fn check_function(
+  program: Program,
+  summaries: [Summary],
+  function: Function,
+  own: Summary,
+) -> Bool {
+  claim if result { is_valid_function(program, summaries, function, own) }
 
   if function.linkage == :entry and not takes_anything(function, own) { return false }
   if own.at_labels.size != function.labels.size or not has_true_labels(function) { return false }
-  if own.at_start is some(known) and not check_block(summaries, function, own, 0, known) {
+  if own.at_start is some(known) and not check_block(program, summaries, function, own, 0, known) {
     return false
   }
 
   for label, at in function.labels {
     if own.at_labels[label] is some(known)
-        and not check_block(summaries, function, own, at + 1, known) {
+        and not check_block(program, summaries, function, own, at + 1, known) {
       return false
     }
   }
@@ -92,13 +97,16 @@ fn takes_anything(function: Function, own: Summary) -> Bool {
 }
 
 fn check_block(
+  program: Program,
   summaries: [Summary],
   function: Function,
   own: Summary,
   start: Int,
   at_start: [Fact],
 ) -> Bool {
-  claim if result { is_safe_from(summaries, function, own, start, at_start) }
+  claim if result {
+    is_safe_from(program, summaries, function, own, start, at_start)
+  }
 
   var known = copy at_start
   for at in start..function.code.size {
@@ -106,7 +114,7 @@ fn check_block(
     if not is_allowed(summaries, own, op, known) { return false }
     if op is :label(label) { return function.labels.get(label) == at }
     if op is :jump(_) | :leave(_) { return true }
-    apply(summaries, op, edit known)
+    apply(program, summaries, op, edit known)
   }
 
   false
@@ -138,14 +146,14 @@ pub fn might_collect(summaries: [Summary], op: Op) -> Bool {
 }
 
 // Changes what's known before an instruction into what's known after it.
-fn apply(summaries: [Summary], op: Op, edit known: List<Fact>) {
-  claim known == facts_after(summaries, op, old known)
+fn apply(program: Program, summaries: [Summary], op: Op, edit known: List<Fact>) {
+  claim known == facts_after(program, summaries, op, old known)
 
   if might_collect(summaries, op) {
     for edit fact in known { fact = after_collection(fact) }
   }
 
-  if learned(summaries, op, known) is some((register, fact)) and register < known.size {
+  if learned(program, summaries, op, known) is some((register, fact)) and register < known.size {
     known[register] = fact
   }
 }
@@ -155,9 +163,9 @@ fn after_collection(fact: Fact) -> Fact {
 }
 
 // Returns the link register that an instruction sets or records, and its new fact.
-fn learned(summaries: [Summary], op: Op, known: [Fact]) -> (u32, Fact)? {
+fn learned(program: Program, summaries: [Summary], op: Op, known: [Fact]) -> (u32, Fact)? {
   match op {
-    :allocate(to, _, _) => (to, :young)
+    :allocate(to, record, _) => (to, if is_born_young(program, record) { :young } else { :unknown })
     :move_link(to, from) => (to, fact_of(known, from))
     :load_link(to, _) => (to, :unknown)
     :call(call) if call.destination is some(:link(to)) =>
@@ -169,30 +177,42 @@ fn learned(summaries: [Summary], op: Op, known: [Fact]) -> (u32, Fact)? {
   }
 }
 
+fn is_born_young(program: Program, id: RecordId) -> Bool {
+  program.records.get(id) is some(record) and not program.runtime.is_large(record.slots)
+}
+
 // Nothing is known of a register that a list of facts leaves out.
 pub fn fact_of(known: [Fact], register: Int) -> Fact { known.get(register) else :unknown }
 
 // What a passed check means. reference.stet proves that it's enough.
 pub spec fn is_valid(program: Program, summaries: [Summary]) -> Bool {
   summaries.size == program.functions.size and every id, function in program.functions {
-    is_valid_function(summaries, function, summaries[id])
+    is_valid_function(program, summaries, function, summaries[id])
   }
 }
 
-pub spec fn is_valid_function(summaries: [Summary], function: Function, own: Summary) -> Bool {
+pub spec fn is_valid_function(
+  program: Program,
+  summaries: [Summary],
+  function: Function,
+  own: Summary,
+) -> Bool {
   if function.linkage == :entry and not takes_anything(function, own) { return false }
   if not has_true_labels(function) { return false }
-  if own.at_start is some(known) and not is_safe_from(summaries, function, own, 0, known) {
+  if own.at_start is some(known) and not is_safe_from(program, summaries, function, own, 0, known) {
     return false
   }
 
   own.at_labels.size == function.labels.size and every label, at in function.labels {
-    if own.at_labels[label] is some(known) { is_safe_from(summaries, function, own, at + 1, known) }
+    if own.at_labels[label] is some(known) {
+      is_safe_from(program, summaries, function, own, at + 1, known)
+    }
   }
 }
 
 // Whether each instruction from here to the end of the block is allowed.
 pub spec fn is_safe_from(
+  program: Program,
   summaries: [Summary],
   function: Function,
   own: Summary,
@@ -206,10 +226,17 @@ pub spec fn is_safe_from(
   if not is_allowed(summaries, own, op, known) { return false }
   if op is :label(label) { return function.labels.get(label) == at }
   op is :jump(_) | :leave(_)
-    or is_safe_from(summaries, function, own, at + 1, facts_after(summaries, op, known))
+    or is_safe_from(
+      program,
+      summaries,
+      function,
+      own,
+      at + 1,
+      facts_after(program, summaries, op, known),
+    )
 }
 
-pub spec fn facts_after(summaries: [Summary], op: Op, known: [Fact]) -> [Fact] {
+pub spec fn facts_after(program: Program, summaries: [Summary], op: Op, known: [Fact]) -> [Fact] {
   claim result.size == known.size
 
   kept = if might_collect(summaries, op) {
@@ -218,7 +245,7 @@ pub spec fn facts_after(summaries: [Summary], op: Op, known: [Fact]) -> [Fact] {
     known
   }
 
-  if learned(summaries, op, kept) is some((register, fact)) and register < kept.size {
+  if learned(program, summaries, op, kept) is some((register, fact)) and register < kept.size {
     kept.with_item_at(register, fact)
   } else {
     kept

@@ -1,6 +1,7 @@
 import ./flow { Flow }
 import ./machine { Settings }
 import ./parser
+import ./program { Runtime }
 import ./samples
 
 // Returns whether a program passes with the analysis's summaries, once `forge` has changed them.
@@ -64,6 +65,17 @@ test "a summary can't overstate what's known at a label, a start or a return" {
   expect not passes(returning, (edit summaries) => summaries[0].result = :young)
 }
 
+// Returns whether a program passes on a runtime, with the summaries that suit the usual one.
+fn passes_on(runtime: Runtime, source: Str) -> Bool {
+  usual = parser.parse("{source.replace("; ", "\n")}\nrecord Node @next")
+  Certified.of(Program { ..usual, runtime }, Flow.of(usual).summaries(usual)) is not none
+}
+
+test "a summary can't make a large object young" {
+  source = "entry f; @a = new Node; {each("", "x:; ")}{bare}; end"
+  expect passes_on(Runtime { large: 2 }, source) and not passes_on(Runtime { large: 1 }, source)
+}
+
 test "summaries or labels that don't fit the code are refused" {
   source = "entry f; goto x; x:; poll; end"
   expect not passes(source, (edit summaries) => summaries.clear())
@@ -76,7 +88,7 @@ test "summaries or labels that don't fit the code are refused" {
 }
 
 test "what the analysis says of a program with all its barriers always passes" (seed: Int) {
-  parsed = parser.parse(samples.program_text(seed))
+  parsed = parser.parse(samples.program_text(seed), each(samples.runtimes))
   expect Certified.of(parsed, Flow.of(parsed).summaries(parsed)) is not none
 }
 

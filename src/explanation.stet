@@ -70,6 +70,7 @@ fn Explainer.reason(self, verdict: Verdict) -> Text {
     :recorded if @op_at(line) is :label(_) =>
       "{object} is covered by the barrier above the loop at line {line}"
     :recorded => "{object} is covered by the barrier at line {line}"
+    :born_old => "{object} may be old, as it was born old at line {line}"
     :loaded => "{object} may be old, as it was loaded at line {line}"
     :from_outside => "{object} may be old, as outside code can pass it to {@function_at(line).name}"
     :aged => "{object} was young, but {@collection_at(line)}"

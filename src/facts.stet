@@ -3,7 +3,7 @@
 // Each fact implies those below it.
 pub type Fact =
   | null
-  | young    // It's null, or no collection has run since its object was made.
+  | young    // It's null, or its object was born young and no collection has run since.
   | covered  // It's null or young, or its object is on record. A store to it needs no barrier.
   | unknown
 

@@ -13,6 +13,7 @@ pub table Reason | fact: Fact {
   null           | :null
   allocated      | :young    // The allocation.
   recorded       | :covered  // The barrier.
+  born_old       | :unknown  // The allocation.
   loaded         | :unknown  // The load.
   from_outside   | :unknown  // The heading of the entry whose parameter it was.
   aged           | :unknown  // What might have collected while it was young.
@@ -181,6 +182,10 @@ fn Flow.walk(edit self, program: Program, block: Size) {
       :leave(_) => return
       :call(call) => if call.destination is some(:link(to)) {
         beliefs[to] = @functions[call.callee].result
+      }
+      :allocate(to, record, _) if program.is_born_old(record) => beliefs[to] = Belief {
+        reason: :born_old,
+        line,
       }
       :allocate(to, _, _) => beliefs[to] = Belief { reason: :allocated, line }
       :move_link(to, from) => beliefs[to] = beliefs[from]

@@ -12,7 +12,7 @@ fn run_alone(parsed: Program, start: FunctionId, world: World) -> Run {
 
 // The proof only covers calls that return, so this shows that they do.
 test "side by side, each version runs just as it does alone" (seed: Int, pattern: Pattern) {
-  original = parser.parse(samples.program_text(seed))
+  original = parser.parse(samples.program_text(seed), each(samples.runtimes))
   start = original.find_function("main") else panic("a sample has a main")
   world = World { pattern, fuel: 200 }
   versions = Versions.of(original)

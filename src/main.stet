@@ -7,13 +7,16 @@ import ./declarations { SyntaxError }
 import ./explanation
 import ./machine { Ending, Interval, Settings }
 import ./parser
-import ./program { FunctionId, Program }
+import ./program { FunctionId, Program, Runtime, SlotCount }
 import ./report
 import ./thinning { AlreadyThinned }
 import ./verdicts
 
 // Finds the write barriers that a generational collector can do without.
-data Options { command: Command }
+data Options {
+  large: SlotCount?,  // objects with N or more slots are born old
+  command: Command,
+}
 
 type Command =
   | thin(file: cli.FileOrDash)  // print the program without its needless barriers
@@ -77,28 +80,28 @@ fn status_of(ending: Ending) -> Status {
   }
 }
 
-fn thin(source: Str) -> Status {
-  original = parser.parse(source)
+fn thin(source: Str, runtime: Runtime) -> Status {
+  original = parser.parse(source, runtime)
   Stdout.write(thinning.thin(original).listing(original, source))
   :ok
 }
 
-fn explain(source: Str) -> Status {
-  original = parser.parse(source)
+fn explain(source: Str, runtime: Runtime) -> Status {
+  original = parser.parse(source, runtime)
   Stdout.write(explanation.thinning_text(original, thinning.thin(original)))
   :ok
 }
 
-fn compare(source: Str, settings: Settings) -> Status {
-  original = parser.parse(source)
+fn compare(source: Str, runtime: Runtime, settings: Settings) -> Status {
+  original = parser.parse(source, runtime)
   start = find_main(original, settings.arguments)
   runs = comparison.compare(original, thinning.thin(original).thinned.program, start, settings)
   Stdout.write(report.comparison_text(original, runs))
   if runs.agree() { status_of(runs.thinned.ending) } else { :unsafe }
 }
 
-fn verify(source: Str) -> Status {
-  parsed = parser.parse(source)
+fn verify(source: Str, runtime: Runtime) -> Status {
+  parsed = parser.parse(source, runtime)
   _ = verdicts.verify(parsed) catch unsafe {
     Stdout.write(explanation.unsafe_text(parsed, unsafe.verdicts))
     return :unsafe
@@ -109,8 +112,8 @@ fn verify(source: Str) -> Status {
 }
 
 // The program's own output goes to standard output, and what's said about it to standard error.
-fn run(source: Str, settings: Settings) -> Status {
-  parsed = parser.parse(source)
+fn run(source: Str, runtime: Runtime, settings: Settings) -> Status {
+  parsed = parser.parse(source, runtime)
   start = find_main(parsed, settings.arguments)
   outcome = machine.run(parsed, start, settings, number => Console.print("{number}"))
   io.print_error(
@@ -119,20 +122,22 @@ fn run(source: Str, settings: Settings) -> Status {
   status_of(outcome.ending)
 }
 
-fn carry_out(command: Command) -> Status {
+fn carry_out(command: Command, runtime: Runtime) -> Status {
   match command {
-    :thin(file) => thin(read_source(file))
-    :explain(file) => explain(read_source(file))
+    :thin(file) => thin(read_source(file), runtime)
+    :explain(file) => explain(read_source(file), runtime)
     :compare(file, arguments, simulation) =>
-      compare(read_source(file), simulation.settings(arguments))
-    :verify(file) => verify(read_source(file))
-    :run(file, arguments, simulation) => run(read_source(file), simulation.settings(arguments))
+      compare(read_source(file), runtime, simulation.settings(arguments))
+    :verify(file) => verify(read_source(file), runtime)
+    :run(file, arguments, simulation) =>
+      run(read_source(file), runtime, simulation.settings(arguments))
   }
 }
 
 fn main() -> u8 {
   options = cli.read<Options>("barriers") catch e { return cli.report(e) }
-  status = carry_out(options.command) catch e {
+  runtime = Runtime { large: options.large }
+  status = carry_out(options.command, runtime) catch e {
     message = match e {
       SyntaxError(error) => "line {error.line}: {error.message}"
       AlreadyThinned(found) => "line {found.line}: this is already thinned, so verify or run it"

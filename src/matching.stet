@@ -15,7 +15,8 @@ pub data Pin {
 
 // Each function has a pin for each of its thinned instructions. Lines aren't compared.
 pub fn is_matched(original: Program, thinned: Program, pins: [List<Pin>]) -> Bool {
-  thinned.records == original.records
+  thinned.runtime == original.runtime
+    and thinned.records == original.records
     and thinned.functions.size == original.functions.size
     and pins.size == original.functions.size
     and every id, function in original.functions {

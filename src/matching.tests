@@ -1,5 +1,6 @@
 import ./hoisting
 import ./parser
+import ./program { Runtime }
 
 const declared = "record Node @next count\nextern busy\nentry f n @p @q\n"
 
@@ -92,4 +93,10 @@ test "a change to a declaration is refused" {
   )
 
   expect not is_matched(original, parser.parse(source.replace(before, after)), pins)
+}
+
+test "and so is another runtime" {
+  original = parser.parse(text_of("S"))
+  other = parser.parse(text_of("S"), Runtime { large: 1 })
+  expect not is_matched(original, other, hoisting.pins(original, []))
 }

@@ -111,6 +111,10 @@ pub table Operator | symbol: Str {
   remainder        | "%"
 }
 
+pub fn Program.is_born_old(self, record: RecordId) -> Bool {
+  @runtime.is_large(@records[record].slots)
+}
+
 pub fn Program.find_function(self, name: Str) -> FunctionId? {
   @functions.find_where(function => function.name == name).map(id => FunctionId(id))
 }

@@ -3,7 +3,7 @@
 import ./causes { Cause, Event, Model, Point, Since }
 import ./explanation
 import ./parser
-import ./program { FunctionId, Line, Program, Register }
+import ./program { FunctionId, Line, Program, Register, Runtime }
 import ./samples
 import ./thinning
 
@@ -102,6 +102,10 @@ fn Reader.check_cause(self, fate: Str, reason: [Str], causes: Set<Cause>) -> Tex
       expect exposed.any(cause => cause.event == :loaded(line_of(line)))
       "loaded"
     }
+    ["may", "be", "old", "as", "it", "was", "born", "old", "at", "line", line] => {
+      expect exposed.any(cause => cause.event == :born_old(line_of(line)))
+      "born old"
+    }
     ["may", "be", "old", "as", "outside", "code", "can", "pass", "it", "to", name] => {
       expect exposed.any(
         cause => cause.event is :outside(id) and @program.functions[id].name == name
@@ -168,8 +172,8 @@ fn Reader.kind_at(self, point: Point) -> Str {
 }
 
 // Returns the kind of each row.
-fn check_rows(source: Str) -> List<Text> {
-  original = parser.parse(source)
+fn check_rows(source: Str, runtime: Runtime = Runtime {}) -> List<Text> {
+  original = parser.parse(source, runtime)
   thinning = thinning.thin(original)
   thinned = thinning.thinned.program
   reader = Reader { program: thinned, model: Model(thinned) }
@@ -184,7 +188,9 @@ fn check_rows(source: Str) -> List<Text> {
   checked.map(row => row.1)
 }
 
-test "each reason is true" (seed: Int) { _ = check_rows(samples.program_text(seed)) }
+test "each reason is true" (seed: Int) {
+  for runtime in samples.runtimes { _ = check_rows(samples.program_text(seed), runtime) }
+}
 
 test "and the samples give every kind of reason" {
   var kinds = Map<Text, Int>()
@@ -193,4 +199,14 @@ test "and the samples give every kind of reason" {
   }
 
   expect kinds.size == 11 and kinds.all((_, count) => count >= 5)
+}
+
+fn kinds_on(runtime: Runtime) -> Set<Text> {
+  Set.of(List.filled_by(40, seed => check_rows(samples.program_text(seed), runtime)).join([]))
+}
+
+test "a large object is never young, but its barriers combine" {
+  kinds = kinds_on(Runtime { large: 5 })
+  expect ["born old", "covered", "covered above", "forgotten"].all(kind => kinds.has(kind))
+  expect not kinds.has("young") and not kinds.has("aged")
 }

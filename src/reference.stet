@@ -264,7 +264,7 @@ fn step(program: Program, op: Op, edit registers: Registers, edit world: World) 
         and world.memory.is_all_on_record()
         and (own.might_collect or keeps_cover(old world.memory, world.memory))
         and if succeeds {
-          all_hold(facts_after(summaries, op, known), registers.links, world.memory)
+          all_hold(facts_after(program, summaries, op, known), registers.links, world.memory)
         }
     }
   }
@@ -322,7 +322,13 @@ spec fn keeps_cover(before: Memory, after: Memory) -> Bool {
 }
 
 // What the checker knew just before an instruction.
-spec fn known_at(summaries: [Summary], function: Function, own: Summary, at: Int) -> [Fact] {
+spec fn known_at(
+  program: Program,
+  summaries: [Summary],
+  function: Function,
+  own: Summary,
+  at: Int,
+) -> [Fact] {
   claim result.size <= Size.max_items()
   decreases at
 
@@ -332,15 +338,15 @@ spec fn known_at(summaries: [Summary], function: Function, own: Summary, at: Int
     return if own.at_labels.get(label) is some(some(known)) { known } else { [] }
   }
 
-  facts_after(summaries, op, known_at(summaries, function, own, at - 1))
+  facts_after(program, summaries, op, known_at(program, summaries, function, own, at - 1))
 }
 
 // Whether the checker passed the rest of the frame's block, and what it knew there is true.
 spec fn is_running(program: Program, summaries: [Summary], frame: Frame, memory: Memory) -> Bool {
   function = program.functions.get(frame.function) else return false
   own = summaries.get(frame.function) else return false
-  known = known_at(summaries, function, own, frame.at)
-  is_safe_from(summaries, function, own, frame.at, known)
+  known = known_at(program, summaries, function, own, frame.at)
+  is_safe_from(program, summaries, function, own, frame.at, known)
     and all_hold(known, frame.registers.links, memory)
 }
 
@@ -354,8 +360,8 @@ spec fn is_waiting(
 ) -> Bool {
   function = program.functions.get(frame.function) else return false
   own = summaries.get(frame.function) else return false
-  known = known_at(summaries, function, own, frame.at)
-  is_safe_from(summaries, function, own, frame.at, known)
+  known = known_at(program, summaries, function, own, frame.at)
+  is_safe_from(program, summaries, function, own, frame.at, known)
     and function.code.get(frame.at)?.op is some(:call(call))
     and call.callee == callee
     and every register, link in frame.registers.links {

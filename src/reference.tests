@@ -180,7 +180,8 @@ test "and on samples that another runtime makes miss a link, or stops from missi
 
 // The proof doesn't cover a run that panics, so this also shows that such runs don't.
 test "a thinned program runs on the reference without a miss" (seed: Int, pattern: Pattern) {
-  certified = thinning.thin(parser.parse(samples.program_text(seed))).thinned
+  original = parser.parse(samples.program_text(seed), each(samples.runtimes))
+  certified = thinning.thin(original).thinned
   start = certified.program.find_function("main") else panic("a sample has a main")
   run = call_entry(certified, start, no_arguments, World { pattern, fuel: 200 })
   expect run.ending is some(:finished(_) | :faulted(_)) and run.world.memory.is_all_on_record()

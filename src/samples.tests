@@ -29,6 +29,11 @@ pub const runtimes: List<Runtime> = [
   Runtime { large: 1 },
 ]
 
+// Returns the options that describe a runtime.
+pub fn options(runtime: Runtime) -> Text {
+  if runtime.large is some(limit) { " --large {limit}" } else { "" }
+}
+
 // Numbers that a heap could take for addresses, or for a header's flags.
 const odd_numbers = ["k", "-1", "7", "4294967296", "8589934593", "-9223372036854775808"]
 
@@ -59,8 +64,8 @@ pub fn program_text(seed: Int, has_bare_stores: Bool = false) -> Text {
 
 // Nearly every sample has a store that nothing reaches. Here those keep their barriers, so that
 // it's the other bare stores that decide whether the program is safe.
-pub fn with_reached_bare_stores(seed: Int) -> Program {
-  careless = parser.parse(program_text(seed, has_bare_stores: true))
+pub fn with_reached_bare_stores(seed: Int, runtime: Runtime = Runtime {}) -> Program {
+  careless = parser.parse(program_text(seed, has_bare_stores: true), runtime)
   model = Model(careless)
   var mended = copy careless
   for id, edit function in mended.functions {

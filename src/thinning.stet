@@ -85,9 +85,9 @@ pub fn Thinning.listing(take self, original: Program, source: Str) -> Text {
   text
 }
 
-// Whether the text is a safe program, and is the original but for its barriers.
+// Whether the text is safe on the original's runtime, and is the original but for its barriers.
 fn is_thinned_text(text: Str, original: Program, pins: [List<Pin>]) -> Bool {
-  listed = verdicts.verify(parser.parse(text)) catch _ { return false }
+  listed = verdicts.verify(parser.parse(text, original.runtime)) catch _ { return false }
   is_matched(original, listed.program, pins)
 }
 

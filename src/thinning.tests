@@ -2,7 +2,7 @@ import random
 import ./comparison
 import ./machine { Pattern, Settings }
 import ./parser
-import ./program { Op }
+import ./program { Op, Runtime }
 import ./samples
 
 const declared = "record Node @next\nextern busy\nextern quiet nocollect\nentry f n @p @q\n"
@@ -149,11 +149,11 @@ test "a program that's been thinned isn't thinned again" {
 }
 
 // Checks rules 3 to 5 on one sample, and returns how many barriers its runs saved.
-fn check_sample(seed: Int, patterns: [Pattern]) -> Int {
+fn check_sample(seed: Int, patterns: [Pattern], runtime: Runtime = Runtime {}) -> Int {
   source = samples.program_text(seed)
-  original = parser.parse(source)
+  original = parser.parse(source, runtime)
   thinning = thin(original)
-  listed = parser.parse(thinning.listing(original, source))
+  listed = parser.parse(thinning.listing(original, source), runtime)
   expect ops_of(listed) == ops_of(thinning.thinned.program)
   _ = verdicts.verify(listed)
 
@@ -178,7 +178,7 @@ fn ops_of(program: Program) -> List<List<Op>> {
 }
 
 test "a thinned program does what the original does" (seed: Int, patterns: List<Pattern>) {
-  _ = check_sample(seed, patterns)
+  _ = check_sample(seed, patterns, each(samples.runtimes))
 }
 
 test "and over many samples, it saves barriers" {
@@ -191,4 +191,11 @@ test "and over many samples, it saves barriers" {
   }
 
   expect saved > 10_000 and copied_tests > 50
+}
+
+test "and so it does on each other runtime" {
+  runtime = each(samples.runtimes[1..])
+  var saved = 0
+  for seed in 0..100 { saved += check_sample(seed, samples.patterns(seed), runtime) }
+  expect saved > 300
 }

@@ -4,14 +4,15 @@ import server/scenarios { CommandResult, run_command }
 import ./causes { Model, Point }
 import ./main
 import ./parser
+import ./program { Runtime }
 import ./samples
 import ./thinning
 
 // What a line of the report should say of its store.
 data Fault { line: Int, is_reached: Bool }
 
-fn faults_in(source: Str) -> List<Fault> {
-  program = parser.parse(source)
+fn faults_in(source: Str, runtime: Runtime) -> List<Fault> {
+  program = parser.parse(source, runtime)
   model = Model(program)
   var faults = List<Fault>()
   for id, function in program.functions {
@@ -32,7 +33,7 @@ fn needs_barrier(model: Model, point: Point, object: u32, value: u32) -> Bool {
   may_be_old = model.causes(point, object, mixes_callers: true).any(cause => match cause.event {
     :null | :barrier(_) => false
     :made(_) => cause.since.first_collection is not none and not cause.since.is_covered
-    :loaded(_) | :outside(_) => not cause.since.is_covered
+    :born_old(_) | :loaded(_) | :outside(_) => not cause.since.is_covered
   })
 
   may_be_old
@@ -42,12 +43,12 @@ fn needs_barrier(model: Model, point: Point, object: u32, value: u32) -> Bool {
 
 // Returns a thinned sample, or one with careless bare stores. Up to two slips may then cut code
 // off, or make a store unsafe.
-fn slipped_sample(seed: Int) -> Text {
+fn slipped_sample(seed: Int, thinned_for: Runtime = Runtime {}) -> Text {
   var rng = random.new(seed)
   var source = samples.program_text(seed, has_bare_stores: true)
   if rng.chance(0.7) {
     whole = samples.program_text(seed)
-    original = parser.parse(whole)
+    original = parser.parse(whole, thinned_for)
     source = thinning.thin(original).listing(original, whole)
   }
 
@@ -82,9 +83,9 @@ fn with_a_stray_line(source: Str, edit rng: random.Rng) -> Text {
 }
 
 // Returns the faults that were rightly reported.
-fn check_report(source: Str) -> List<Fault> {
-  faults = faults_in(source)
-  result = run_command("verify -", input: source)
+fn check_report(source: Str, runtime: Runtime = Runtime {}) -> List<Fault> {
+  faults = faults_in(source, runtime)
+  result = run_command("verify -{samples.options(runtime)}", input: source)
   if faults.is_empty() {
     expect result == CommandResult { stdout: "Every bare store is safe on every path.\n" }
     return faults
@@ -106,6 +107,15 @@ fn check_report(source: Str) -> List<Fault> {
 
 test "verify lists just the bare stores that are unreached or unsafe" (seed: Int) with scenarios {
   scenarios.run(main.main, autostart: false, () => { _ = check_report(slipped_sample(seed)) })
+}
+
+test "so it does on each runtime, for a file thinned for that or another" (seed: Int)
+    with scenarios {
+  other = samples.runtimes[seed.floor_mod(samples.runtimes.size)]
+  scenarios.run(main.main, autostart: false, () => {
+    source = slipped_sample(seed, thinned_for: other)
+    for runtime in samples.runtimes { _ = check_report(source, runtime) }
+  })
 }
 
 test "and the samples give reports with neither kind, each kind and both" with scenarios {
