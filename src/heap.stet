@@ -12,9 +12,13 @@ pub const null: Address = 0
 
 // A header's low half is the object's RecordId, or its new address once it has moved. A link's low
 // half is an address, and its high half is the line that stored it, for the report of a miss.
-const on_record = u64(1) << 32
-const moved = u64(1) << 33
+const moved = u64(1) << 32
 const high_half = ~u64(0) <<% 32
+
+// These flags in a header say what of its object is on record.
+const whole = u64(1) << 33
+const plain_fields = u64(1) << 34
+const some_slots = u64(1) << 35
 
 fn low_half(word: u64) -> u32 { u32.wrap(word) }
 
@@ -29,12 +33,16 @@ type Shape { link_slots: u32, slots: u32 } where link_slots <= slots
 pub type Heap {
   runtime: Runtime,
   shapes: List<Shape>,
+  // For each record, the slots that aren't entries of a table.
+  plain_slots: List<Set<Int>>,
   words: List<u64> = [0],
   // The other half of a copying collection, which is kept to save allocating it each time.
   spare: List<u64> = [],
   new_start: Size = 1,
+  // The slots that are on record by themselves, each as its object and its number in that.
+  slots_on_record: Set<(Int, Int)> = Set(),
   pub readonly collections: Int = 0,
-  // How many times a barrier found an old object that wasn't yet on record.
+  // How many times a barrier recorded some of an object that had nothing on record.
   pub readonly objects_recorded: Int = 0,
   // How many links from old to young the collections have found on record.
   pub readonly links_checked: Int = 0,
@@ -43,7 +51,13 @@ pub type Heap {
 
 pub fn Heap.new(records: [Record], runtime: Runtime) -> Heap {
   shapes = records.map(each => Shape { link_slots: each.link_slots, slots: each.slots })
-  Heap { runtime, shapes }
+  Heap { runtime, shapes, plain_slots: records.map(plain_slots_of) }
+}
+
+fn plain_slots_of(record: Record) -> Set<Int> {
+  Set.of(
+    record.fields.filter(field => field.table_size is none).map(field => Int(field.first_slot))
+  )
 }
 
 pub fn Heap.old_words(self) -> Int { @new_start - 1 }
@@ -83,17 +97,72 @@ pub fn Heap.store_link(edit self, at: Int, target: Address, line: Line) {
   @words[at] = (u64(line) << 32) | u64(target)
 }
 
-// Puts an old object on record until the next collection. It ignores null and young objects.
+// Runs a `barrier` instruction. It ignores null and young objects.
 pub fn Heap.barrier(edit self, object: Address) {
-  // It puts that object on record, and no other.
+  // It puts on record what the runtime says, and nothing else.
   claim every at in 0..@words.size {
-    @is_on_record(at) == ((old self).is_on_record(at) or (at == object and @is_old(at)))
+    every slot: Int {
+      is_recorded = match @runtime.barrier {
+        :object => true
+        :card => @is_plain(at, slot)
+        :slot => false
+      }
+
+      @is_on_record(at, slot)
+        == ((old self).is_on_record(at, slot) or (at == object and @is_old(at) and is_recorded))
+    }
   }
 
-  if object != null and not @is_young(object) and (@words[object] & on_record) == 0 {
-    @words[object] |= on_record
-    @objects_recorded += 1
+  if object == null or @is_young(object) { return }
+  match @runtime.barrier {
+    :object => @flag(object, whole)
+    :card => if not @plain_slots[@record_of(object)].is_empty() { @flag(object, plain_fields) }
+    :slot => {}
   }
+}
+
+// Runs the barrier of a link that's just been stored at this position in the object.
+pub fn Heap.store_barrier(edit self, object: Address, stored_at: Int) {
+  // It puts on record what the runtime says, and nothing else.
+  claim every at in 0..@words.size {
+    every slot: Int {
+      stored = stored_at - object - 1
+      is_recorded = match @runtime.barrier {
+        :object => true
+        :card => slot == stored or (@is_plain(at, slot) and @is_plain(at, stored))
+        :slot => slot == stored and (old self).links_to_young(stored_at)
+      }
+
+      @is_on_record(at, slot)
+        == ((old self).is_on_record(at, slot) or (at == object and @is_old(at) and is_recorded))
+    }
+  }
+
+  if object == null or @is_young(object) { return }
+  slot = stored_at - slot_at(object, 0)
+  match @runtime.barrier {
+    :object => @flag(object, whole)
+    :card if @plain_slots[@record_of(object)].has(slot) => @flag(object, plain_fields)
+    :card => @record_slot(object, slot)
+    :slot => if @is_young(@load_link(stored_at)) { @record_slot(object, slot) }
+  }
+}
+
+inline fn Heap.flag(edit self, object: Address, part: u64) {
+  if (@words[object] & (whole | plain_fields | some_slots)) == 0 { @objects_recorded += 1 }
+  @words[object] |= part
+}
+
+fn Heap.record_slot(edit self, object: Address, slot: Int) {
+  @flag(object, some_slots)
+  @slots_on_record.add((Int(object), slot))
+}
+
+inline fn Heap.has_on_record(self, object: Int, slot: Int) -> Bool {
+  header = @words[object]
+  (header & whole) != 0
+    or ((header & plain_fields) != 0 and @plain_slots[low_half(header)].has(slot))
+    or @slots_on_record.has((object, slot))
 }
 
 // Runs a test collection, and updates the roots to where their objects have moved.
@@ -105,12 +174,15 @@ pub fn Heap.collect(edit self, edit roots: [Address]) {
   // Otherwise all that's left is old and off the record, so no earlier barrier can hide a miss.
   claim if succeeds {
     @new_words() == 0 and every at in 1..@new_start {
-      if @is_object(at) { not @is_on_record(at) }
+      if @is_object(at) {
+        every slot: Int { not @is_on_record(at, slot) }
+      }
     }
   }
 
   @collections += 1
   @check_record()
+  @slots_on_record.clear()
   @trace_from(edit roots)
   proof fresh_is_off_record(@shapes, @words, 1, @words.size)
 }
@@ -139,7 +211,7 @@ fn Heap.check_record(edit self) {
       for slot in 0..Int(shape.link_slots) {
         link = @words[object + 1 + slot]
         if not @is_young(low_half(link)) { continue }
-        if (header & on_record) == 0 {
+        if not @has_on_record(object, slot) {
           fail MissedLink {
             holder: low_half(header),
             slot: u32(slot),
@@ -244,7 +316,17 @@ spec fn Heap.links_to_young(self, at: Int) -> Bool {
   target != null and not @is_old(target)
 }
 
-spec fn Heap.is_on_record(self, object: Int) -> Bool { (word_at(@words, object) & on_record) != 0 }
+spec fn Heap.is_plain(self, object: Int, slot: Int) -> Bool {
+  @plain_slots.get(low_half(word_at(@words, object))) is some(slots) and slots.has(slot)
+}
+
+spec fn Heap.is_on_record(self, object: Int, slot: Int) -> Bool {
+  header = word_at(@words, object)
+  (header & whole) != 0
+    or ((header & plain_fields) != 0 and @is_plain(object, slot))
+    or @slots_on_record.has((object, slot))
+}
+
 spec fn Heap.line_at(self, at: Int) -> Int { word_at(@words, at) >> 32 }
 
 // Whether this slot is a link from an old object to a young one, and isn't on record.
@@ -252,7 +334,7 @@ spec fn Heap.is_missed(self, object: Int, slot: Int) -> Bool {
   0 <= slot < shape_at(@shapes, @words, object).link_slots
     and @is_old(object)
     and @links_to_young(object + 1 + slot)
-    and not @is_on_record(object)
+    and not @is_on_record(object, slot)
 }
 
 spec fn Heap.has_links_on_record(self, object: Int) -> Bool {

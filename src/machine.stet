@@ -197,11 +197,18 @@ fn Machine.run_to_transfer(
       :move_link(to, from) => @links[frame.link_base + to] = @link(frame, from)
       :load_link(to, place) => @links[frame.link_base + to] = @heap.load_link(@slot(frame, place))
       :store_link(place, value, has_barrier) => {
-        @heap.store_link(@slot(frame, place), @link(frame, value), instruction.line)
+        at = @slot(frame, place)
+        @heap.store_link(at, @link(frame, value), instruction.line)
         @link_stores += 1
-        if has_barrier { @barrier(@link(frame, place.object)) }
+        if has_barrier {
+          @barriers += 1
+          @heap.store_barrier(@link(frame, place.object), at)
+        }
       }
-      :barrier(object) => @barrier(@link(frame, object))
+      :barrier(object) => {
+        @barriers += 1
+        @heap.barrier(@link(frame, object))
+      }
       :compute(to, operator, a, b) =>
         @numbers[frame.number_base + to] = compute(operator, @number(frame, a), @number(frame, b))
       :load_number(to, place) =>
@@ -270,11 +277,6 @@ inline fn Machine.passes(self, frame: Frame, test: Test) -> Bool {
     :numbers(comparison, a, b) => compare(comparison, @number(frame, a), @number(frame, b))
     :links(a, b, are_same) => (@link(frame, a) == @link(frame, b)) == are_same
   }
-}
-
-inline fn Machine.barrier(edit self, object: Address) {
-  @barriers += 1
-  @heap.barrier(object)
 }
 
 // On a small heap, a seeded schedule takes one chance in this many.

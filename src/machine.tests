@@ -1,5 +1,5 @@
 import ./parser
-import ./program { Runtime }
+import ./program { Barrier, Runtime }
 
 const records = "record Node @next @kids[2] count\nrecord Leaf\n"
 
@@ -83,6 +83,62 @@ test "a link to it needs no record" {
   body = "@a = new Node; poll; @b = new Node nocollect; store.bare @a Node.next @b"
   outcome = run_on(large_nodes, body)
   expect outcome.ending == :finished and outcome.links_checked == 0 and outcome.collections == 3
+}
+
+// Runs some lines in which @a is an old Row and @y is a young Leaf. "S f" stores @y in the field f
+// of @a, and "B f" does that with no barrier.
+fn run_row(barrier: Barrier, lines: Str) -> Outcome {
+  body = lines.split_text("; ").map(line => match line.cut(' ') {
+    ("S", some(field)) => "store @a Row.{field} @y"
+    ("B", some(field)) => "store.bare @a Row.{field} @y"
+    else => Text(line)
+  })
+
+  source = "func main\n@a = new Row\n@y = new Leaf\n{body.join("\n")}\nend\n"
+  declared = "record Row @left @cells[2] @right @only[1]"
+  run_main(source + declared, always, Runtime { barrier }).0
+}
+
+// Returns the kinds of barrier with which those lines miss no link.
+fn safe_kinds(lines: Str) -> Text {
+  Barrier.all
+    .filter(kind => run_row(kind, lines).ending == :finished)
+    .map(kind => kind.name)
+    .join(" ")
+}
+
+test "a store's barrier records its object, its card or its slot" {
+  field = each("left", "cells[1]", "only[0]")
+  expect safe_kinds("S {field}; B {field}") == "object card slot"
+  expect safe_kinds("S {field}; B cells[0]") == "object"
+  expect safe_kinds("S {field}; poll; @y = new Leaf; B {field}") == ""
+  expect safe_kinds("S {field}; B right") == if field == "left" { "object card" } else { "object" }
+}
+
+test "a barrier by itself records its object, its plain fields or nothing" {
+  expect safe_kinds("barrier @a; B left; B right") == "object card"
+  expect safe_kinds("barrier @a; B {each("cells[0]", "only[0]")}") == "object"
+}
+
+test "a slot is only recorded for a young link, and then stays on record" {
+  expect safe_kinds("store @a Row.left {each("@a", "null")}; B left") == "object card"
+  expect safe_kinds("S left; store @a Row.left null; B left") == "object card slot"
+}
+
+test "an object counts once between collections, if any of it is recorded" {
+  kind = each(Barrier.all)
+  expect run_row(kind, "S cells[0]; S left; S cells[1]; barrier @a").objects_recorded == 1
+  expect run_row(kind, "S left; @y = new Leaf; S left").objects_recorded == 2
+
+  idle = run_row(kind, "barrier @a; store @a Row.left @a")
+  expect idle.barriers == 2 and idle.objects_recorded == Int(kind != :slot)
+}
+
+test "under card, a barrier records nothing of an object that has no plain field" {
+  (fields, count) = each(("@cells[1]", 0), ("", 0), ("@cells[1] total", 1))
+  source = "func main\n@a = new Row\npoll\nbarrier @a\nend\nrecord Row {fields}"
+  outcome = run_main(source, always, Runtime { barrier: :card }).0
+  expect outcome.barriers == 1 and outcome.objects_recorded == count
 }
 
 test "nothing that's marked nocollect collects" {

@@ -186,6 +186,7 @@ fn Scope.place(self, object: Str, word: Str, kind: Kind) -> Place {
     record,
     first_slot: field.first_slot,
     size: field.table_size else 1,
+    is_table: field.table_size is not none,
     index: @number(index else "0"),
   }
 }

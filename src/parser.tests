@@ -20,8 +20,16 @@ fn refusal(body: Str) -> Text {
   "accepted"
 }
 
-const next = Place { object: 1, record: 0, first_slot: 0, size: 1, index: :literal(0) }
-const kid = Place { ..next, first_slot: 1, size: 2, index: :register(0) }
+const next = Place {
+  object: 1,
+  record: 0,
+  first_slot: 0,
+  size: 1,
+  is_table: false,
+  index: :literal(0),
+}
+
+const kid = Place { ..next, first_slot: 1, size: 2, is_table: true, index: :register(0) }
 const count = Place { ..next, first_slot: 3 }
 
 test "each instruction is read" {

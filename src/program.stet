@@ -21,9 +21,16 @@ pub type Kind = link | number
 pub data Program { records: List<Record>, functions: List<Function>, runtime: Runtime }
 
 pub data Runtime {
+  barrier: Barrier = :object,
   // An object with at least this many slots is born old.
   large: SlotCount? = none,
 }
+
+// What a barrier on an old object puts on record, until the next collection.
+pub type Barrier =
+  | object  // The whole object.
+  | card    // All its plain fields, but for a store to a table just that entry.
+  | slot    // Just the slot that's stored to, and only if the link is young.
 
 pub type SlotCount = Int where it >= 1
 
@@ -83,7 +90,14 @@ pub type Destination = link(Register) | number(Register)
 
 // Slot `first_slot + index` of the object in a link register. The object has to be a `record`, and
 // the index has to be below `size`.
-pub data Place { object: Register, record: RecordId, first_slot: u32, size: u32, index: Number }
+pub data Place {
+  object: Register,
+  record: RecordId,
+  first_slot: u32,
+  size: u32,
+  is_table: Bool,
+  index: Number,
+}
 
 pub data Call {
   callee: FunctionId,

@@ -206,7 +206,7 @@ fn kinds_on(runtime: Runtime) -> Set<Text> {
 }
 
 test "a large object is never young, but its barriers combine" {
-  kinds = kinds_on(Runtime { large: 5 })
+  kinds = kinds_on(Runtime { large: 6 })
   expect ["born old", "covered", "covered above", "forgotten"].all(kind => kinds.has(kind))
   expect not kinds.has("young") and not kinds.has("aged")
 }

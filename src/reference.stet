@@ -6,18 +6,23 @@ import ./checker {
 }
 import ./facts { Fact, Summary }
 import ./machine { Fault, Pattern, compare, compute }
-import ./program { Call, Function, FunctionId, Number, Op, Place, Program, RecordId, Test, Value }
+import ./program {
+  Barrier, Call, Function, FunctionId, Number, Op, Place, Program, RecordId, Test, Value,
+}
 
 pub type Link = Size?
 
-// An object's number, and one of its slots.
-pub type Slot = (Size, Int)
+// One plain field of an object, or one entry of a table.
+pub data Slot { object: Size, number: Int, is_entry: Bool }
+
+// What can be put on record.
+type Part = whole(object: Size) | plain_fields(object: Size) | one_slot(Slot)
 
 pub type Memory {
   pub readonly objects: List<RecordId> = [],
   // The others are old.
   pub readonly young: Set<Size> = Set(),
-  on_record: Set<Size> = Set(),
+  on_record: Set<Part> = Set(),
   pub readonly links: Map<Slot, Link> = Map(),
 }
   claim every object in @young { object < @objects.size }
@@ -47,8 +52,14 @@ pub data Returned { link: Link = none, number: Int = 0 }
 // Whether every link from an old object to a young one is on record.
 pub fn Memory.is_all_on_record(self) -> Bool {
   every slot, link in @links {
-    @young.has(slot.0) or @on_record.has(slot.0) or not @is_young(link)
+    @young.has(slot.object) or @is_on_record(slot) or not @is_young(link)
   }
+}
+
+fn Memory.is_on_record(self, slot: Slot) -> Bool {
+  @on_record.has(:whole(slot.object))
+    or (not slot.is_entry and @on_record.has(:plain_fields(slot.object)))
+    or @on_record.has(:one_slot(slot))
 }
 
 fn Memory.is_young(self, link: Link) -> Bool { link is some(object) and @young.has(object) }
@@ -73,8 +84,24 @@ fn Memory.store(edit self, slot: Slot, link: Link) {
   @links[slot] = link
 }
 
-fn Memory.barrier(edit self, link: Link) {
-  if link is some(object) and not @young.has(object) { @on_record.add(object) }
+fn Memory.store_barrier(edit self, kind: Barrier, slot: Slot, stored: Link) {
+  if @young.has(slot.object) { return }
+  match kind {
+    :object => @on_record.add(:whole(slot.object))
+    :card if slot.is_entry => @on_record.add(:one_slot(slot))
+    :card => @on_record.add(:plain_fields(slot.object))
+    :slot => if @is_young(stored) { @on_record.add(:one_slot(slot)) }
+  }
+}
+
+fn Memory.barrier(edit self, kind: Barrier, link: Link) {
+  object = link else return
+  if @young.has(object) { return }
+  match kind {
+    :object => @on_record.add(:whole(object))
+    :card => @on_record.add(:plain_fields(object))
+    :slot => {}
+  }
 }
 
 fn World.offer_collection(edit self) {
@@ -104,7 +131,7 @@ fn slot_of(place: Place, registers: Registers, memory: Memory) -> Slot {
   if memory.objects[object] != place.record { fail Fault.wrong_record }
   index = registers.number(place.index)
   if not 0 <= index < place.size { fail Fault.bad_index }
-  (object, place.first_slot + index)
+  Slot { object, number: place.first_slot + index, is_entry: place.is_table }
 }
 
 // A call that's in progress. While it waits for another, `at` stays at that call.
@@ -279,15 +306,16 @@ fn step(program: Program, op: Op, edit registers: Registers, edit world: World) 
     :load_link(to, place) => registers.links[to] =
       world.memory.links.get(slot_of(place, registers, world.memory)) else none
     :store_link(place, value, has_barrier) => {
-      world.memory.store(slot_of(place, registers, world.memory), registers.links[value])
+      slot = slot_of(place, registers, world.memory)
+      world.memory.store(slot, registers.links[value])
       if has_barrier {
         world.barriers += 1
-        world.memory.barrier(registers.links[place.object])
+        world.memory.store_barrier(program.runtime.barrier, slot, registers.links[value])
       }
     }
     :barrier(object) => {
       world.barriers += 1
-      world.memory.barrier(registers.links[object])
+      world.memory.barrier(program.runtime.barrier, registers.links[object])
     }
     :compute(to, operator, a, b) =>
       registers.numbers[to] = compute(operator, registers.number(a), registers.number(b))
@@ -306,7 +334,7 @@ spec fn holds(fact: Fact, link: Link, memory: Memory) -> Bool {
   match fact {
     :null => false
     :young => memory.young.has(object)
-    :covered => memory.young.has(object) or memory.on_record.has(object)
+    :covered => memory.young.has(object) or memory.on_record.has(:whole(object))
     :unknown => true
   }
 }
@@ -318,7 +346,7 @@ spec fn all_hold(known: [Fact], links: [Link], memory: Memory) -> Bool {
 // Whether all that was young or on record still is.
 spec fn keeps_cover(before: Memory, after: Memory) -> Bool {
   every object in before.young { after.young.has(object) }
-    and every object in before.on_record { after.on_record.has(object) }
+    and every part in before.on_record { after.on_record.has(part) }
 }
 
 // What the checker knew just before an instruction.

@@ -1,11 +1,14 @@
 import ./heap { Address, MissedLink }
 import ./machine { Machine, Settings }
 import ./parser
-import ./program { Instruction }
+import ./program { Instruction, Record, Runtime }
 import ./samples
 import ./thinning
 
 const no_arguments = Registers { links: [], numbers: [] }
+
+const runtimes =
+  samples.runtimes.flat_map(usual => Barrier.all.map(barrier => Runtime { ..usual, barrier }))
 
 // What the machine counts, and the reference doesn't.
 data Tally { link_stores: Int = 0, objects_recorded: Int = 0, links_checked: Int = 0 }
@@ -14,10 +17,25 @@ fn Run.instruction(self, parsed: Program) -> Instruction {
   parsed.functions[@frame.function].code[@frame.at]
 }
 
-fn Tally.add_collection(edit self, memory: Memory) {
-  @objects_recorded += memory.on_record.size
+// Returns each slot of an object.
+fn slots_of(object: Size, record: Record) -> List<Slot> {
+  record.fields.flat_map(field => List.filled_by(field.table_size else 1, i => Slot {
+    object,
+    number: field.first_slot + i,
+    is_entry: field.table_size is not none,
+  }))
+}
+
+fn Tally.add_collection(edit self, parsed: Program, memory: Memory) {
+  for object, record in memory.objects {
+    if memory.on_record.has(:whole(object))
+        or slots_of(object, parsed.records[record]).any(slot => memory.is_on_record(slot)) {
+      @objects_recorded += 1
+    }
+  }
+
   @links_checked += memory.links.count(
-    (slot, link) => not memory.young.has(slot.0) and memory.is_young(link)
+    (slot, link) => not memory.young.has(slot.object) and memory.is_young(link)
   )
 }
 
@@ -27,10 +45,10 @@ fn Run.advance_to_collection(edit self, parsed: Program, edit tally: Tally) -> u
     Instruction { line, op } = @instruction(parsed)
     collects =
       op is :poll | :allocate(_, _, true) and @world.pattern[@world.chances % @world.pattern.size]
-    if collects { tally.add_collection(@world.memory) }
+    if collects { tally.add_collection(parsed, @world.memory) }
     @advance(parsed)
     if op is :store_link(..) and @ending is none { tally.link_stores += 1 }
-    if @ending is some(:finished(_) | :faulted(_)) { tally.add_collection(@world.memory) }
+    if @ending is some(:finished(_) | :faulted(_)) { tally.add_collection(parsed, @world.memory) }
     if collects or @ending is not none { return line }
   }
 }
@@ -58,13 +76,13 @@ fn expect_same_heap(parsed: Program, run: Run, fast: Machine, survivors: Size) {
     address = pairing.addresses[object]
     record = parsed.records[run.world.memory.objects[object]]
     expect fast.heap.record_of(address) == run.world.memory.objects[object]
-    for slot in 0..Int(record.slots) {
-      at = heap.slot_at(address, slot)
-      if slot < record.link_slots {
-        link = run.world.memory.links.get((object, slot)) else none
+    for slot in slots_of(object, record) {
+      at = heap.slot_at(address, slot.number)
+      if slot.number < record.link_slots {
+        link = run.world.memory.links.get(slot) else none
         pairing.expect_same(link, fast.heap.load_link(at))
       } else {
-        expect fast.heap.load_number(at) == (run.world.numbers.get((object, slot)) else 0)
+        expect fast.heap.load_number(at) == (run.world.numbers.get(slot) else 0)
       }
     }
 
@@ -84,11 +102,11 @@ fn expect_same_heap(parsed: Program, run: Run, fast: Machine, survivors: Size) {
 // Expects the link that the machine reports to be one that the reference missed.
 fn expect_missed(parsed: Program, memory: Memory, missed: MissedLink) {
   expect memory.links.any(
-    (slot, link) => not memory.young.has(slot.0)
-      and not memory.on_record.has(slot.0)
+    (slot, link) => not memory.young.has(slot.object)
+      and not memory.is_on_record(slot)
       and link is some(target)
       and memory.young.has(target)
-      and (memory.objects[slot.0], slot.1) == (missed.holder, Int(missed.slot))
+      and (memory.objects[slot.object], slot.number) == (missed.holder, Int(missed.slot))
       and memory.objects[target] == missed.target
   )
 
@@ -149,7 +167,7 @@ test "the machine agrees with the reference, and misses the same links" (
   pattern: Pattern,
 ) {
   source = samples.program_text(seed, has_bare_stores: true)
-  for runtime in samples.runtimes { _ = run_both(parser.parse(source, runtime), pattern) }
+  for runtime in runtimes { _ = run_both(parser.parse(source, runtime), pattern) }
 }
 
 test "they agree on samples that end in each way" {
@@ -165,7 +183,7 @@ test "they agree on samples that end in each way" {
 }
 
 test "and on samples that another runtime makes miss a link, or stops from missing one" {
-  runtime = each(samples.runtimes[1..])
+  runtime = each(runtimes[1..])
   var changed = 0
   for seed in 0..100 {
     source = samples.program_text(seed, has_bare_stores: true)

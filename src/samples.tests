@@ -11,21 +11,22 @@ type Writer { rng: random.Rng, text: Text = "", label_count: Int = 0, has_bare_s
 
 const functions = ["f0", "f1", "f2"]
 
-// A Box declares a number before its links, a Leaf has no links, and a Mark has no slots at all.
+// A Box declares a number before its links, a Leaf has no links, and a Mark has no slots at all. A
+// Node has a table of size 1.
 const declarations = """
   record Leaf weight
-  record Node @next @kids[2] @box count
+  record Node @next @kids[2] @last[1] @box count
   record Mark
   record Box tag @items[3] totals[2] @owner
   extern busy @a
   extern quiet @a nocollect
   """
 
-// A Node has 5 slots and a Box has 7, so these make neither, one or both large, or all but a Mark.
+// A Node has 6 slots and a Box has 7, so these make neither, one or both large, or all but a Mark.
 pub const runtimes: List<Runtime> = [
   Runtime {},
   Runtime { large: 7 },
-  Runtime { large: 5 },
+  Runtime { large: 6 },
   Runtime { large: 1 },
 ]
 
@@ -90,7 +91,10 @@ pub fn patterns(seed: Int) -> List<Pattern> {
 fn Writer.add(edit self, lines: Str) { @text.add("{lines}\n") }
 fn Writer.pick(edit self, words: [Str]) -> Text { words[@rng.below(words.size)] }
 fn Writer.object(edit self) -> Text { @pick(["@a", "@a", "@b", "@c"]) }
-fn Writer.field(edit self) -> Text { @pick(["Node.next", "Node.kids[0]", "Node.kids[1]"]) }
+
+fn Writer.field(edit self) -> Text {
+  @pick(["Node.next", "Node.next", "Node.kids[0]", "Node.kids[1]", "Node.last[0]"])
+}
 
 fn Writer.new_label(edit self) -> Text {
   @label_count += 1
@@ -199,6 +203,7 @@ fn Writer.add_statement(edit self, result: Str, may_collect: Bool) {
       skip = @new_label()
       "{@condition()} goto {skip}\nreturn {result}\n{skip}:"
     }
+    14 if @has_bare_stores and @rng.chance(0.3) => "@t = load @x Box.items[1]\nbarrier @t"
     14 => if @has_bare_stores { "barrier {@object()}" } else { "call quiet @a" }
     15 if @rng.chance(0.3) => @pick(faults)
     16..=18 => @box_statement(may_collect)
