@@ -63,6 +63,16 @@ fn Model.birth(self, record: RecordId, line: Line) -> Event {
   }
 }
 
+// Whether the barrier of a store, or a `barrier`, is one that several stores can share.
+fn Model.is_shared(self, op: Op) -> Bool {
+  kind = @program.runtime.barrier
+  :store_link(place, _, _) = op else return kind != :slot
+  is_plain = @program.records[place.record].fields.any(
+    field => field.first_slot == place.first_slot and field.table_size is none
+  )
+  kind == :object or (kind == :card and is_plain)
+}
+
 // Returns each poll, and each allocation that may collect, that an instruction is or may call.
 // One that no path reaches can't collect.
 pub fn Model.collections_in(self, point: Point) -> List<Point> {
@@ -90,6 +100,7 @@ data Spot { point: Point, register: Register, since: Since = Since {}, visit: Vi
 type Search {
   model: read Model,
   mixes_callers: Bool,
+  sees_barriers: Bool,
   causes: Set<Cause> = Set(),
   seen: Set<Spot> = Set(),
   waiting: List<Spot> = [],
@@ -98,14 +109,15 @@ type Search {
   parameters: Map<Visit, List<Spot>> = Map(),
 }
 
-// With `mixes_callers`, a function may return what any of its callers passed.
+// With `mixes_callers`, a function may return what any of its callers passed. At a store that
+// no other's barrier can cover, the causes are as if no barrier had run.
 pub fn Model.causes(
   self,
   point: Point,
   register: Register,
   mixes_callers: Bool = false,
 ) -> Set<Cause> {
-  var search = Search { model: self, mixes_callers }
+  var search = Search { model: self, mixes_callers, sees_barriers: @is_shared(@op(point)) }
   search.add(Spot { point, register })
   while search.waiting.pop() is some(spot) { search.go_back_from(spot) }
   search.causes
@@ -148,7 +160,10 @@ fn Search.undo(edit self, after: Spot) {
     :call(call) if call.destination == :link(after.register) =>
       return @go_to_returns(call.callee, after)
     :move_link(to, from) if to == after.register => before.register = from
-    :barrier(object) | :store_link(Place { object, .. }, _, true) if object == after.register => {
+    :barrier(object) | :store_link(Place { object, .. }, _, true)
+        if object == after.register
+          and @sees_barriers
+          and @model.is_shared(@model.op(after.point)) => {
       @note(:barrier(line), after)
       if after.since.first_collection is none { before.since.is_covered = true }
     }

@@ -111,7 +111,7 @@ fn check_block(
   var known = copy at_start
   for at in start..function.code.size {
     op = function.code[at].op
-    if not is_allowed(summaries, own, op, known) { return false }
+    if not is_allowed(program, summaries, own, op, known) { return false }
     if op is :label(label) { return function.labels.get(label) == at }
     if op is :jump(_) | :leave(_) { return true }
     apply(program, summaries, op, edit known)
@@ -121,11 +121,19 @@ fn check_block(
 }
 
 // Whether an instruction is safe, and keeps the promises that the summaries make to other code.
-pub fn is_allowed(summaries: [Summary], own: Summary, op: Op, known: [Fact]) -> Bool {
+pub fn is_allowed(
+  program: Program,
+  summaries: [Summary],
+  own: Summary,
+  op: Op,
+  known: [Fact],
+) -> Bool {
   if might_collect(summaries, op) and not own.might_collect { return false }
   match op {
-    :store_link(place, value, false) =>
-      fact_of(known, place.object).implies(:covered) or fact_of(known, value) == :null
+    :store_link(place, value, false) => {
+      needed: Fact = if program.runtime.barrier.combines(place) { :covered } else { :young }
+      fact_of(known, place.object).implies(needed) or fact_of(known, value) == :null
+    }
     :label(label) | :jump(label) | :branch(_, label) => own.at_labels.get(label)
         is some(some(there))
       and every register, fact in there { fact_of(known, register).implies(fact) }
@@ -164,15 +172,18 @@ fn after_collection(fact: Fact) -> Fact {
 
 // Returns the link register that an instruction sets or records, and its new fact.
 fn learned(program: Program, summaries: [Summary], op: Op, known: [Fact]) -> (u32, Fact)? {
+  barrier = program.runtime.barrier
   match op {
     :allocate(to, record, _) => (to, if is_born_young(program, record) { :young } else { :unknown })
     :move_link(to, from) => (to, fact_of(known, from))
     :load_link(to, _) => (to, :unknown)
     :call(call) if call.destination is some(:link(to)) =>
       (to, summaries.get(call.callee)?.result else :unknown)
-    :barrier(object) if fact_of(known, object) == :unknown => (object, :covered)
-    :store_link(place, _, true) if fact_of(known, place.object) == :unknown =>
-      (place.object, :covered)
+    :barrier(object) if barrier != :slot and fact_of(known, object) == :unknown =>
+      (object, :covered)
+    :store_link(place, _, true)
+      if barrier.combines(place) and fact_of(known, place.object) == :unknown =>
+        (place.object, :covered)
     else => none
   }
 }
@@ -223,7 +234,7 @@ pub spec fn is_safe_from(
 
   if not 0 <= at < function.code.size { return false }
   op = function.code[at].op
-  if not is_allowed(summaries, own, op, known) { return false }
+  if not is_allowed(program, summaries, own, op, known) { return false }
   if op is :label(label) { return function.labels.get(label) == at }
   op is :jump(_) | :leave(_)
     or is_safe_from(

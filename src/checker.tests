@@ -67,13 +67,23 @@ test "a summary can't overstate what's known at a label, a start or a return" {
 
 // Returns whether a program passes on a runtime, with the summaries that suit the usual one.
 fn passes_on(runtime: Runtime, source: Str) -> Bool {
-  usual = parser.parse("{source.replace("; ", "\n")}\nrecord Node @next")
+  usual = parser.parse("{source.replace("; ", "\n")}\nrecord Node @next @kids[1]")
   Certified.of(Program { ..usual, runtime }, Flow.of(usual).summaries(usual)) is not none
 }
 
 test "a summary can't make a large object young" {
   source = "entry f; @a = new Node; {each("", "x:; ")}{bare}; end"
-  expect passes_on(Runtime { large: 2 }, source) and not passes_on(Runtime { large: 1 }, source)
+  expect passes_on(Runtime { large: 3 }, source) and not passes_on(Runtime { large: 2 }, source)
+}
+
+test "nor make a barrier cover more than the runtime records" {
+  (plain, entry) = ("store @a Node.next @a", "store @a Node.kids[0] @a")
+  first = each(plain, entry, "barrier @a")
+  second = each(plain, entry)
+  source = "entry f @a; {first}; {each("", "x:; ")}{second.replace("store", "store.bare")}; end"
+  expect passes_on(Runtime {}, source)
+  expect passes_on(Runtime { barrier: :card }, source) == (first != entry and second != entry)
+  expect not passes_on(Runtime { barrier: :slot }, source)
 }
 
 test "summaries or labels that don't fit the code are refused" {

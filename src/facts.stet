@@ -4,7 +4,7 @@
 pub type Fact =
   | null
   | young    // It's null, or its object was born young and no collection has run since.
-  | covered  // It's null or young, or its object is on record. A store to it needs no barrier.
+  | covered  // It's null or young, or each slot of its object whose stores combine is on record.
   | unknown
 
 pub fn Fact.implies(self, other: Fact) -> Bool { Int(self) <= Int(other) }

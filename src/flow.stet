@@ -6,7 +6,7 @@
 import bitset { BitSet }
 import ./collecting { Collecting }
 import ./facts { Fact, Summary }
-import ./program { Call, Function, FunctionId, Instruction, Line, Program, Register }
+import ./program { Barrier, Call, Function, FunctionId, Instruction, Line, Program, Register }
 
 // Why a fact holds, or why nothing is known. The comments say what's at the Belief's line.
 pub table Reason | fact: Fact {
@@ -41,7 +41,8 @@ fn Belief.weaken(edit self, other: Belief) -> Bool {
   true
 }
 
-// What's known just before a link store.
+// What's known just before a link store. If the store can never be combined, it's what would be
+// known had no barrier run.
 pub data Store { object: Belief, value: Belief }
 
 // The code from a function's start, or from a label, up to the next label. Beliefs are only kept
@@ -60,6 +61,7 @@ type FunctionFlow {
 
 pub type Flow {
   pub readonly collecting: Collecting,
+  barrier: Barrier,
   functions: List<FunctionFlow> = [],
   blocks: List<Block> = [],
   // What's known of each `barrier` instruction's object, by its line and register.
@@ -69,7 +71,25 @@ pub type Flow {
 }
 
 pub fn Flow.of(program: Program) -> Flow {
-  var flow = Flow { collecting: Collecting.of(program) }
+  if program.runtime.barrier != :card { return Flow.under(program, program.runtime.barrier) }
+
+  // No barrier covers a store to a table, so that's judged as it is under `slot`, where none covers
+  // anything.
+  uncovered = Flow.under(program, :slot).functions.map(function => function.stores)
+  var flow = Flow.under(program, :card)
+  for id, function in program.functions {
+    for at, instruction in function.code {
+      if instruction.op is :store_link(place, _, _) and not flow.barrier.combines(place) {
+        flow.functions[id].stores[at] = uncovered[id][at]
+      }
+    }
+  }
+
+  flow
+}
+
+fn Flow.under(program: Program, barrier: Barrier) -> Flow {
+  var flow = Flow { collecting: Collecting.of(program), barrier }
   for id, function in program.functions { flow.add_function(FunctionId(id), function) }
   for id, function in program.functions {
     flow.note_calls(FunctionId(id), function)
@@ -192,11 +212,11 @@ fn Flow.walk(edit self, program: Program, block: Size) {
       :load_link(to, _) => beliefs[to] = Belief { reason: :loaded, line }
       :store_link(place, value, has_barrier) => {
         @functions[id].stores[at] = Store { object: beliefs[place.object], value: beliefs[value] }
-        if has_barrier { beliefs[place.object].record(line) }
+        if has_barrier and @barrier.combines(place) { beliefs[place.object].record(line) }
       }
       :barrier(object) => {
         @barriers[(line, object)] = beliefs[object]
-        beliefs[object].record(line)
+        if @barrier != :slot { beliefs[object].record(line) }
       }
       :poll | :compute(..) | :load_number(..) | :store_number(..) | :print(_) => {}
     }

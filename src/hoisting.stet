@@ -3,7 +3,7 @@
 // That's only done where it can't cost more than it saves. The loop has to be entered from its top,
 // never collect, keep the object in one register, and be sure to store to it on its first turn. If
 // the loop begins with its exit test, a copy of that test goes above the barrier, so that a loop of
-// no turns pays nothing.
+// no turns pays nothing. Only a store that can be combined counts.
 import ./collecting { Collecting }
 import ./flow { Flow }
 import ./matching { Pin }
@@ -27,7 +27,7 @@ type Sources { first: Size, last: Size }
 pub fn find(program: Program, collecting: Collecting, verdicts: [Verdict]) -> List<Hoist> {
   var hoists = List<Hoist>()
   for group in verdicts
-      .filter(verdict => verdict.needs_barrier())
+      .filter(verdict => verdict.needs_barrier() and verdict.can_combine)
       .chunks_by(verdict => verdict.function) {
     id = group[0].function
     hoists.append(find_in(id, program.functions[id], collecting, group))

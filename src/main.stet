@@ -7,14 +7,15 @@ import ./declarations { SyntaxError }
 import ./explanation
 import ./machine { Ending, Interval, Settings }
 import ./parser
-import ./program { FunctionId, Program, Runtime, SlotCount }
+import ./program { Barrier, FunctionId, Program, Runtime, SlotCount }
 import ./report
 import ./thinning { AlreadyThinned }
 import ./verdicts
 
 // Finds the write barriers that a generational collector can do without.
 data Options {
-  large: SlotCount?,  // objects with N or more slots are born old
+  barrier: Barrier = :object,  // what a barrier puts on record
+  large: SlotCount?,           // objects with N or more slots are born old
   command: Command,
 }
 
@@ -31,7 +32,7 @@ data Simulation {
   fuel: Size?,       // stop after N calls and backward jumps
 } where seed is none or every is none, "--seed and --every can't be used together"
 
-Options is cli.Cli { command as "COMMAND" }
+Options is cli.Cli { barrier as "--barrier KIND", command as "COMMAND" }
 Simulation is cli.Cli {}
 
 table Status | code: u8 {
@@ -136,7 +137,7 @@ fn carry_out(command: Command, runtime: Runtime) -> Status {
 
 fn main() -> u8 {
   options = cli.read<Options>("barriers") catch e { return cli.report(e) }
-  runtime = Runtime { large: options.large }
+  runtime = Runtime { barrier: options.barrier, large: options.large }
   status = carry_out(options.command, runtime) catch e {
     message = match e {
       SyntaxError(error) => "line {error.line}: {error.message}"

@@ -32,6 +32,16 @@ pub type Barrier =
   | card    // All its plain fields, but for a store to a table just that entry.
   | slot    // Just the slot that's stored to, and only if the link is young.
 
+// Whether a store to this place can share a barrier with others: its own then covers them, and
+// theirs or a `barrier` covers it.
+pub fn Barrier.combines(self, place: Place) -> Bool {
+  match self {
+    :object => true
+    :card => not place.is_table
+    :slot => false
+  }
+}
+
 pub type SlotCount = Int where it >= 1
 
 pub fn Runtime.is_large(self, slots: u32) -> Bool { @large is some(limit) and slots >= limit }

@@ -210,3 +210,11 @@ test "a large object is never young, but its barriers combine" {
   expect ["born old", "covered", "covered above", "forgotten"].all(kind => kinds.has(kind))
   expect not kinds.has("young") and not kinds.has("aged")
 }
+
+test "under card, barriers still combine, and under slot no reason speaks of one" {
+  about_barriers = ["covered", "covered above", "forgotten"]
+  expect kinds_on(Runtime { barrier: :card })
+    .has_all(Set.of(about_barriers.map(kind => Text(kind))))
+  kinds = kinds_on(Runtime { barrier: :slot })
+  expect kinds.has("young") and not about_barriers.any(kind => kinds.has(kind))
+}

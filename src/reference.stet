@@ -284,14 +284,19 @@ fn first_frame(program: Program, id: FunctionId, arguments: Registers) -> Frame 
 // Runs an instruction that goes on to the next one, and isn't a call.
 fn step(program: Program, op: Op, edit registers: Registers, edit world: World) {
   claim every summaries: List<Summary>, own: Summary, known: List<Fact> {
-    if is_allowed(summaries, own, op, known)
-        and all_hold(known, old registers.links, old world.memory)
+    if is_allowed(program, summaries, own, op, known)
+        and all_hold(program, known, old registers.links, old world.memory)
         and (old world.memory).is_all_on_record() {
       not fails Missed
         and world.memory.is_all_on_record()
         and (own.might_collect or keeps_cover(old world.memory, world.memory))
         and if succeeds {
-          all_hold(facts_after(program, summaries, op, known), registers.links, world.memory)
+          all_hold(
+            program,
+            facts_after(program, summaries, op, known),
+            registers.links,
+            world.memory,
+          )
         }
     }
   }
@@ -329,18 +334,22 @@ fn step(program: Program, op: Op, edit registers: Registers, edit world: World) 
 }
 
 // What a fact says of a link.
-spec fn holds(fact: Fact, link: Link, memory: Memory) -> Bool {
+spec fn holds(program: Program, fact: Fact, link: Link, memory: Memory) -> Bool {
   object = link else return true
   match fact {
     :null => false
     :young => memory.young.has(object)
-    :covered => memory.young.has(object) or memory.on_record.has(:whole(object))
+    :covered => memory.young.has(object) or match program.runtime.barrier {
+      :object => memory.on_record.has(:whole(object))
+      :card => memory.on_record.has(:plain_fields(object))
+      :slot => false
+    }
     :unknown => true
   }
 }
 
-spec fn all_hold(known: [Fact], links: [Link], memory: Memory) -> Bool {
-  every register, link in links { holds(fact_of(known, register), link, memory) }
+spec fn all_hold(program: Program, known: [Fact], links: [Link], memory: Memory) -> Bool {
+  every register, link in links { holds(program, fact_of(known, register), link, memory) }
 }
 
 // Whether all that was young or on record still is.
@@ -375,7 +384,7 @@ spec fn is_running(program: Program, summaries: [Summary], frame: Frame, memory:
   own = summaries.get(frame.function) else return false
   known = known_at(program, summaries, function, own, frame.at)
   is_safe_from(program, summaries, function, own, frame.at, known)
-    and all_hold(known, frame.registers.links, memory)
+    and all_hold(program, known, frame.registers.links, memory)
 }
 
 // The same for a frame that's calling `callee`. If that might collect, only its nulls are known.
@@ -394,7 +403,8 @@ spec fn is_waiting(
     and call.callee == callee
     and every register, link in frame.registers.links {
       fact = fact_of(known, register)
-      (might_collect(summaries, :call(call)) and fact != :null) or holds(fact, link, memory)
+      (might_collect(summaries, :call(call)) and fact != :null)
+        or holds(program, fact, link, memory)
     }
 }
 

@@ -1,14 +1,11 @@
 import ./heap { Address, MissedLink }
 import ./machine { Machine, Settings }
 import ./parser
-import ./program { Instruction, Record, Runtime }
+import ./program { Instruction, Record }
 import ./samples
 import ./thinning
 
 const no_arguments = Registers { links: [], numbers: [] }
-
-const runtimes =
-  samples.runtimes.flat_map(usual => Barrier.all.map(barrier => Runtime { ..usual, barrier }))
 
 // What the machine counts, and the reference doesn't.
 data Tally { link_stores: Int = 0, objects_recorded: Int = 0, links_checked: Int = 0 }
@@ -167,7 +164,7 @@ test "the machine agrees with the reference, and misses the same links" (
   pattern: Pattern,
 ) {
   source = samples.program_text(seed, has_bare_stores: true)
-  for runtime in runtimes { _ = run_both(parser.parse(source, runtime), pattern) }
+  for runtime in samples.runtimes { _ = run_both(parser.parse(source, runtime), pattern) }
 }
 
 test "they agree on samples that end in each way" {
@@ -183,7 +180,7 @@ test "they agree on samples that end in each way" {
 }
 
 test "and on samples that another runtime makes miss a link, or stops from missing one" {
-  runtime = each(runtimes[1..])
+  runtime = each(samples.runtimes[1..])
   var changed = 0
   for seed in 0..100 {
     source = samples.program_text(seed, has_bare_stores: true)

@@ -5,7 +5,7 @@ import random
 import ./causes { Model, Point }
 import ./machine { Pattern }
 import ./parser
-import ./program { FunctionId, Program, Runtime }
+import ./program { Barrier, FunctionId, Program, Runtime, SlotCount }
 
 type Writer { rng: random.Rng, text: Text = "", label_count: Int = 0, has_bare_stores: Bool }
 
@@ -23,16 +23,16 @@ const declarations = """
   """
 
 // A Node has 6 slots and a Box has 7, so these make neither, one or both large, or all but a Mark.
-pub const runtimes: List<Runtime> = [
-  Runtime {},
-  Runtime { large: 7 },
-  Runtime { large: 6 },
-  Runtime { large: 1 },
-]
+const limits: List<SlotCount?> = [none, 7, 6, 1]
+
+// The first is the one that no options describe.
+pub const runtimes =
+  limits.flat_map(large => Barrier.all.map(barrier => Runtime { barrier, large }))
 
 // Returns the options that describe a runtime.
 pub fn options(runtime: Runtime) -> Text {
-  if runtime.large is some(limit) { " --large {limit}" } else { "" }
+  barrier = if runtime.barrier == :object { "" } else { " --barrier {runtime.barrier.name}" }
+  if runtime.large is some(limit) { "{barrier} --large {limit}" } else { barrier }
 }
 
 // Numbers that a heap could take for addresses, or for a header's flags.

@@ -2,15 +2,16 @@ import random
 import ./comparison
 import ./machine { Pattern, Settings }
 import ./parser
-import ./program { Op, Runtime }
+import ./program { Barrier, Op, Runtime }
 import ./samples
 
-const declared = "record Node @next\nextern busy\nextern quiet nocollect\nentry f n @p @q\n"
+const declared =
+  "record Node @next @kids[1]\nextern busy\nextern quiet nocollect\nentry f n @p @q\n"
 
 // Thins the body of f, whose lines are separated by semicolons. S is short for a store to @p.
-fn thinned(body: Str) -> Text {
+fn thinned(body: Str, barrier: Barrier = :object) -> Text {
   source = declared + body.replace("; ", "\n").replace("S", "store @p Node.next @q") + "\nend\n"
-  original = parser.parse(source)
+  original = parser.parse(source, Runtime { barrier })
   listing = thin(original).listing(original, source)
   listing.trim_prefix(declared)
     .trim_suffix("\nend\n")
@@ -85,6 +86,28 @@ test "and in one whose first turn might not store" {
   )
 
   expect thinned(body) == body
+}
+
+const to_table = "store @p Node.kids[0] @q"
+
+test "under card, only stores to plain fields are combined, or get a barrier above a loop" {
+  expect thinned("{to_table}; {to_table}; S; {to_table}; S", :card)
+    == "{to_table}; {to_table}; S; {to_table}; bare"
+  expect thinned("x:; {to_table}; goto x", :card) == "x:; {to_table}; goto x"
+  expect thinned("x:; {to_table}; S; goto x", :card) == "barrier @p; x:; {to_table}; bare; goto x"
+
+  seldom_plain = "x:; {to_table}; if n < 0 goto y; S; y:; goto x"
+  expect thinned(seldom_plain, :card) == seldom_plain
+}
+
+test "under slot, nothing is combined or added" {
+  body = each("S; S", "x:; S; goto x")
+  expect thinned(body, :slot) == body
+}
+
+test "under every kind, a young object or a null value needs no barrier" {
+  body = each("@p = new Node; {to_table}", "store @p Node.kids[0] null")
+  expect thinned(body, each(Barrier.all)) == body.replace("store", "store.bare")
 }
 
 test "comments and indents stay" {

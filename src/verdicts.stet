@@ -9,6 +9,8 @@ pub data Verdict {
   line: Line,
   object: Register,
   has_barrier: Bool,
+  // Whether the runtime lets this store share a barrier with others.
+  can_combine: Bool,
   // What's known there, or none if no path reaches the store.
   known: Store?,
 }
@@ -36,6 +38,7 @@ pub fn judge(program: Program, flow: Flow) -> List<Verdict> {
         line: instruction.line,
         object: place.object,
         has_barrier,
+        can_combine: program.runtime.barrier.combines(place),
         known: flow.store_at(id, at),
       })
     }
