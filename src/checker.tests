@@ -102,18 +102,35 @@ test "what the analysis says of a program with all its barriers always passes" (
   expect Certified.of(parsed, Flow.of(parsed).summaries(parsed)) is not none
 }
 
+fn expect_no_miss(parsed: Program, seed: Int) {
+  start = parsed.find_function("main") else panic("a sample has a main")
+  for pattern in samples.patterns(seed) {
+    settings = Settings { schedule: :by_pattern(pattern), fuel: 200 }
+    expect machine.run(parsed, start, settings, _ => {}).ending is not :missed(..)
+  }
+}
+
 test "no program that passes ever misses a link" {
   var passed = 0
   for seed in 0..1000 {
     parsed = samples.with_reached_bare_stores(seed)
     if Certified.of(parsed, Flow.of(parsed).summaries(parsed)) is none { continue }
     passed += 1
-    start = parsed.find_function("main") else panic("a sample has a main")
-    for pattern in samples.patterns(seed) {
-      settings = Settings { schedule: :by_pattern(pattern), fuel: 200 }
-      expect machine.run(parsed, start, settings, _ => {}).ending is not :missed(..)
-    }
+    expect_no_miss(parsed, seed)
   }
 
   expect 100 < passed < 900
+}
+
+test "nor does one that passes for another runtime, on that runtime" {
+  runtime = each(samples.runtimes[1..])
+  var passed = 0
+  for seed in 0..600 {
+    parsed = samples.with_reached_bare_stores(seed, runtime)
+    if Certified.of(parsed, Flow.of(parsed).summaries(parsed)) is none { continue }
+    passed += 1
+    expect_no_miss(parsed, seed)
+  }
+
+  expect passed >= 5
 }
