@@ -98,7 +98,7 @@ pub fn Heap.store_link(edit self, at: Int, target: Address, line: Line) {
 }
 
 // Runs a `barrier` instruction. It ignores null and young objects.
-pub fn Heap.barrier(edit self, object: Address) {
+pub inline fn Heap.barrier(edit self, object: Address) {
   // It puts on record what the runtime says, and nothing else.
   claim every at in 0..@words.size {
     every slot: Int {
@@ -122,7 +122,7 @@ pub fn Heap.barrier(edit self, object: Address) {
 }
 
 // Runs the barrier of a link that's just been stored at this position in the object.
-pub fn Heap.store_barrier(edit self, object: Address, stored_at: Int) {
+pub inline fn Heap.store_barrier(edit self, object: Address, stored_at: Int) {
   // It puts on record what the runtime says, and nothing else.
   claim every at in 0..@words.size {
     every slot: Int {
@@ -139,23 +139,25 @@ pub fn Heap.store_barrier(edit self, object: Address, stored_at: Int) {
   }
 
   if object == null or @is_young(object) { return }
+  if @runtime.barrier == :object { @flag(object, whole) } else { @record_part(object, stored_at) }
+}
+
+// This is kept out of the machine's inner loop, which it would slow for every runtime.
+fn Heap.record_part(edit self, object: Address, stored_at: Int) {
   slot = stored_at - slot_at(object, 0)
-  match @runtime.barrier {
-    :object => @flag(object, whole)
-    :card if @plain_slots[@record_of(object)].has(slot) => @flag(object, plain_fields)
-    :card => @record_slot(object, slot)
-    :slot => if @is_young(@load_link(stored_at)) { @record_slot(object, slot) }
+  if @runtime.barrier == :card and @plain_slots[@record_of(object)].has(slot) {
+    @flag(object, plain_fields)
+  } else if @runtime.barrier == :card or @is_young(@load_link(stored_at)) {
+    @flag(object, some_slots)
+    @slots_on_record.add((Int(object), slot))
   }
 }
 
 inline fn Heap.flag(edit self, object: Address, part: u64) {
-  if (@words[object] & (whole | plain_fields | some_slots)) == 0 { @objects_recorded += 1 }
-  @words[object] |= part
-}
-
-fn Heap.record_slot(edit self, object: Address, slot: Int) {
-  @flag(object, some_slots)
-  @slots_on_record.add((Int(object), slot))
+  header = @words[object]
+  if (header & part) != 0 { return }
+  if (header & (whole | plain_fields | some_slots)) == 0 { @objects_recorded += 1 }
+  @words[object] = header | part
 }
 
 inline fn Heap.has_on_record(self, object: Int, slot: Int) -> Bool {
@@ -207,7 +209,7 @@ fn Heap.check_record(edit self) {
 
     header = @words[object]
     shape = @shapes[low_half(header)]
-    if not @is_young(Address(object)) {
+    if object < @new_start or @runtime.is_large(shape.slots) {
       for slot in 0..Int(shape.link_slots) {
         link = @words[object + 1 + slot]
         if not @is_young(low_half(link)) { continue }
