@@ -79,6 +79,8 @@ pub fn Heap.record_of(self, object: Address) -> RecordId { low_half(@words[objec
 
 // Null isn't young. On a runtime with no large objects, this doesn't have to read the header.
 inline fn Heap.is_young(self, link: Address) -> Bool {
+  claim result == (link != null and not @is_old(link))
+
   link >= @new_start
     and (@runtime.large is none or not @runtime.is_large(@shapes[@record_of(link)].slots))
 }
@@ -138,6 +140,9 @@ pub inline fn Heap.store_barrier(edit self, object: Address, stored_at: Int) {
     }
   }
 
+  // So on no runtime can a collection miss the link.
+  claim if object < @words.size { not @is_missed(object, stored_at - object - 1) }
+
   if object == null or @is_young(object) { return }
   if @runtime.barrier == :object { @flag(object, whole) } else { @record_part(object, stored_at) }
 }
@@ -154,6 +159,18 @@ fn Heap.record_part(edit self, object: Address, stored_at: Int) {
 }
 
 inline fn Heap.flag(edit self, object: Address, part: u64) {
+  proved require part == whole or part == plain_fields or part == some_slots
+  claim @words.size == old @words.size
+    and every at in 0..@words.size { low_half(@words[at]) == low_half((old @words)[at]) }
+
+  claim every at in 0..@words.size {
+    every slot: Int {
+      is_in_part = part == whole or (part == plain_fields and @is_plain(at, slot))
+      @is_on_record(at, slot)
+        == ((old self).is_on_record(at, slot) or (at == object and is_in_part))
+    }
+  }
+
   header = @words[object]
   if (header & part) != 0 { return }
   if (header & (whole | plain_fields | some_slots)) == 0 { @objects_recorded += 1 }
@@ -161,6 +178,8 @@ inline fn Heap.flag(edit self, object: Address, part: u64) {
 }
 
 inline fn Heap.has_on_record(self, object: Int, slot: Int) -> Bool {
+  claim result == @is_on_record(object, slot)
+
   header = @words[object]
   (header & whole) != 0
     or ((header & plain_fields) != 0 and @plain_slots[low_half(header)].has(slot))
@@ -207,27 +226,41 @@ fn Heap.check_record(edit self) {
       if (old self).is_object(at) { (old self).has_links_on_record(at) }
     }
 
-    header = @words[object]
-    shape = @shapes[low_half(header)]
+    shape = @shapes[low_half(@words[object])]
     if object < @new_start or @runtime.is_large(shape.slots) {
-      for slot in 0..Int(shape.link_slots) {
-        link = @words[object + 1 + slot]
-        if not @is_young(low_half(link)) { continue }
-        if not @has_on_record(object, slot) {
-          fail MissedLink {
-            holder: low_half(header),
-            slot: u32(slot),
-            target: @record_of(low_half(link)),
-            stored_at: Line(link >> 32),
-          }
-        }
-
-        @links_checked += 1
-      }
+      @links_checked += @check_links(object, shape)
     }
 
     object += 1 + Int(shape.slots)
   }
+}
+
+// Returns how many of an old object's links are to young ones, if they're all on record.
+inline fn Heap.check_links(self, object: Int, shape: Shape) -> Int {
+  proved require 0 < object < @words.size and @is_old(object)
+  proved require shape == shape_at(@shapes, @words, object)
+  claim fails == not @has_links_on_record(object)
+  claim if fails MissedLink(link) { @is_missed_as(object, link) }
+
+  var count = 0
+  for slot in 0..Int(shape.link_slots) {
+    invariant every done in 0..slot { not @is_missed(object, done) }
+
+    link = @words[object + 1 + slot]
+    if not @is_young(low_half(link)) { continue }
+    if not @has_on_record(object, slot) {
+      fail MissedLink {
+        holder: low_half(@words[object]),
+        slot: u32(slot),
+        target: @record_of(low_half(link)),
+        stored_at: Line(link >> 32),
+      }
+    }
+
+    count += 1
+  }
+
+  count
 }
 
 // Copies what's live, breadth first. The result depends only on the shape of what's live, and not
@@ -351,14 +384,16 @@ spec fn Heap.is_all_on_record(self) -> Bool {
 }
 
 spec fn Heap.has_missed(self, link: MissedLink) -> Bool {
-  any object in 1..@words.size {
-    at = object + 1 + link.slot
-    @is_object(object)
-      and @is_missed(object, link.slot)
-      and link.holder == low_half(word_at(@words, object))
-      and link.target == low_half(word_at(@words, low_half(word_at(@words, at))))
-      and link.stored_at == @line_at(at)
-  }
+  any object in 1..@words.size { @is_object(object) and @is_missed_as(object, link) }
+}
+
+// Whether the report is true of this object.
+spec fn Heap.is_missed_as(self, object: Int, link: MissedLink) -> Bool {
+  at = object + 1 + link.slot
+  @is_missed(object, link.slot)
+    and link.holder == low_half(word_at(@words, object))
+    and link.target == low_half(word_at(@words, low_half(word_at(@words, at))))
+    and link.stored_at == @line_at(at)
 }
 
 // Whether the words from one position to another are whole objects, with no flags set.
