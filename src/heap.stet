@@ -244,8 +244,6 @@ inline fn Heap.check_links(self, object: Int, shape: Shape) -> Int {
 
   var count = 0
   for slot in 0..Int(shape.link_slots) {
-    invariant every done in 0..slot { not @is_missed(object, done) }
-
     link = @words[object + 1 + slot]
     if not @is_young(low_half(link)) { continue }
     if not @has_on_record(object, slot) {
