@@ -3,10 +3,13 @@
 set -eu
 
 # Thins a program and checks the result, and then expects a line from each of explain and compare.
+# Any other arguments describe the runtime.
 check() {
-  "$PROGRAM" thin "$1" | "$PROGRAM" verify - > /dev/null
-  "$PROGRAM" explain "$1" | grep -F "$2"
-  "$PROGRAM" compare "$1" | grep -F "$3"
+  file=$1 explained=$2 compared=$3
+  shift 3
+  "$PROGRAM" thin "$file" "$@" | "$PROGRAM" verify - "$@" > /dev/null
+  "$PROGRAM" explain "$file" "$@" | grep -F "$explained"
+  "$PROGRAM" compare "$file" "$@" | grep -F "$compared"
 }
 
 # A chain of 20,000 calls, each to a function that's declared above its caller.
@@ -20,6 +23,12 @@ awk 'BEGIN {
   print "func main\n@a = new Node\ncall f20000 @a 3\nend"
 }' > chain.ir
 check chain.ir '20000 dropped, 20000 combined, 0 kept, 20000 added' 'saved 60,000 of 80,000'
+check chain.ir '20000 dropped, 20000 combined, 0 kept, 20000 added' 'saved 60,000 of 80,000' \
+  --barrier card
+check chain.ir '20000 dropped, 0 combined, 20000 kept, 0 added' 'saved 20,000 of 80,000' \
+  --barrier slot
+check chain.ir '0 dropped, 20000 combined, 20000 kept, 20000 added' 'saved 40,000 of 80,000' \
+  --large 1
 
 # Without its main, none of that chain's bare stores is reached.
 "$PROGRAM" thin chain.ir | sed 's/^func main$/func Main/' > unreached.ir
@@ -48,6 +57,25 @@ awk 'BEGIN {
   print "end"
 }' > deep.ir
 check deep.ir '1 combined, 0 kept, 1 added' 'saved 0 of 1 barrier'
+
+# A table that's born old, and has a million entries put on record one by one.
+cat > table.ir <<'END'
+record Ledger @entries[1000000]
+record Entry
+func main
+  @ledger = new Ledger
+  i = 0
+again:
+  @entry = new Entry nocollect
+  store @ledger Ledger.entries[i] @entry
+  i = i + 1
+  if i < 1000000 goto again
+end
+END
+for kind in card slot; do
+  check table.ir '0 combined, 1 kept, 0 added' 'links checked  1,000,000  1,000,000' \
+    --barrier "$kind" --large 1000000
+done
 
 # Recursion that's a million calls deep, with a chance to collect in each.
 printf 'func main n\nif n == 0 goto done\npoll\nn = n - 1\ncall main n\ndone:\nend\n' > recursive.ir
