@@ -17,8 +17,8 @@ Each holds on the runtime that `--barrier` and `--large` describe.
 7. When `verify` says that every bare store is safe, a path from main or an entry reaches each one,
    and each is safe on every such path. So the program never misses a link.
 8. Whatever `thin` prints passes `verify` with the same options.
-9. Giving neither option is the same as `--barrier object` with every object born young, and the
-   other runtimes cost that one no time.
+9. With neither option, the runtime is `--barrier object` with every object born young. Support for
+   the other runtimes mustn't change its answers, or slow it.
 
 ## Other rules
 ### The runtime

@@ -12,6 +12,10 @@ barriers that no path needs. It explains the rest, and runs both versions on a s
     out/barriers verify examples/unsafe.ir          # check a program that's already thinned
     out/barriers run examples/unsafe.ir             # run a program as it's written
 
+**Describe your runtime with `--barrier` and `--large`.** Leaving them off assumes the most of it:
+that a barrier records the whole object, and that every object is born young. On any other runtime,
+that output can lose links, though `verify` and `compare` without the options find nothing wrong.
+
 `explain` gives a row for each link store, with its line and function:
 
     43  open_account  dropped   @account is still young, from line 41
@@ -51,6 +55,30 @@ the two runs differ, 2 for bad input, and 3 if the simulated program faulted or 
 101 for a panic, or in place of 0 if output couldn't be written, 102 if memory ran out, and 141 if
 the reader closed the pipe.
 
+## Choosing the options
+All five commands take both. A slot is one plain field, or one entry of a table. For `--barrier`,
+read what your write barrier does to an old object:
+
+| If a store's barrier records | Use | `barrier @a` then records | Stores that combine |
+|-|-|-|-|
+| The whole object, whatever was stored | `object`, the default | The whole object | All |
+| All the plain fields for a store to one, but in a table just that entry | `card` | All the plain fields | Those to plain fields |
+| Just that slot, and only if the link is young | `slot` | Nothing | None |
+
+Choose a row that promises no more than your runtime does. `slot` promises the least, so use it if
+one object's plain fields can lie on two cards, if the barrier looks at the value first, or if you
+aren't sure. A table of size 1 is still a table.
+
+Give `--large N` if your allocator puts an object with N or more slots straight among the old. Count
+links and numbers alike, and each entry of a table: `record Bank @log @accounts[50] total` has 52. If
+your limit is in bytes, take the fewest slots that can reach it, header included.
+
+The thinned text doesn't name the options, so keep them with your build, and pass the same ones to
+each command. To check a file that was thinned for another runtime, `verify` it with yours:
+
+    out/barriers thin examples/bank.ir > thinned.ir
+    out/barriers verify thinned.ir --barrier card --large 100
+
 ## Programs
 Each line is one record, with spaces between its words, and `#` starts a comment. A name that begins
 with `@` holds a link, and any other holds a 64-bit number. examples/bank.ir is a whole program.
@@ -64,11 +92,11 @@ with `@` holds a link, and any other holds a 64-bit number. examples/bank.ir is 
 
 | Instruction | Meaning |
 |-|-|
-| `@a = new Bank` | Might collect, and then makes a young object. With `nocollect` after it, it never collects. |
+| `@a = new Bank` | Might collect, and then makes an object, which is young unless it's large. With `nocollect` after it, it never collects. |
 | `poll` | Might collect. |
 | `store @a Bank.accounts[i] @b` | Stores a link or `null`, and runs a barrier. A number's store has none. |
 | `store.bare @a Bank.log @b` | Stores a link with no barrier. |
-| `barrier @a` | Puts @a on record until the next collection, if it's old. |
+| `barrier @a` | If @a is old, puts on record what `--barrier` says, until the next collection. |
 | `@b = load @a Bank.log`, `n = load @a Bank.total` | Reads a field. |
 | `@b = @a`, `n = 5`, `n = n + 1` | Copies or computes, with `+ - * / %`. |
 | `top:`, `goto top`, `if n < 9 goto top` | Jumps, with `== != < <= > >=`. Links have `==` and `!=`. |
@@ -77,15 +105,23 @@ with `@` holds a link, and any other holds a 64-bit number. examples/bank.ir is 
 
 ## What's thinned
 - A barrier is **dropped** if the object is young on every path, or the value is always null. Youth
-  passes into a function if every caller's argument is young, and out through its result.
+  passes into a function if every caller's argument is young, and out through its result. An object
+  that's born old is never young.
 - It's **combined** with an earlier one if, on every path, the object is young or has been put on
   record since anything might have collected.
 - One is **added** above a loop, in place of those inside, if the loop never collects and its first
   turn is sure to store to the object.
 
-NOTES.md lists what this assumes of your runtime. Read that before you use the output.
+Under `card`, only stores to plain fields are combined or get a barrier above a loop, and a store to
+a table covers nothing. Under `slot`, barriers are only dropped.
+
+NOTES.md lists what else this assumes of your runtime. Read that before you use the output.
 
 ## How sure it is
+All of this is for each of the three kinds of barrier, with any `--large` or none. But it's only for
+the runtime that the options describe: nothing is proved of a file that's thinned or verified for one
+runtime and run on another.
+
 **Checked on every call.** The analysis and the thinning aren't proved. Their result has to pass two
 checkers before anything is printed, or the command panics. `thin` also reads its own text back, and
 puts that through both. `verify` uses the first.
@@ -115,16 +151,19 @@ marked as an `entry`.
 **Proved of the simulator** that `run` and `compare` use (src/heap.stet and src/machine.stet):
 - A collection fails for a missed link just if some link from an old object to a young one isn't on
   record, and then it names such a link. The run ends there, with that link as its ending.
-- A barrier puts its object on record if that's old, and puts no other there. A collection that
-  passes leaves nothing young or on record.
+- A barrier on an old object puts on record just the slots that its kind says, and one on a young
+  object puts none there. After a store's barrier, that slot isn't a missed link.
+- A collection that passes leaves nothing young or on record.
 - In a run that ends, a collection follows the last link store.
 
 Those proofs find the objects by walking the heap from header to header. It's only tested that each
-link and register points at one of them, that each instruction does the right thing to the heap, and
-that a collection copies all that's live and keeps it as it was.
+link and register points at one of them, that the simulator knows which slots are plain fields, that
+each instruction does the right thing to the heap, and that a collection copies all that's live and
+keeps it as it was.
 
 **Only tested,** by examples and on random programs:
-- Reading a program, and that the thinned text keeps its comments and layout.
+- Reading the options and a program, which includes counting a record's slots and telling its tables
+  from its plain fields, and that the thinned text keeps its comments and layout.
 - That needless barriers are found, and that the checkers accept what the thinning makes.
 - That neither interpreter panics, and that the simulator agrees with the plain one: on the output
   and the heap after each collection, on the counts, and on how and where a run ends.
@@ -134,8 +173,9 @@ that a collection copies all that's live and keeps it as it was.
 - That each link store and each barrier has a row in `explain`, and that its reason is true. A slow
   model checks each row against every path of the thinned program.
 
-It thins 900,000 lines of small functions in two or three seconds. One very large function can be
-much slower. Its memory grows with the number of labels times the number of link registers, and its
-time with at least the number of lines times that of link registers. Time also grows with the square
-of how deep its loops nest, and of how many calls in a row each take the link that the last returned:
+It thins 900,000 lines of small functions in two or three seconds. Under `card` it analyzes the
+program twice, and takes about two thirds longer. One very large function can be much slower. Its
+memory grows with the number of labels times the number of link registers, and its time with at
+least the number of lines times that of link registers. Time also grows with the square of how deep
+its loops nest, and of how many calls in a row each take the link that the last returned:
 1,000 such calls take 0.1 s, and 10,000 take 11 s.
