@@ -1,7 +1,10 @@
 # Notes
 
 ## Open questions about the spec
-None.
+- **Should `--keep` be allowed to cost more barriers than the original?** It's meant to leave the
+  rest of the text alone. But a barrier above a loop is paid for by a store that goes bare, so
+  naming that store can break rule 5. For now rule 5 wins, and the barrier above the loop goes: see
+  "Putting a barrier back" below. If `--keep` were let off rule 5, the text could always stay.
 
 ## Rules that must always hold
 Each holds on the runtime that `--barrier` and `--large` describe.
@@ -11,14 +14,17 @@ Each holds on the runtime that `--barrier` and `--large` describe.
    fails and says which link isn't.
 4. The thinned program does what the original does: the same output, the same heap and the same
    ending.
-5. A run that finishes never pays for more barriers after thinning than before.
+5. A run that finishes never pays for more barriers after thinning than before, even with
+   `--keep`.
 6. Every barrier that remains comes with the reason why. A reason is true of the thinned program:
    the line that it blames might collect, and a barrier that it names is still there.
 7. When `verify` says that every bare store is safe, a path from main or an entry reaches each one,
    and each is safe on every such path. So the program never misses a link.
-8. Whatever `thin` prints passes `verify` with the same options.
+8. Whatever `thin` prints passes `verify` with the same `--barrier` and `--large`.
 9. With neither option, the runtime is `--barrier object` with every object born young. Support for
    the other runtimes mustn't change its answers, or slow it.
+10. Each store that `--keep` names has its barrier in the thinned program.
+11. Support for `--keep` mustn't change an answer without it, or slow one.
 
 ## Other rules
 ### The runtime
@@ -39,7 +45,7 @@ A thinned program is only safe on a runtime that agrees with all four of these, 
 
 ### The command
 - An instruction record is one line of text, in the format that README.md gives.
-- `--large` takes a 64-bit number, as the other options do.
+- `--large` and `--keep` take a 64-bit number, as the other options do.
 - There's no limit on a program's size. README.md says how time grows.
 - Each call is taken to return, and each branch to go both ways. That also decides what a path
   reaches. It's safe, but can keep a needless barrier, and `explain` calls the result of a function
@@ -83,3 +89,15 @@ A thinned program is only safe on a runtime that agrees with all four of these, 
   refused, even in a comment.
 - The thinned text keeps the original's comments and layout, but its lines end with LF. It doesn't
   name the options. `explain` and `compare` give the original's line numbers.
+
+### Putting a barrier back
+- `--keep` changes only the stores that it names, and their rows. Other stores are judged, and their
+  reasons given, as if a barrier that's only there for `--keep` weren't.
+- The exception is a barrier above a loop that was taken from a named store. It stays if no path
+  through its function runs more added barriers than bare stores, and no cycle there does. What a
+  caller or a callee saves isn't counted. Otherwise each such barrier in that function goes, and so
+  does a copied test with no barrier left below it. The stores that then need their barriers get
+  them back, and the reasons are those of the program without it.
+- A named store that would be bare without the option always has the reason "--keep asks for it".
+- `--keep` comes after the command's name. A line with no link store is reported after a syntax
+  error, but before any other fault in the file.
