@@ -145,16 +145,20 @@ pub fn insert(edit program: Program, hoists: [Hoist]) {
 // Gives each hoisted store what's known above its loop, now that the hoists have been inserted, and
 // leaves out those that need no barrier there. Returns true if it left any out.
 pub fn review(edit hoists: List<Hoist>, flow: Flow) -> Bool {
-  count = hoists.sum(hoist => hoist.stores.size)
   for edit hoist in hoists {
     for edit store in hoist.stores {
       edit known = store.known else panic("a hoisted store is reached")
       known.object = flow.before_barrier(hoist.line, store.object) else panic("so is its barrier")
     }
-
-    hoist.stores.retain(store => store.needs_barrier())
   }
 
+  withdraw(edit hoists, store => not store.needs_barrier())
+}
+
+// Leaves out the barriers that were taken from some of the stores. Returns true if there were any.
+pub fn withdraw(edit hoists: List<Hoist>, should_go: fn(Verdict) -> Bool) -> Bool {
+  count = hoists.sum(hoist => hoist.stores.size)
+  for edit hoist in hoists { hoist.stores.retain(store => not should_go(store)) }
   hoists.retain(hoist => not hoist.stores.is_empty())
   hoists.sum(hoist => hoist.stores.size) < count
 }

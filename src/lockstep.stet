@@ -3,7 +3,7 @@
 import ./checker { Certified }
 import ./machine { compare }
 import ./matching { Pin, is_matched, op_at }
-import ./program { FunctionId, Number, Op, Program, Test }
+import ./program { FunctionId, Line, Number, Op, Program, Test }
 import ./reference { Frame, Registers, Run, World, is_outside_call, is_sound }
 import ./thinning { Thinning }
 
@@ -11,8 +11,8 @@ import ./thinning { Thinning }
 pub type Versions { original: Program, thinned: Certified, pins: List<List<Pin>> }
   claim is_matched(@original, @thinned.program, @pins)
 
-pub fn Versions.of(original: Program) -> Versions {
-  Thinning { thinned, pins, .. } = thinning.thin(original)
+pub fn Versions.of(original: Program, keep: Set<Line> = Set()) -> Versions {
+  Thinning { thinned, pins, .. } = thinning.thin(original, keep)
   Versions { original, thinned, pins }
 }
 

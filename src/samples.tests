@@ -5,7 +5,7 @@ import random
 import ./causes { Model, Point }
 import ./machine { Pattern }
 import ./parser
-import ./program { Barrier, FunctionId, Program, Runtime, SlotCount }
+import ./program { Barrier, FunctionId, Line, Program, Runtime, SlotCount }
 
 type Writer { rng: random.Rng, text: Text = "", label_count: Int = 0, has_bare_stores: Bool }
 
@@ -79,6 +79,19 @@ pub fn with_reached_bare_stores(seed: Int, runtime: Runtime = Runtime {}) -> Pro
   }
 
   mended
+}
+
+// Returns the lines of a few of the link stores, or of most.
+pub fn lines_to_keep(program: Program, seed: Int) -> Set<Line> {
+  var rng = random.new(seed), keep = Set<Line>()
+  odds = rng.choice([1, 2, 4, 12]) else panic("there's a choice")
+  for function in program.functions {
+    for instruction in function.code {
+      if instruction.op is :store_link(..) and rng.below(odds) == 0 { keep.add(instruction.line) }
+    }
+  }
+
+  keep
 }
 
 // Returns schedules that range from always collecting to seldom doing so.

@@ -3,6 +3,7 @@ import ./checker { Certified }
 import ./collecting { Collecting }
 import ./flow { Flow }
 import ./hoisting { Hoist }
+import ./keeping
 import ./matching { Pin, is_matched }
 import ./parser
 import ./program { Line, Program }
@@ -15,14 +16,22 @@ pub data Thinning {
   // Their positions are in the original.
   hoists: List<Hoist>,
   pins: List<List<Pin>>,
+  // The lines of the stores that had to keep their barriers, and those of them that wouldn't have.
+  keep: Set<Line>,
+  restored: Set<Line>,
 }
 
 // The program has a bare store or a barrier instruction at this line. Dropping one of its barriers
 // could leave such a store uncovered.
 pub data AlreadyThinned { line: Line }
 
-pub fn thin(original: Program) -> Thinning {
+// The stores at the lines in `keep` get their barriers back once the rest is decided, so that no
+// other store goes bare because of them.
+pub fn thin(original: Program, keep: Set<Line> = Set()) -> Thinning {
   claim if succeeds { is_matched(original, result.thinned.program, result.pins) }
+  claim if succeeds {
+    result.keep == keep and keeping.is_obeyed(keep, original, result.thinned.program, result.pins)
+  }
 
   require_every_barrier(original)
 
@@ -39,15 +48,27 @@ pub fn thin(original: Program) -> Thinning {
   }
 
   drop_barriers(edit program, flow, verdict => verdict.can_be_bare())
+  restored = keeping.bare_lines(program, keep)
+
+  // Without a barrier above a loop, other stores may need their own again.
+  if hoisting.withdraw(edit hoists, store => keep.has(store.line)) {
+    program = without_null_barriers(original)
+    hoisting.insert(edit program, hoists)
+    flow = Flow.of(program)
+    if hoisting.review(edit hoists, flow) { panic("fewer barriers can't cover more") }
+    drop_barriers(edit program, flow, verdict => verdict.can_be_bare())
+  }
 
   // The finished program is analyzed afresh, so that no reason names a barrier that has gone.
   flow = Flow.of(program)
-  decided = judge(program, flow)
   summaries = flow.summaries(program)
+  keeping.put_back(edit program, keep)
+  decided = judge(program, flow)
   thinned = Certified.of(program, summaries) else panic("the checker disagrees with the analysis")
   pins = hoisting.pins(original, hoists)
   if not is_matched(original, thinned.program, pins) { panic("thinning has changed the program") }
-  Thinning { thinned, verdicts: decided, hoists, pins }
+  if not keeping.is_obeyed(keep, original, thinned.program, pins) { panic("a kept store is bare") }
+  Thinning { thinned, verdicts: decided, hoists, pins, keep, restored }
 }
 
 fn require_every_barrier(program: Program) {
@@ -76,19 +97,30 @@ fn drop_barriers(edit program: Program, take flow: Flow, should_drop: fn(Verdict
 // Returns the thinned program's text. It's the text that gets used, so that's read back and checked
 // too.
 pub fn Thinning.listing(take self, original: Program, source: Str) -> Text {
-  claim is_thinned_text(result, original, old @pins)
+  claim is_thinned_text(result, original, old @pins, old @keep)
 
   // The thinned program is freed before its text is read back.
   pins = copy @pins
+  keep = copy @keep
   text = @edit_source(original, source)
-  if not is_thinned_text(text, original, pins) { panic("the listing isn't the thinned program") }
+  if not is_thinned_text(text, original, pins, keep) {
+    panic("the listing isn't the thinned program")
+  }
+
   text
 }
 
-// Whether the text is safe on the original's runtime, and is the original but for its barriers.
-fn is_thinned_text(text: Str, original: Program, pins: [List<Pin>]) -> Bool {
+// Whether the text is safe on the original's runtime, and is the original but for its barriers, and
+// has those that it had to keep.
+fn is_thinned_text(
+  text: Str,
+  original: Program,
+  pins: [List<Pin>],
+  keep: Set<Line> = Set(),
+) -> Bool {
   listed = verdicts.verify(parser.parse(text, original.runtime)) catch _ { return false }
   is_matched(original, listed.program, pins)
+    and keeping.is_obeyed(keep, original, listed.program, pins)
 }
 
 // The listing is an edit of the original's text, so comments and layout stay.

@@ -8,11 +8,18 @@ import ./samples
 const declared =
   "record Node @next @kids[1]\nextern busy\nextern quiet nocollect\nentry f n @p @q\n"
 
-// Thins the body of f, whose lines are separated by semicolons. S is short for a store to @p.
+// Thins the body of f, whose lines are separated by semicolons. S is short for a store to @p. A
+// store that ends with ! has to keep its barrier.
 fn thinned(body: Str, barrier: Barrier = :object) -> Text {
-  source = declared + body.replace("; ", "\n").replace("S", "store @p Node.next @q") + "\nend\n"
+  marked = declared + body.replace("; ", "\n").replace("S", "store @p Node.next @q") + "\nend\n"
+  var keep = Set<Line>()
+  for index, line in marked.lines() {
+    if line.ends_with("!") { keep.add(Line(index + 1)) }
+  }
+
+  source = marked.replace("!\n", "\n")
   original = parser.parse(source, Runtime { barrier })
-  listing = thin(original).listing(original, source)
+  listing = thin(original, keep).listing(original, source)
   listing.trim_prefix(declared)
     .trim_suffix("\nend\n")
     .replace("store @p Node.next @q", "S")
@@ -110,6 +117,28 @@ test "under every kind, a young object or a null value needs no barrier" {
   expect thinned(body, each(Barrier.all)) == body.replace("store", "store.bare")
 }
 
+test "a store that has to keep its barrier does, and no other changes" {
+  expect thinned("@p = new Node; S; S!; S") == "@p = new Node; bare; S; bare"
+  expect thinned("S!; S!; S") == "S; S; bare"
+  expect thinned("store @p Node.next null!; S") == "store @p Node.next null; S"
+  expect thinned("x:; S; S!; goto x") == "barrier @p; x:; bare; S; goto x"
+  expect thinned("return; S!") == "return; S"
+}
+
+test "a barrier above a loop goes if keeping its store would leave it unpaid for" {
+  expect thinned("x:; S!; if n < 0 goto x") == "x:; S; if n < 0 goto x"
+  expect thinned("x:; if n < 0 goto y; S!; goto x; y:") == "x:; if n < 0 goto y; S; goto x; y:"
+  expect thinned("x:; if n < 0 goto y; S!; store @q Node.next @p; goto x; y:")
+    == "if n < 0 goto y; barrier @q; x:; if n < 0 goto y; S; store.bare @q Node.next @p; goto x; y:"
+}
+
+test "and then the stores that only it covered get their barriers back" {
+  expect thinned("x:; if n < 0 goto y; S; y:; S!; if n < 1 goto z; S; z:; if n < 2 goto x")
+    == "x:; if n < 0 goto y; S; y:; S; if n < 1 goto z; bare; z:; if n < 2 goto x"
+  expect thinned("x:; call g @p @q; S!; if n < 0 goto x; end; func g @p @q; S")
+    == "x:; call g @p @q; S; if n < 0 goto x; end; func g @p @q; S"
+}
+
 test "comments and indents stay" {
   expect thinned("S; \t S  # store it") == "S; \t bare  # store it"
 }
@@ -165,6 +194,14 @@ test "and so is one that has lost a barrier that it needs" {
   expect not is_thinned_text(listing, original, thin(original).pins)
 }
 
+test "or one that it had to keep" {
+  original = parser.parse("{declared}store @p Node.next null\nend")
+  listing = "{declared}store.bare @p Node.next null\nend"
+  pins = thin(original).pins
+  expect is_thinned_text(listing, original, pins)
+  expect not is_thinned_text(listing, original, pins, Set.of([Line(5)]))
+}
+
 test "a program that's been thinned isn't thinned again" {
   expect thinned(each("barrier @p", "store.bare @p Node.next null")) fails AlreadyThinned {
     line: 5,
@@ -172,10 +209,15 @@ test "a program that's been thinned isn't thinned again" {
 }
 
 // Checks rules 3 to 5 on one sample, and returns how many barriers its runs saved.
-fn check_sample(seed: Int, patterns: [Pattern], runtime: Runtime = Runtime {}) -> Int {
+fn check_sample(
+  seed: Int,
+  patterns: [Pattern],
+  runtime: Runtime = Runtime {},
+  keep: Set<Line> = Set(),
+) -> Int {
   source = samples.program_text(seed)
   original = parser.parse(source, runtime)
-  thinning = thin(original)
+  thinning = thin(original, keep)
   listed = parser.parse(thinning.listing(original, source), runtime)
   expect ops_of(listed) == ops_of(thinning.thinned.program)
   _ = verdicts.verify(listed)
@@ -202,6 +244,11 @@ fn ops_of(program: Program) -> List<List<Op>> {
 
 test "a thinned program does what the original does" (seed: Int, patterns: List<Pattern>) {
   _ = check_sample(seed, patterns, each(samples.runtimes))
+}
+
+test "and so it does when some stores keep their barriers" (seed: Int, patterns: List<Pattern>) {
+  keep = samples.lines_to_keep(parser.parse(samples.program_text(seed)), seed)
+  _ = check_sample(seed, patterns, each(samples.runtimes), keep)
 }
 
 test "and over many samples, it saves barriers" {
