@@ -29,7 +29,11 @@ pub fn thinning_text(original: Program, thinning: Thinning) -> Text {
     line: verdict.line,
     function: original.functions[verdict.function].name,
     fate: fate_of(verdict),
-    reason: explainer.reason(verdict),
+    reason: if thinning.restored.has(verdict.line) {
+      "--keep asks for it"
+    } else {
+      explainer.reason(verdict)
+    },
   })
 
   for hoist in thinning.hoists {

@@ -2,6 +2,28 @@
 import ./matching { Pin }
 import ./program { Line, Program }
 
+// This is the lowest line that was asked for and has no link store.
+pub data NothingToKeep { line: Int }
+
+// Checks that each line that was asked for has a link store.
+pub fn store_lines(program: Program, asked: [Int]) -> Set<Line> {
+  var found = Set<Line>()
+  if asked.is_empty() { return found }
+
+  wanted = Set.of(asked)
+  for function in program.functions {
+    for instruction in function.code {
+      if instruction.op is :store_link(..) and wanted.has(instruction.line) {
+        found.add(instruction.line)
+      }
+    }
+  }
+
+  missing = asked.filter(number => not (Line.of(number) is some(line) and found.has(line)))
+  if missing.min() is some(line) { fail NothingToKeep { line } }
+  found
+}
+
 // Returns those of these lines whose stores are bare.
 pub fn bare_lines(program: Program, keep: Set<Line>) -> Set<Line> {
   var bare = Set<Line>()

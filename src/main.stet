@@ -5,6 +5,7 @@ import system
 import ./comparison
 import ./declarations { SyntaxError }
 import ./explanation
+import ./keeping { NothingToKeep }
 import ./machine { Ending, Interval, Settings }
 import ./parser
 import ./program { Barrier, FunctionId, Program, Runtime, SlotCount }
@@ -20,11 +21,18 @@ data Options {
 }
 
 type Command =
-  | thin(file: cli.FileOrDash)  // print the program without its needless barriers
-  | explain(file: cli.FileOrDash)  // say why each barrier goes or stays
-  | compare(file: cli.FileOrDash, arguments: List<Int>, Simulation)  // run it with and without them
+  | thin(file: cli.FileOrDash, Keeping)     // print the program without its needless barriers
+  | explain(file: cli.FileOrDash, Keeping)  // say why each barrier goes or stays
+  // run it with and without them
+  | compare(file: cli.FileOrDash, arguments: List<Int>, Keeping, Simulation)
   | verify(file: cli.FileOrDash)  // check that each bare store is safe on every path
   | run(file: cli.FileOrDash, arguments: List<Int>, Simulation)  // run a program as it's written
+
+data Keeping {
+  keep: List<LineNumber>,  // leave the barrier on the link store at this line
+}
+
+type LineNumber = Int where it >= 1
 
 data Simulation {
   seed: Int?,        // choose other random moments to collect
@@ -33,6 +41,7 @@ data Simulation {
 } where seed is none or every is none, "--seed and --every can't be used together"
 
 Options is cli.Cli { barrier as "--barrier KIND", command as "COMMAND" }
+Keeping is cli.Cli { keep as "--keep LINE" }
 Simulation is cli.Cli {}
 
 table Status | code: u8 {
@@ -81,22 +90,26 @@ fn status_of(ending: Ending) -> Status {
   }
 }
 
-fn thin(source: Str, runtime: Runtime) -> Status {
+fn thin(source: Str, runtime: Runtime, asked: [Int]) -> Status {
   original = parser.parse(source, runtime)
-  Stdout.write(thinning.thin(original).listing(original, source))
+  keep = keeping.store_lines(original, asked)
+  Stdout.write(thinning.thin(original, keep).listing(original, source))
   :ok
 }
 
-fn explain(source: Str, runtime: Runtime) -> Status {
+fn explain(source: Str, runtime: Runtime, asked: [Int]) -> Status {
   original = parser.parse(source, runtime)
-  Stdout.write(explanation.thinning_text(original, thinning.thin(original)))
+  keep = keeping.store_lines(original, asked)
+  Stdout.write(explanation.thinning_text(original, thinning.thin(original, keep)))
   :ok
 }
 
-fn compare(source: Str, runtime: Runtime, settings: Settings) -> Status {
+fn compare(source: Str, runtime: Runtime, asked: [Int], settings: Settings) -> Status {
   original = parser.parse(source, runtime)
+  keep = keeping.store_lines(original, asked)
   start = find_main(original, settings.arguments)
-  runs = comparison.compare(original, thinning.thin(original).thinned.program, start, settings)
+  runs =
+    comparison.compare(original, thinning.thin(original, keep).thinned.program, start, settings)
   Stdout.write(report.comparison_text(original, runs))
   if runs.agree() { status_of(runs.thinned.ending) } else { :unsafe }
 }
@@ -125,10 +138,10 @@ fn run(source: Str, runtime: Runtime, settings: Settings) -> Status {
 
 fn carry_out(command: Command, runtime: Runtime) -> Status {
   match command {
-    :thin(file) => thin(read_source(file), runtime)
-    :explain(file) => explain(read_source(file), runtime)
-    :compare(file, arguments, simulation) =>
-      compare(read_source(file), runtime, simulation.settings(arguments))
+    :thin(file, options) => thin(read_source(file), runtime, options.keep)
+    :explain(file, options) => explain(read_source(file), runtime, options.keep)
+    :compare(file, arguments, options, simulation) =>
+      compare(read_source(file), runtime, options.keep, simulation.settings(arguments))
     :verify(file) => verify(read_source(file), runtime)
     :run(file, arguments, simulation) =>
       run(read_source(file), runtime, simulation.settings(arguments))
@@ -142,6 +155,7 @@ fn main() -> u8 {
     message = match e {
       SyntaxError(error) => "line {error.line}: {error.message}"
       AlreadyThinned(found) => "line {found.line}: this is already thinned, so verify or run it"
+      NothingToKeep(asked) => "line {asked.line} has no link store to keep"
       BadRequest(request) => request.message
       io.Error(error) => "{error}"
     }

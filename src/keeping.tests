@@ -1,0 +1,177 @@
+// These tests run the real main with `--keep`.
+import server/scenarios { CommandResult, run_command }
+import ./main
+
+const posting = """
+  record Account @owner @hold @entries[4] balance
+  entry post @account @entry
+    store @account Account.hold null
+    store @account Account.owner @entry
+    store @account Account.hold @entry  # The suspect.
+    store @account Account.balance 5
+    @fresh = new Account
+    store @fresh Account.owner @account
+    store @fresh Account.entries[0] @entry
+  end
+
+  """
+
+fn with_tool(scene: fn()) {
+  scenarios.run(main.main, autostart: false, files: [("p.ir", posting)], scene)
+}
+
+test "thin prints a named store as it was written" with scenarios {
+  thinned = """
+    record Account @owner @hold @entries[4] balance
+    entry post @account @entry
+      store.bare @account Account.hold null
+      store @account Account.owner @entry
+      store @account Account.hold @entry  # The suspect.
+      store @account Account.balance 5
+      @fresh = new Account
+      store @fresh Account.owner @account
+      store.bare @fresh Account.entries[0] @entry
+    end
+
+    """
+
+  with_tool(() => {
+    expect run_command("thin p.ir --keep 8 --keep 5") == CommandResult { stdout: thinned }
+  })
+}
+
+test "no other store goes bare because of it" with scenarios {
+  thinned = """
+    record Account @owner @hold @entries[4] balance
+    entry post @account @entry
+      store @account Account.hold null
+      store @account Account.owner @entry
+      store.bare @account Account.hold @entry  # The suspect.
+      store @account Account.balance 5
+      @fresh = new Account
+      store.bare @fresh Account.owner @account
+      store.bare @fresh Account.entries[0] @entry
+    end
+
+    """
+
+  with_tool(() => {
+    expect run_command("thin p.ir --keep 3") == CommandResult { stdout: thinned }
+  })
+}
+
+test "explain blames --keep, unless the barrier would stay anyway" with scenarios {
+  rows = """
+    3  post  kept      --keep asks for it
+    4  post  kept      @account may be old, as outside code can pass it to post
+    5  post  combined  @account is covered by the barrier at line 4
+    8  post  dropped   @fresh is still young, from line 7
+    9  post  kept      --keep asks for it
+    5 link stores. Barriers: 1 dropped, 1 combined, 3 kept, 0 added.
+
+    """
+
+  with_tool(() => {
+    expect run_command("explain p.ir --keep 9 --keep 3 --keep 4 --keep 9")
+      == CommandResult { stdout: rows }
+  })
+}
+
+test "and that depends on the runtime" with scenarios {
+  rows = """
+    3  post  dropped  it only ever stores null
+    4  post  kept     @account may be old, as outside code can pass it to post
+    5  post  kept     --keep asks for it
+    8  post  kept     @fresh may be old, as it was born old at line 7
+    9  post  kept     @fresh may be old, as it was born old at line 7
+    5 link stores. Barriers: 1 dropped, 0 combined, 4 kept, 0 added.
+
+    """
+
+  with_tool(() => {
+    expect run_command("explain p.ir --barrier card --large 7 --keep 5 --keep 9")
+      == CommandResult { stdout: rows }
+  })
+}
+
+test "compare counts the barrier that's put back" with scenarios {
+  source = """
+    record Bank @first @last
+    record Account @bank
+    func main n
+      @bank = new Bank
+      i = 0
+    again:
+      @account = new Account
+      store @account Account.bank @bank
+      store @bank Bank.first @account
+      store @bank Bank.last @account
+      i = i + 1
+      if i < n goto again
+    end
+
+    """
+
+  counts = """
+                                original  thinned
+    links stored                      12       12
+    barriers run                      12        8
+    objects put on record              2        2
+    collections                        3        3
+    old-to-young links checked         4        4
+    Both runs finished.
+    They printed the same, and had the same heap at each collection.
+    Thinning saved 4 of 12 barriers (33.3%).
+
+    """
+
+  with_tool(() => {
+    expect run_command("compare - 4 --every 2 --keep 10", input: source)
+      == CommandResult { stdout: counts }
+  })
+}
+
+fn nothing_at(line: Int) -> CommandResult {
+  CommandResult { exit_code: 2, stderr: "barriers: line {line} has no link store to keep\n" }
+}
+
+test "the lowest line with no link store is refused" with scenarios {
+  command = each("thin", "explain", "compare")
+  with_tool(() => {
+    expect run_command("{command} p.ir --keep 99 --keep 5 --keep 6") == nothing_at(6)
+    expect run_command("{command} - --keep 1", input: "") == nothing_at(1)
+
+    // Cut to 32 bits, the fifth of these would be line 5.
+    for line in [1, 7, 10, 11, 4_294_967_301, Int.max_value()] {
+      expect run_command("{command} p.ir --keep 5 --keep {line}") == nothing_at(line)
+    }
+  })
+}
+
+test "--keep takes a whole number from 1 up, and verify and run don't take it" with scenarios {
+  command = each(
+    "explain p.ir --keep 0",
+    "thin p.ir --keep -5",
+    "thin p.ir --keep 5.0",
+    "thin p.ir --keep 3,5",
+    "thin p.ir --keep",
+    "compare p.ir --keep five",
+    "verify p.ir --keep 5",
+    "run p.ir --keep 5",
+  )
+
+  with_tool(() => {
+    result = run_command(command)
+    expect result.exit_code == 2 and result.stdout == "" and result.stderr.contains("--keep")
+  })
+}
+
+test "--keep doesn't mend a file that's already thinned" with scenarios {
+  with_tool(() => {
+    thinned = run_command("thin p.ir").stdout
+    expect run_command("thin - --keep 5", input: thinned) == CommandResult {
+      exit_code: 2,
+      stderr: "barriers: line 3: this is already thinned, so verify or run it\n",
+    }
+  })
+}
