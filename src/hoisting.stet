@@ -187,7 +187,7 @@ fn pins_in(function: Function, hoists: [Hoist]) -> List<Pin> {
   var found = List<Pin>(), lead = 0, done: Size = 0
   for at, change in changes {
     lead += change
-    var pin = Pin { at, lead: u32(lead) }
+    var pin = Pin { at, lead: i32(lead) }
     if hoists.get(done) is some(hoist) and hoist.top == at {
       if hoist.copies_test { found.push(pin) }
       pin.is_tested = hoist.copies_test

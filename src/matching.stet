@@ -7,8 +7,9 @@ import ./program { Function, LabelId, Op, Program }
 pub data Pin {
   // The original's position.
   at: Size,
-  // At most how many more barriers this call of the function has run than the original's has.
-  lead: u32 = 0,
+  // At most how many more barriers this call of the function has run than the original's has. It's
+  // below 0 if the call is sure to have run fewer.
+  lead: i32 = 0,
   // Whether the original is at a loop's label, and the test below that is known not to jump.
   is_tested: Bool = false,
 }
@@ -59,12 +60,12 @@ fn Match.is_step(self, at: Size, pin: Pin) -> Bool {
     :label(_) if pin.is_tested => op == theirs
       and op_at(@thinned, at + 1) == op_at(@original, next.at)
       and @leads_to(at + 2, Pin { ..next, at: next.at + 1 })
-    // A barrier that's gone pays for one that was added.
+    // A barrier that's gone pays for one that was added, or that will be.
     :store_link(place, value, false) => theirs == :store_link(place, value, has_barrier: true)
-      and @leads_to(at + 1, Pin { ..next, lead: pin.lead.saturating_sub(1) })
+      and @leads_to(at + 1, Pin { ..next, lead: pin.lead - 1 })
     :jump(label) => op == theirs and @jumps_alike(at, label, pin)
     :branch(_, label) => op == theirs and @jumps_alike(at, label, pin) and @leads_to(at + 1, next)
-    :leave(_) => op == theirs and pin.lead == 0
+    :leave(_) => op == theirs and pin.lead <= 0
     else => op == theirs and @leads_to(at + 1, next)
   }
 }

@@ -18,12 +18,12 @@ fn can_match(original: Str, thinned: Str, positions: [Size]) -> Bool {
   has_pins(function, positions, [])
 }
 
-// Tries each way to go on from the pins that are chosen, with leads of up to 2.
+// Tries each way to go on from the pins that are chosen, with leads from -1 to 2.
 fn has_pins(function: Match, positions: [Size], chosen: [Pin]) -> Bool {
   if chosen.size == positions.size { return Match { ..function, pins: chosen }.is_whole() }
-  for lead in 0..=2 {
+  for lead in -1..=2 {
     for is_tested in [false, true] {
-      pin = Pin { at: positions[chosen.size], lead: u32(lead), is_tested }
+      pin = Pin { at: positions[chosen.size], lead: i32(lead), is_tested }
       if has_pins(function, positions, chosen + [pin]) { return true }
     }
   }
@@ -66,6 +66,17 @@ test "an added barrier has to be paid for on every path" {
   ])
   expect not can_match("x:; if n < 0 goto x; S", "x:; barrier @p; if n < 0 goto x; B", [
     0, 1, 1, 2, 3,
+  ])
+}
+
+test "a store above it can pay, if no path goes round that store" {
+  expect can_match("S", "B; barrier @p", [0, 1, 1])
+  expect not can_match("S", "B; barrier @p; barrier @q", [0, 1, 1, 1])
+  expect not can_match("if n < 0 goto x; S; x:", "if n < 0 goto x; B; x:; barrier @p", [
+    0, 1, 2, 3, 3,
+  ])
+  expect not can_match("S; x:; if n < 0 goto x", "B; x:; barrier @p; if n < 0 goto x", [
+    0, 1, 2, 2, 3,
   ])
 }
 
