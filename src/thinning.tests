@@ -125,9 +125,25 @@ test "a store that has to keep its barrier does, and no other changes" {
   expect thinned("return; S!") == "return; S"
 }
 
+test "a barrier above a loop stays if another of the function's stores pays for it" {
+  null_store = "store @p Node.next null"
+  saved = "store.bare @p Node.next null"
+  expect thinned("x:; S!; S; if n < 0 goto x") == "barrier @p; x:; S; bare; if n < 0 goto x"
+  expect thinned("x:; if n < 0 goto y; S!; S; goto x; y:")
+    == "if n < 0 goto y; barrier @p; x:; if n < 0 goto y; S; bare; goto x; y:"
+  expect thinned("x:; S!; if n < 0 goto x; S") == "barrier @p; x:; S; if n < 0 goto x; bare"
+  expect thinned("{null_store}; x:; S!; if n < 0 goto x")
+    == "{saved}; barrier @p; x:; S; if n < 0 goto x"
+
+  // One saving can't pay for each turn of an outer loop.
+  expect thinned("{null_store}; y:; poll; x:; S!; if n < 0 goto x; if n < 1 goto y")
+    == "{saved}; y:; poll; x:; S; if n < 0 goto x; if n < 1 goto y"
+}
+
 test "a barrier above a loop goes if keeping its store would leave it unpaid for" {
   expect thinned("x:; S!; if n < 0 goto x") == "x:; S; if n < 0 goto x"
   expect thinned("x:; if n < 0 goto y; S!; goto x; y:") == "x:; if n < 0 goto y; S; goto x; y:"
+  expect thinned("x:; S!; S!; if n < 0 goto x") == "x:; S; S; if n < 0 goto x"
   expect thinned("x:; if n < 0 goto y; S!; store @q Node.next @p; goto x; y:")
     == "if n < 0 goto y; barrier @q; x:; if n < 0 goto y; S; store.bare @q Node.next @p; goto x; y:"
 }
@@ -137,6 +153,14 @@ test "and then the stores that only it covered get their barriers back" {
     == "x:; if n < 0 goto y; S; y:; S; if n < 1 goto z; bare; z:; if n < 2 goto x"
   expect thinned("x:; call g @p @q; S!; if n < 0 goto x; end; func g @p @q; S")
     == "x:; call g @p @q; S; if n < 0 goto x; end; func g @p @q; S"
+}
+
+test "and those may have paid for the barrier above another loop" {
+  caller = "x:; call g n @p @q; S; if n < 0 goto x"
+  callee = "end; func g n @p @q; S; @p = load @q Node.next; y:; S!; if n < 0 goto y"
+  expect thinned("{caller}; {callee}")
+    .ends_with("bare; @p = load @q Node.next; barrier @p; y:; S; if n < 0 goto y")
+  expect thinned("{caller.replace("S", "S!")}; {callee}") == "{caller}; {callee.replace("!", "")}"
 }
 
 test "comments and indents stay" {
