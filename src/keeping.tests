@@ -1,6 +1,11 @@
-// These tests run the real main with `--keep`.
+// These tests run the real main with `--keep`, and then check random programs against a slow model.
 import server/scenarios { CommandResult, run_command }
+import ./explanation
 import ./main
+import ./parser
+import ./program { Runtime }
+import ./samples
+import ./thinning
 
 const posting = """
   record Account @owner @hold @entries[4] balance
@@ -174,4 +179,79 @@ test "--keep doesn't mend a file that's already thinned" with scenarios {
       stderr: "barriers: line 3: this is already thinned, so verify or run it\n",
     }
   })
+}
+
+// Whether a path through this thinned function can run more barriers than the original's, by a
+// return or without limit, if the stores in `keep` have theirs. It tries each count at each
+// position.
+fn can_overspend(function: Function, keep: Set<Line>) -> Bool {
+  code = function.code[..]
+  var seen = Set<(Int, Int)>(), waiting: List<(Int, Int)> = [(0, 0)]
+  while waiting.pop() is some((at, extra)) {
+    if extra > code.size { return true }
+    if extra < -code.size or not seen.add((at, extra)) { continue }
+    match code[at].op {
+      :leave(_) => if extra > 0 { return true }
+      :barrier(_) => waiting.push((at + 1, extra + 1))
+      :store_link(_, _, false) if not keep.has(code[at].line) => waiting.push((at + 1, extra - 1))
+      :jump(label) => waiting.push((function.labels[label] + 1, extra))
+      :branch(_, label) => waiting.extend([(function.labels[label] + 1, extra), (at + 1, extra)])
+      // A copied test has the line of the one below the label, which can't jump if the copy didn't.
+      :label(_) if code[..at].any(above => above.line == code[at + 1].line) =>
+        waiting.push((at + 2, extra))
+      else => waiting.push((at + 1, extra))
+    }
+  }
+
+  false
+}
+
+fn rows_of(explained: Str) -> List<Text> {
+  lines = explained.lines()
+  lines[..lines.size - 1].map(row => row.words().list().join(" "))
+}
+
+// What became of the barriers above loops that were taken from named stores.
+type Outcome = unnamed | stayed | went
+
+// Checks a sample against what's printed for it without `--keep`.
+fn check_sample(seed: Int, runtime: Runtime) -> Outcome {
+  // Each line says which it is, so that it can be found in a listing.
+  var source = ""
+  for index, line in samples.program_text(seed).lines() { source.add("{line} #{index + 1}\n") }
+  original = parser.parse(source, runtime)
+  keep = samples.lines_to_keep(original, seed)
+  (plain, kept) = (thinning.thin(original), thinning.thin(original, keep))
+  (before, after) = (plain.listing(original, source), kept.listing(original, source))
+  for line in keep { expect after.lines().has(source.lines()[line - 1]) }
+
+  if plain.thinned.program.functions.any(function => can_overspend(function, keep)) {
+    expect after.count("\nbarrier ") < before.count("\nbarrier ")
+    expect after.lines().all(line => before.lines().has(line) or line.starts_with("store "))
+    return :went
+  }
+
+  expect after.lines().map(line => Text(line)) == before.lines().map(line => {
+    is_named = keep.any(number => line.ends_with("#{number}"))
+    if is_named { line.replace("store.bare", "store") } else { Text(line) }
+  })
+
+  expect rows_of(explanation.thinning_text(original, kept))
+    == rows_of(explanation.thinning_text(original, plain)).map(row => {
+      words = row.words().list()
+      is_restored = words[2] != "kept" and keep.any(number => "{number}" == words[0])
+      if is_restored { "{words[0]} {words[1]} kept --keep asks for it" } else { row }
+    })
+
+  is_named = plain.hoists.any(hoist => hoist.stores.any(store => keep.has(store.line)))
+  if is_named { :stayed } else { :unnamed }
+}
+
+test "only the named stores change, unless that could cost more than the original" (seed: Int) {
+  _ = check_sample(seed, each(samples.runtimes))
+}
+
+test "and the samples give each outcome" {
+  outcomes = List.filled_by(300, seed => check_sample(seed, Runtime {}))
+  expect Outcome.all.all(outcome => outcomes.count(found => found == outcome) >= 20)
 }

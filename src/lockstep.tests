@@ -15,7 +15,7 @@ test "side by side, each version runs just as it does alone" (seed: Int, pattern
   original = parser.parse(samples.program_text(seed), each(samples.runtimes))
   start = original.find_function("main") else panic("a sample has a main")
   world = World { pattern, fuel: 200 }
-  versions = Versions.of(original)
+  versions = Versions.of(original, each(Set<Line>(), samples.lines_to_keep(original, seed)))
   runs = versions.call_both(start, no_arguments, world)
   expect runs.original == run_alone(original, start, world)
   expect runs.thinned == run_alone(versions.thinned.program, start, world)

@@ -9,7 +9,7 @@ import ./thinning
 
 const hedge = " (perhaps for another caller of a function that returned it)"
 
-type Reader { program: read Program, model: Model }
+type Reader { program: read Program, model: Model, keep: Set<Line> }
 
 // Returns the instructions of a line. A loop's label shares its line with the barriers above it.
 fn Reader.points_at(self, line: Str) -> List<Point> {
@@ -32,7 +32,7 @@ fn Reader.subject_of(self, words: [Str]) -> (Point, Register) {
   for point in @points_at(words[0]) {
     expect @name_at(point) == words[1]
     names = @program.functions[point.function].link_names[..]
-    match @model.op(point) {
+    match @program.functions[point.function].code[point.at].op {
       :barrier(object) if words[2] == "added" and names[object] == words[8] =>
         return (point, object)
       :store_link(place, _, has_barrier) if words[2] != "added" => {
@@ -59,6 +59,11 @@ fn Reader.check_row(self, row: Str) -> (Point, Text) {
   }
 
   expect @model.is_reached(point)
+  if reason.join(" ") == "--keep asks for it" {
+    expect fate == "kept" and @keep.has(line_of(words[0]))
+    return (point, "asked for")
+  }
+
   if reason.join(" ") == "it only ever stores null" {
     :store_link(_, value, _) = @model.op(point) else panic("only a store has a value")
     expect fate == "dropped" and is_always_null(@model.causes(point, value))
@@ -172,11 +177,22 @@ fn Reader.kind_at(self, point: Point) -> Str {
 }
 
 // Returns the kind of each row.
-fn check_rows(source: Str, runtime: Runtime = Runtime {}) -> List<Text> {
+fn check_rows(source: Str, runtime: Runtime = Runtime {}, keep: Set<Line> = Set()) -> List<Text> {
   original = parser.parse(source, runtime)
-  thinning = thinning.thin(original)
+  thinning = thinning.thin(original, keep)
   thinned = thinning.thinned.program
-  reader = Reader { program: thinned, model: Model(thinned) }
+
+  // No reason takes a barrier into account that's only there for --keep.
+  var judged = copy thinned
+  for verdict in thinning.verdicts {
+    if keep.has(verdict.line) and verdict.can_be_bare() {
+      edit op = judged.functions[verdict.function].code[verdict.at].op
+      :store_link(place, value, true) = op else panic("a named store has its barrier")
+      op = :store_link(place, value, has_barrier: false)
+    }
+  }
+
+  reader = Reader { program: thinned, model: Model(judged), keep }
   text = explanation.thinning_text(original, thinning)
   rows = text.lines()
   checked = rows[..rows.size - 1].map(row => reader.check_row(row))
@@ -190,6 +206,12 @@ fn check_rows(source: Str, runtime: Runtime = Runtime {}) -> List<Text> {
 
 test "each reason is true" (seed: Int) {
   for runtime in samples.runtimes { _ = check_rows(samples.program_text(seed), runtime) }
+}
+
+test "even when some stores have to keep their barriers" (seed: Int) {
+  source = samples.program_text(seed)
+  keep = samples.lines_to_keep(parser.parse(source), seed)
+  for runtime in samples.runtimes { _ = check_rows(source, runtime, keep) }
 }
 
 test "and the samples give every kind of reason" {
