@@ -4,19 +4,40 @@
 // own, the function's other bare stores have to pay, or else the barrier above the loop has to go.
 import ./hoisting { Hoist }
 import ./matching { Pin }
-import ./program { Function, FunctionId, Line, Program }
+import ./program { Function, FunctionId, Instruction, Line, Program }
 
 // This is the lowest line that was asked for and has no link store.
 pub data NothingToKeep { line: Int }
 
 // Checks that each line that was asked for has a link store.
 pub fn store_lines(program: Program, asked: [Int]) -> Set<Line> {
+  claim fails == any line in asked { not has_link_store(program, line) }
+  claim if fails NothingToKeep { line: lowest } {
+    asked.has(lowest)
+      and not has_link_store(program, lowest)
+      and every line in asked { line >= lowest or has_link_store(program, line) }
+  }
+
+  claim if succeeds {
+    every line: Line { result.has(line) == asked.has(line) }
+  }
+
   var found = Set<Line>()
   if asked.is_empty() { return found }
 
   wanted = Set.of(asked)
-  for function in program.functions {
-    for instruction in function.code {
+  for id, function in program.functions {
+    invariant every earlier in program.functions[..id] {
+      is_each_found(earlier.code, wanted, found)
+    }
+
+    for at, instruction in function.code {
+      invariant every earlier in program.functions[..id] {
+        is_each_found(earlier.code, wanted, found)
+      }
+
+      invariant is_each_found(function.code[..at], wanted, found)
+
       if instruction.op is :store_link(..) and wanted.has(instruction.line) {
         found.add(instruction.line)
       }
@@ -26,6 +47,22 @@ pub fn store_lines(program: Program, asked: [Int]) -> Set<Line> {
   missing = asked.filter(number => not (Line.of(number) is some(line) and found.has(line)))
   if missing.min() is some(line) { fail NothingToKeep { line } }
   found
+}
+
+spec fn has_link_store(program: Program, line: Int) -> Bool {
+  any function in program.functions {
+    any instruction in function.code {
+      instruction.line == line and instruction.op is :store_link(..)
+    }
+  }
+}
+
+spec fn is_each_found(code: [Instruction], wanted: Set<Int>, found: Set<Line>) -> Bool {
+  every instruction in code {
+    if instruction.op is :store_link(..) and wanted.has(instruction.line) {
+      found.has(instruction.line)
+    }
+  }
 }
 
 // Returns those of these lines whose stores are bare.
