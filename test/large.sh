@@ -37,6 +37,20 @@ code=0
 [ "$code" = 1 ]
 [ "$(grep -cF "can't be checked" report)" = 40000 ]
 
+# Puts back the barrier of each store that matches a pattern. The rest is as in `check`.
+check_keeping() {
+  file=$1 explained=$3 compared=$4
+  set -- $(awk -v pattern="$2" '$0 ~ pattern { print "--keep=" NR }' "$file")
+  "$PROGRAM" thin "$file" "$@" | "$PROGRAM" verify - > /dev/null
+  "$PROGRAM" explain "$file" "$@" | grep -F "$explained"
+  "$PROGRAM" compare "$file" "$@" | grep -F "$compared"
+}
+
+# Each function's young store can pay for the barrier above its loop, unless that's named too.
+check_keeping chain.ir '^store @p' '20000 dropped, 0 combined, 20000 kept, 20000 added' \
+  'saved 0 of 80,000'
+check_keeping chain.ir '^store' '0 dropped, 0 combined, 40000 kept, 0 added' 'saved 0 of 80,000'
+
 # One function with 2,000 link registers and as many labels.
 awk 'BEGIN {
   print "record Node @next\nfunc main\n@r0 = new Node"
@@ -57,6 +71,7 @@ awk 'BEGIN {
   print "end"
 }' > deep.ir
 check deep.ir '1 combined, 0 kept, 1 added' 'saved 0 of 1 barrier'
+check_keeping deep.ir '^store' '0 combined, 1 kept, 0 added' 'saved 0 of 1 barrier'
 
 # A table that's born old, and has a million entries put on record one by one.
 cat > table.ir <<'END'

@@ -36,6 +36,11 @@ expect_text out '16 link stores. Barriers: 7 dropped, 3 combined, 6 kept, 1 adde
 expect_exit 0 "$PROGRAM" compare "$examples/bank.ir" 10000
 expect_text out 'Thinning saved 60,321 of 80,643 barriers (74.8%).'
 
+expect_exit 0 "$PROGRAM" explain "$examples/bank.ir" --keep 62 --keep 52
+expect_text out '62  transfer      kept      --keep asks for it'
+expect_exit 0 "$PROGRAM" compare "$examples/bank.ir" 10000 --keep 62 --keep 52
+expect_text out 'Thinning saved 50,211 of 80,643 barriers (62.3%).'
+
 expect_exit 1 "$PROGRAM" verify "$examples/unsafe.ir"
 expect_text out 'line 10 needs a barrier'
 
