@@ -168,6 +168,12 @@ spec fn pin_of(pins: [List<Pin>], frame: Frame) -> Pin? {
 
 spec fn lead_of(pins: [List<Pin>], frame: Frame) -> Int { pin_of(pins, frame)?.lead else 0 }
 
+// What a caller has left, once it has handed its callee a share.
+spec fn lead_left(pins: [List<Pin>], caller: Frame) -> Int {
+  own = pins.get(caller.function) else return 0
+  own.get(caller.at + 1)?.lead else 0
+}
+
 spec fn is_pinned(pins: [List<Pin>], original: Frame, thinned: Frame) -> Bool {
   original.function == thinned.function
     and original.registers == thinned.registers
@@ -215,5 +221,6 @@ spec fn are_in_step(versions: Versions, runs: Runs) -> Bool {
       or will_enter(versions.original, original.frame))
     and original.callers.size == thinned.callers.size
     and every i, caller in thinned.callers { is_pinned(pins, original.callers[i], caller) }
-    and lead <= lead_of(pins, thinned.frame) + thinned.callers.sum(caller => lead_of(pins, caller))
+    and lead
+      <= lead_of(pins, thinned.frame) + thinned.callers.sum(caller => lead_left(pins, caller))
 }

@@ -7,8 +7,8 @@ import ./program { Function, LabelId, Op, Program }
 pub data Pin {
   // The original's position.
   at: Size,
-  // At most how many more barriers this call of the function has run than the original's has. It's
-  // below 0 if the call is sure to have run fewer.
+  // This call's share of a limit on how many more barriers the thinned run has paid for than the
+  // original. A caller hands over the lead of the function's first pin, and gets nothing back.
   lead: i32 = 0,
   // Whether the original is at a loop's label, and the test below that is known not to jump.
   is_tested: Bool = false,
@@ -21,17 +21,23 @@ pub fn is_matched(original: Program, thinned: Program, pins: [List<Pin>]) -> Boo
     and thinned.functions.size == original.functions.size
     and pins.size == original.functions.size
     and every id, function in original.functions {
-      Match { original: function, thinned: thinned.functions[id], pins: pins[id] }.is_whole()
+      Match {
+        original: function,
+        thinned: thinned.functions[id],
+        pins: pins[id],
+        all_pins: pins,
+      }.is_whole()
     }
 }
 
-type Match { original: read Function, thinned: read Function, pins: [Pin] }
+type Match { original: read Function, thinned: read Function, pins: [Pin], all_pins: [List<Pin>] }
 
 fn Match.is_whole(self) -> Bool {
   have_same_heading(@original, @thinned)
     and @original.code.all(instruction => not instruction.op.is_thinned())
     and @pins.size == @thinned.code.size
-    and @leads_to(0, Pin { at: 0 })
+    and @pins.first() is some(first)
+    and @leads_to(0, Pin { at: 0, lead: if @original.linkage == :entry { 0 } else { first.lead } })
     and every at, pin in @pins { @is_step(at, pin) }
 }
 
@@ -65,6 +71,9 @@ fn Match.is_step(self, at: Size, pin: Pin) -> Bool {
       and @leads_to(at + 1, Pin { ..next, lead: pin.lead - 1 })
     :jump(label) => op == theirs and @jumps_alike(at, label, pin)
     :branch(_, label) => op == theirs and @jumps_alike(at, label, pin) and @leads_to(at + 1, next)
+    :call(call) => op == theirs
+      and @all_pins.get(call.callee)?.first() is some(first)
+      and @leads_to(at + 1, Pin { ..next, lead: pin.lead - first.lead })
     :leave(_) => op == theirs and pin.lead <= 0
     else => op == theirs and @leads_to(at + 1, next)
   }

@@ -14,7 +14,13 @@ fn text_of(body: Str) -> Text {
 // Whether any pins at all make the two match, given the original's position for each instruction.
 fn can_match(original: Str, thinned: Str, positions: [Size]) -> Bool {
   (before, after) = (parser.parse(text_of(original)), parser.parse(text_of(thinned)))
-  function = Match { original: before.functions[1], thinned: after.functions[1], pins: [] }
+  function = Match {
+    original: before.functions[1],
+    thinned: after.functions[1],
+    pins: [],
+    all_pins: hoisting.pins(before, []),
+  }
+
   has_pins(function, positions, [])
 }
 
@@ -78,6 +84,38 @@ test "a store above it can pay, if no path goes round that store" {
   expect not can_match("S; x:; if n < 0 goto x", "B; x:; barrier @p; if n < 0 goto x", [
     0, 1, 2, 2, 3,
   ])
+}
+
+// Whether any leads from -1 to 1 make a program of straight code match its original. G is short for
+// a call of g, and A for an added barrier.
+fn is_paid(f: Str, g: Str) -> Bool {
+  body = "{f}; end; func g @p @q; {g}".replace("G", "call g @p @q")
+  before = parser.parse(text_of(body.replace("A; ", "").replace("B", "S")))
+  after = parser.parse(text_of(body.replace("A", "barrier @p")))
+  count = after.functions.sum(function => function.code.size)
+  for choice in 0..3.pow(count) {
+    var pins = List<List<Pin>>(), digits = choice
+    for function in after.functions {
+      var own = List<Pin>(), at: Size = 0
+      for instruction in function.code {
+        own.push(Pin { at, lead: i32(digits % 3 - 1) })
+        digits /= 3
+        if instruction.op is not :barrier(_) { at += 1 }
+      }
+
+      pins.push(own)
+    }
+
+    if is_matched(before, after, pins) { return true }
+  }
+
+  false
+}
+
+test "a caller or a callee can pay, but an entry has to come out even" {
+  expect is_paid("B; G", "A; S") and is_paid("G; B", "A; S") and is_paid("A; G", "B")
+  expect not is_paid("S; G", "A; S") and not is_paid("A; G", "S")
+  expect not is_paid("B; G; G", "A; S") and not is_paid("A; A; G", "B")
 }
 
 test "a loop that may have no turns needs a true copy of its test" {
