@@ -3,8 +3,9 @@
 ## Open questions about the spec
 - **Should `--keep` be allowed to cost more barriers than the original?** It's meant to leave the
   rest of the text alone. But a barrier above a loop is paid for by a store that goes bare, so
-  naming that store can break rule 5. For now rule 5 wins, and the barrier above the loop goes: see
-  "Putting a barrier back" below. If `--keep` were let off rule 5, the text could always stay.
+  naming that store can break rule 5. Where it could, rule 5 wins, and the barrier above the loop
+  goes: see "Putting a barrier back" below. If `--keep` were let off rule 5, the text could always
+  stay.
 
 ## Rules that must always hold
 Each holds on the runtime that `--barrier` and `--large` describe.
@@ -93,11 +94,11 @@ A thinned program is only safe on a runtime that agrees with all four of these, 
 ### Putting a barrier back
 - `--keep` changes only the stores that it names, and their rows. Other stores are judged, and their
   reasons given, as if a barrier that's only there for `--keep` weren't.
-- The exception is a barrier above a loop that was taken from a named store. It stays if no path
-  through its function runs more added barriers than bare stores, and no cycle there does. What a
-  caller or a callee saves isn't counted. Otherwise each such barrier in that function goes, and so
-  does a copied test with no barrier left below it. The stores that then need their barriers get
-  them back, and the reasons are those of the program without it.
+- The exception is a barrier above a loop that was taken from a named store. Such barriers stay if
+  other bare stores pay for them: no path through main or an entry, with its calls, runs more added
+  barriers than bare stores, and no loop or recursion does on a turn, even one that's never reached
+  or never ends. Otherwise they all go, and so does a copied test with no barrier left below it. The
+  stores that then need their barriers get them back, and the reasons are those of that program.
 - A named store that would be bare without the option always has the reason "--keep asks for it".
 - `--keep` comes after the command's name. A line with no link store is reported after a syntax
   error, but before any other fault in the file.

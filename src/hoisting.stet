@@ -176,7 +176,7 @@ pub fn pins(original: Program, hoists: [Hoist]) -> List<List<Pin>> {
 }
 
 // A barrier above a loop puts the thinned run one ahead, up to the store that it was taken from.
-pub fn pins_in(function: Function, hoists: [Hoist]) -> List<Pin> {
+fn pins_in(function: Function, hoists: [Hoist]) -> List<Pin> {
   var changes = List.filled(function.code.size, 0)
   for hoist in hoists {
     // Only a later turn can leave by a test that's been copied, and it isn't ahead by then.

@@ -1,10 +1,8 @@
 // Puts back the barriers that `--keep` asks for.
-//
-// A barrier above a loop is paid for by the store that it was taken from. If that store keeps its
-// own, the function's other bare stores have to pay, or else the barrier above the loop has to go.
 import ./hoisting { Hoist }
+import ./leads
 import ./matching { Pin }
-import ./program { Function, FunctionId, Instruction, Line, Program }
+import ./program { Instruction, Line, Program }
 
 // This is the lowest line that was asked for and has no link store.
 pub data NothingToKeep { line: Int }
@@ -92,89 +90,16 @@ pub fn put_back(edit program: Program, keep: Set<Line>) {
   }
 }
 
-// In each function that can't pay for its barriers above loops, leaves out those that were taken
-// from the stores in `keep`. Returns true if it left any out.
-pub fn withdraw_unpaid(
-  edit hoists: List<Hoist>,
-  original: Program,
-  thinned: Program,
-  keep: Set<Line>,
-) -> Bool {
-  paid = recount(original, thinned, hoists, keep)
-  hoisting.withdraw(edit hoists, store => keep.has(store.line) and paid[store.function] is none)
-}
-
-// Says how each function lines up with the original, once what's unpaid has been withdrawn.
-pub fn pins(
+// A barrier above a loop is paid for by the store that it was taken from. If one of those is in
+// `keep`, and other bare stores can pay in its place, returns the pins that show it.
+pub fn repaid_pins(
   original: Program,
   thinned: Program,
   hoists: [Hoist],
   keep: Set<Line>,
-) -> List<List<Pin>> {
-  var by_function = hoisting.pins(original, hoists)
-  for id, paid in recount(original, thinned, hoists, keep) {
-    by_function[id] = paid else panic("each barrier that's left is paid for")
-  }
-
-  by_function
-}
-
-// Returns new pins for each function that has a barrier taken from a store in `keep`, or none for
-// one that can't pay.
-fn recount(
-  original: Program,
-  thinned: Program,
-  hoists: [Hoist],
-  keep: Set<Line>,
-) -> Map<FunctionId, List<Pin>?> {
-  var found = Map<FunctionId, List<Pin>?>()
-  for group in hoists.chunks_by(hoist => hoist.function) {
-    if not group.any(hoist => hoist.stores.any(store => keep.has(store.line))) { continue }
-    id = group[0].function
-    found[id] =
-      with_worst_leads(hoisting.pins_in(original.functions[id], group), thinned.functions[id], keep)
-  }
-
-  found
-}
-
-// Gives each pin the greatest lead of any path to it. Returns none if a path is still ahead when it
-// returns, or can get further ahead by going round.
-fn with_worst_leads(take pins: List<Pin>, function: Function, keep: Set<Line>) -> List<Pin>? {
-  // Short of that, no path gains more than this, so a greater saving needn't be remembered.
-  added = i32(function.code.count(instruction => instruction.op is :barrier(_)))
-  for edit pin in pins { pin.lead = -added }
-  pins[0].lead = 0
-
-  var is_settled = false
-  while not is_settled {
-    is_settled = true
-    for at, instruction in function.code {
-      var lead = pins[at].lead
-      if instruction.op is :barrier(_) { lead += 1 }
-      if instruction.op is :store_link(_, _, false) and not keep.has(instruction.line) { lead -= 1 }
-      if lead > added or (lead > 0 and instruction.op is :leave(_)) { return none }
-
-      for next in next_positions(function, at, pins[at].is_tested) {
-        if pins[next].lead >= lead { continue }
-        pins[next].lead = lead
-        if next <= at { is_settled = false }
-      }
-    }
-  }
-
-  pins
-}
-
-// A jump lands below its label, and a loop's first turn passes a test that's been copied.
-fn next_positions(function: Function, at: Size, is_tested: Bool) -> List<Int> {
-  match function.code[at].op {
-    :leave(_) => []
-    :jump(label) => [function.labels[label] + 1]
-    :branch(_, label) => [function.labels[label] + 1, at + 1]
-    :label(_) if is_tested => [at + 2]
-    else => [at + 1]
-  }
+) -> List<List<Pin>>? {
+  if not hoists.any(hoist => hoist.stores.any(store => keep.has(store.line))) { return none }
+  leads.fit(hoisting.pins(original, hoists), thinned, keep)
 }
 
 // Whether no bare store stands for one at these lines of the original. It goes by the pins, since a

@@ -181,25 +181,36 @@ test "--keep doesn't mend a file that's already thinned" with scenarios {
   })
 }
 
-// Whether a path through this thinned function can run more barriers than the original's, by a
-// return or without limit, if the stores in `keep` have theirs. It tries each count at each
-// position.
-fn can_overspend(function: Function, keep: Set<Line>) -> Bool {
-  code = function.code[..]
-  var seen = Set<(Int, Int)>(), waiting: List<(Int, Int)> = [(0, 0)]
-  while waiting.pop() is some((at, extra)) {
-    if extra > code.size { return true }
-    if extra < -code.size or not seen.add((at, extra)) { continue }
-    match code[at].op {
-      :leave(_) => if extra > 0 { return true }
-      :barrier(_) => waiting.push((at + 1, extra + 1))
-      :store_link(_, _, false) if not keep.has(code[at].line) => waiting.push((at + 1, extra - 1))
-      :jump(label) => waiting.push((function.labels[label] + 1, extra))
-      :branch(_, label) => waiting.extend([(function.labels[label] + 1, extra), (at + 1, extra)])
-      // A copied test has the line of the one below the label, which can't jump if the copy didn't.
-      :label(_) if code[..at].any(above => above.line == code[at + 1].line) =>
-        waiting.push((at + 2, extra))
-      else => waiting.push((at + 1, extra))
+// Whether a path through the thinned program can run more barriers than the original's, if the
+// stores in `keep` have theirs. It has to be ahead when main or an entry returns, or get ahead
+// without limit.
+fn can_overspend(program: Program, keep: Set<Line>) -> Bool {
+  // The most that a path can run from each position to its function's return, less the original's.
+  // These start far below anything that a sample can save.
+  var extra = program.functions.map(function => List.filled(function.code.size, -1000))
+  var before = List<List<Int>>()
+  while extra != before {
+    before = copy extra
+    for id, function in program.functions {
+      code = function.code[..]
+      for at, instruction in reverse code {
+        own = extra[id][..]
+        most = match instruction.op {
+          :leave(_) => 0
+          :barrier(_) => own[at + 1] + 1
+          :store_link(_, _, false) if not keep.has(instruction.line) => own[at + 1] - 1
+          :call(call) => own[at + 1] + extra[call.callee][0]
+          :jump(label) => own[function.labels[label] + 1]
+          :branch(_, label) => max(own[function.labels[label] + 1], own[at + 1])
+          // A copied test has the line of the one below the label, which can't jump if the copy
+          // didn't.
+          :label(_) if code[..at].any(above => above.line == code[at + 1].line) => own[at + 2]
+          else => own[at + 1]
+        }
+
+        if most > 100 or (most > 0 and at == 0 and function.linkage == :entry) { return true }
+        extra[id][at] = max(most, -1000)
+      }
     }
   }
 
@@ -225,7 +236,7 @@ fn check_sample(seed: Int, runtime: Runtime) -> Outcome {
   (before, after) = (plain.listing(original, source), kept.listing(original, source))
   for line in keep { expect after.lines().has(source.lines()[line - 1]) }
 
-  if plain.thinned.program.functions.any(function => can_overspend(function, keep)) {
+  if can_overspend(plain.thinned.program, keep) {
     expect after.count("\nbarrier ") < before.count("\nbarrier ")
     expect after.lines().all(line => before.lines().has(line) or line.starts_with("store "))
     return :went

@@ -50,9 +50,9 @@ pub fn thin(original: Program, keep: Set<Line> = Set()) -> Thinning {
   drop_barriers(edit program, flow, verdict => verdict.can_be_bare())
   restored = keeping.bare_lines(program, keep)
 
-  // Without a barrier above a loop, other stores may need their own again, and so stop paying for
-  // the barrier above another.
-  while keeping.withdraw_unpaid(edit hoists, original, program, keep) {
+  // A barrier above a loop goes if nothing pays for it. Other stores may then need their own again.
+  repaid = keeping.repaid_pins(original, program, hoists, keep)
+  if repaid is none and hoisting.withdraw(edit hoists, store => keep.has(store.line)) {
     program = without_null_barriers(original)
     hoisting.insert(edit program, hoists)
     flow = Flow.of(program)
@@ -66,7 +66,7 @@ pub fn thin(original: Program, keep: Set<Line> = Set()) -> Thinning {
   keeping.put_back(edit program, keep)
   decided = judge(program, flow)
   thinned = Certified.of(program, summaries) else panic("the checker disagrees with the analysis")
-  pins = keeping.pins(original, thinned.program, hoists, keep)
+  pins = repaid else hoisting.pins(original, hoists)
   if not is_matched(original, thinned.program, pins) { panic("thinning has changed the program") }
   if not keeping.is_obeyed(keep, original, thinned.program, pins) { panic("a kept store is bare") }
   Thinning { thinned, verdicts: decided, hoists, pins, keep, restored }

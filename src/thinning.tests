@@ -140,6 +140,38 @@ test "a barrier above a loop stays if another of the function's stores pays for 
     == "{saved}; y:; poll; x:; S; if n < 0 goto x; if n < 1 goto y"
 }
 
+test "or if a caller or a callee does, each time that it runs" {
+  null_store = "store @p Node.next null"
+  looping = "end; func g n @p @q; poll; x:; S!; if n < 0 goto x"
+  call = "call g n @p @q"
+  expect thinned("{null_store}; {call}; {looping}").contains("barrier @p")
+  expect thinned("y:; {call}; {null_store}; goto y; {looping}").contains("barrier @p")
+  expect thinned("x:; S!; if n < 0 goto x; {call}; end; func g n @p @q; {null_store}")
+    .contains("barrier @p")
+
+  unpaid = each(
+    "{null_store}; {call}; {call}; {looping}",
+    "{null_store}; y:; {call}; if n < 0 goto y; {looping}",
+    "{null_store}; {call}; {looping}; if n < 1 goto z; {call}; z:",
+    "{null_store}; {call}; {looping.replace("func", "entry")}",
+  )
+
+  expect not thinned(unpaid).contains("barrier @p")
+}
+
+test "calls can multiply a saving or a cost past any count" {
+  var doubling = ""
+  for n in 0..80 {
+    doubling.add("end; func g{n} @p @q; call g{n + 1} @p @q; call g{n + 1} @p @q; ")
+  }
+
+  doubling.add("end; func g80 @p @q")
+  looping = "poll; x:; S!; if @p == @q goto x"
+  expect thinned("call g0 @p @q; {looping}; {doubling}; store @p Node.next null")
+    .contains("barrier @p")
+  expect not thinned("call g0 @p @q; {doubling}; {looping}").contains("barrier @p")
+}
+
 test "a barrier above a loop goes if keeping its store would leave it unpaid for" {
   expect thinned("x:; S!; if n < 0 goto x") == "x:; S; if n < 0 goto x"
   expect thinned("x:; if n < 0 goto y; S!; goto x; y:") == "x:; if n < 0 goto y; S; goto x; y:"
@@ -151,11 +183,13 @@ test "a barrier above a loop goes if keeping its store would leave it unpaid for
 test "and then the stores that only it covered get their barriers back" {
   expect thinned("x:; if n < 0 goto y; S; y:; S!; if n < 1 goto z; S; z:; if n < 2 goto x")
     == "x:; if n < 0 goto y; S; y:; S; if n < 1 goto z; bare; z:; if n < 2 goto x"
-  expect thinned("x:; call g @p @q; S!; if n < 0 goto x; end; func g @p @q; S")
-    == "x:; call g @p @q; S; if n < 0 goto x; end; func g @p @q; S"
+
+  callee = "end; func g n @p @q; if n < 0 goto y; S; y:"
+  expect thinned("x:; call g n @p @q; S!; if n < 0 goto x; {callee}")
+    == "x:; call g n @p @q; S; if n < 0 goto x; {callee}"
 }
 
-test "and those may have paid for the barrier above another loop" {
+test "one saving can't pay for the barriers above two loops" {
   caller = "x:; call g n @p @q; S; if n < 0 goto x"
   callee = "end; func g n @p @q; S; @p = load @q Node.next; y:; S!; if n < 0 goto y"
   expect thinned("{caller}; {callee}")
