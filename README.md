@@ -79,6 +79,29 @@ each command. To check a file that was thinned for another runtime, `verify` it 
     out/barriers thin examples/bank.ir > thinned.ir
     out/barriers verify thinned.ir --barrier card --large 100
 
+## Putting a barrier back
+To try a build with a suspect barrier back in it, give `--keep` the store's line, as `explain` shows
+it. `thin`, `explain` and `compare` take it, as often as you like, with any `--barrier` and `--large`:
+
+    out/barriers thin examples/bank.ir --keep 62 --keep 52 > thinned.ir
+    out/barriers explain examples/bank.ir --keep 62 --keep 52
+    out/barriers compare examples/bank.ir 10000 --keep 62 --keep 52
+
+Those stores are printed as they were written, and no other goes bare because of them. `compare` now
+counts 50,211 barriers saved, and `explain` says:
+
+    52  transfer      kept      --keep asks for it
+    53  transfer      dropped   @credit is still young, from line 50
+    61  transfer      kept      @from may be old, as it was loaded at line 27
+    62  transfer      kept      --keep asks for it
+
+A store that keeps its barrier anyway has its usual reason. A line with no link store is bad input.
+
+**The rest of the text stays the same, with one exception.** A barrier above a loop stands in for a
+store's. If you name that store, and some path could then run more barriers than the original does,
+the barriers above loops that stood in for named stores are left out. Stores that relied on them get
+their own back, and `explain` and `compare` describe that program. NOTES.md has the exact rule.
+
 ## Programs
 Each line is one record, with spaces between its words, and `#` starts a comment. A name that begins
 with `@` holds a link, and any other holds a 64-bit number. examples/bank.ir is a whole program.
@@ -118,9 +141,9 @@ a table covers nothing. Under `slot`, barriers are only dropped.
 NOTES.md lists what else this assumes of your runtime. Read that before you use the output.
 
 ## How sure it is
-All of this is for each of the three kinds of barrier, with any `--large` or none. But it's only for
-the runtime that the options describe: nothing is proved of a file that's thinned or verified for one
-runtime and run on another.
+All of this is for each of the three kinds of barrier, with any `--large` or none, and with any
+`--keep`. But it's only for the runtime that the options describe: nothing is proved of a file that's
+thinned or verified for one runtime and run on another.
 
 **Checked on every call.** The analysis and the thinning aren't proved. Their result has to pass two
 checkers before anything is printed, or the command panics. `thin` also reads its own text back, and
@@ -128,6 +151,8 @@ puts that through both. `verify` uses the first.
 - src/checker.stet checks that a path reaches each bare store, and that each is safe.
 - src/matching.stet checks that the declarations and instructions are still the original's, but for
   the barriers and the copied tests, and that each barrier above a loop is paid for on every path.
+
+The result and the text are also checked to have no bare store at a line that `--keep` names.
 
 **Proved of a program that passes them.** A path from main or an entry reaches each of its bare
 stores, if each call is taken to return and each branch to go both ways (src/checker.stet).
@@ -148,6 +173,9 @@ The last two are proved of the two versions stepped side by side. That each then
 would alone is only tested. None of them covers a function that outside code calls but that isn't
 marked as an `entry`.
 
+**Proved of `--keep`** (src/keeping.stet): its lines are refused just if one has no link store, and
+then the lowest such line is the one that's picked. Otherwise none is lost or added.
+
 **Proved of the simulator** that `run` and `compare` use (src/heap.stet and src/machine.stet):
 - A collection fails for a missed link just if some link from an old object to a young one isn't on
   record, and then it names such a link. The run ends there, with that link as its ending.
@@ -165,6 +193,8 @@ keeps it as it was.
 - Reading the options and a program, which includes counting a record's slots and telling its tables
   from its plain fields, and that the thinned text keeps its comments and layout.
 - That needless barriers are found, and that the checkers accept what the thinning makes.
+- That `--keep` changes no other line or row, unless a path could then run more barriers than the
+  original. A slow model decides which it is.
 - That neither interpreter panics, and that the simulator agrees with the plain one: on the output
   and the heap after each collection, on the counts, and on how and where a run ends.
 - That `verify` lists just the bare stores that are unreached or unsafe, once each and in order, and
@@ -178,4 +208,5 @@ program twice, and takes about two thirds longer. One very large function can be
 memory grows with the number of labels times the number of link registers, and its time with at
 least the number of lines times that of link registers. Time also grows with the square of how deep
 its loops nest, and of how many calls in a row each take the link that the last returned:
-1,000 such calls take 0.1 s, and 10,000 take 11 s.
+1,000 such calls take 0.1 s, and 10,000 take 11 s. If `--keep` costs a loop its barrier, time can grow
+with the square of the labels in one function, or in functions that call each other: 20,000 take 5 s.
