@@ -150,31 +150,41 @@ checkers before anything is printed, or the command panics. `thin` also reads it
 puts that through both. `verify` uses the first.
 - src/checker.stet checks that a path reaches each bare store, and that each is safe.
 - src/matching.stet checks that the declarations and instructions are still the original's, but for
-  the barriers and the copied tests, and that each barrier above a loop is paid for on every path.
+  the barriers and the loop tests that are copied above them. It also checks that no path which
+  finishes runs more barriers than the original's.
 
 The result and the text are also checked to have no bare store at a line that `--keep` names.
 
-**Proved of a program that passes them.** A path from main or an entry reaches each of its bare
-stores, if each call is taken to return and each branch to go both ways (src/checker.stet).
+**Proved of a program that passes the first checker,** and so of any that `thin` prints or `verify`
+passes:
+- A path from main or an entry reaches each of its bare stores, if each call is taken to return and
+  each branch to go both ways (src/checker.stet).
+- It never misses a link. Every link from old to young is on record at each collection, and when the
+  run ends (src/reference.stet).
 
-Call main or an entry with any arguments, on a heap whose links from old to young are all on record.
-Then, whenever the collector chooses to run:
-- It never misses a link. Each collection finds every link from old to young on record, and they
-  still are when it ends (src/reference.stet).
+**Proved of a program that passes both** (src/lockstep.stet). `verify` has no original to go by, so
+it says nothing of these:
 - It prints what the original does, leaves the same heap, and ends with the same result or the same
-  kind of fault (src/lockstep.stet). The heaps can differ in which objects are on record.
+  kind of fault. The heaps can differ in which objects are on record.
 - If it finishes, it has run no more barriers than the original.
 
-Those three are about the plain interpreter in src/reference.stet, which the command doesn't run.
-There a collection makes every object old, nothing moves or dies, an extern at most gives the
-collector a chance, and each `nocollect` is believed. They cover a run with any amount of fuel,
-unless the interpreter panics. They start from the program as it was read, and not from its text.
-The last two are proved of the two versions stepped side by side. That each then runs just as it
-would alone is only tested. None of them covers a function that outside code calls but that isn't
-marked as an `entry`.
+All but the first of those four hold for a run of any length that starts at main or an entry, with
+any arguments, on a heap whose links from old to young are all on record. They don't cover outside
+code calling a function that isn't marked as an `entry`. And they assume that:
+- The collector only runs at a `poll`, a `new` or a call to an extern, and never at one that's marked
+  `nocollect`. It may take or skip any of those chances. A collector that can start at any other
+  moment isn't covered.
+- A collection makes every object old, and nothing moves or dies.
+- An extern does nothing else. It stores no link, and doesn't call back into the program.
 
-**Proved of `--keep`** (src/keeping.stet): its lines are refused just if one has no link store, and
-then the lowest such line is the one that's picked. Otherwise none is lost or added.
+That's how the plain interpreter in src/reference.stet works. The three proofs are about its runs,
+unless it panics, and the command doesn't use it. They start from the program as it was read, and not
+from its text. The last two step the two versions side by side, with the same collections. That each
+then runs just as it would alone is only tested.
+
+**Proved of `--keep`** (src/keeping.stet): it's refused just if a line that it names has no link
+store, and the lowest such line is the one that's picked for the message. Otherwise the lines to keep
+are exactly those that were named. That their stores have barriers is checked on every call.
 
 **Proved of the simulator** that `run` and `compare` use (src/heap.stet and src/machine.stet):
 - A collection fails for a missed link just if some link from an old object to a young one isn't on
