@@ -90,3 +90,88 @@ README.md or NOTES.md names each of these gaps. I tried them, and they could hur
 - **Some shapes are slow without `--keep`.** 10,000 calls in a row that each take the last one's link
   took 10 s, as README.md says. So, nearly, did a shape that it doesn't list: main calls each of
   10,000 functions, and each returns the link that the next one returns (50,000 lines, 9 s).
+
+## 2027-01-09, at c6dfad4
+I found one more bug. It costs savings, and loses no link. The code hasn't changed since the review
+above, so its two bugs are still open.
+
+### What I tried
+That review looked at safety, counts and garbled text. So I looked at what the reports say, at how a
+program is laid out, and at the simulator's speed.
+- About 89,000 random programs, with blocks out of line and jumps out of nested loops, on each kind
+  of barrier, with and without `--large` and `--keep`. Nothing panicked, and all of this held:
+  - Each row of `explain` agrees with `thin`'s text, and each line that it cites holds what it says.
+    "Still young", "covered" and "null" were true each time that my own interpreter ran the store.
+  - With half the stores made bare by hand, `run --every N --fuel N` agrees with that interpreter on
+    the output, the exit code, the counts and the line of a fault. In the 7,000 runs that missed a
+    link, it named a link that was missed, and the right lines.
+  - Nothing changes with keywords for names (`end = 0`, `store:`), comments that look like code, or
+    mixed line ends. With the declarations shuffled, no store's fate changes.
+- Each control character and Unicode space at five places in a line. Negative arguments, repeated
+  options, options before the command, a folder as the file, and closed or full streams.
+- Sixteen more large shapes, of up to 900,000 lines, such as 200,000 fields, 100,000 entries or
+  externs, and a random call graph. A run that fills a table of a million entries, drops it, and then
+  collects 333,000 times. The slow ones are below.
+
+### Bug: a loop gets no barrier above it if one of its blocks is written below it
+
+    record Bank @last
+    record Entry
+    func main n
+      @bank = new Bank
+      @entry = new Entry
+    again:
+      store @bank Bank.last @entry
+      if n == 500 goto report
+    back:
+      n = n - 1
+      if n > 0 goto again
+      return
+    report:
+      print n
+      goto back
+    end
+
+**The right answer** is one barrier above `again:`, and the store combined. The loop never collects,
+its first instruction is the store, and it's only entered by running into its label. So README.md
+says that it gets one, and no exception in NOTES.md applies. Thinned that way by hand, the program
+passes `verify`, and runs 1 barrier in 1,000 turns. Going out to a rare case and back is ordinary in
+a program that's written with `goto`.
+
+**What it did:** `explain` says "0 combined, 1 kept, 0 added", and `compare FILE 1000` says "Thinning
+saved 0 of 1,000 barriers". With `print n` moved up into the loop, it saves 999.
+
+The same goes for a loop that begins with its exit test, if the code that it exits to lies above such
+a block. With `done:` and its `return` moved to the end, this body too goes from 0 saved to 999:
+
+    again:
+      if n == 0 goto done
+      store @bank Bank.last @entry
+      n = n - 1
+      if n == 500 goto report
+      goto again
+    done:
+      return
+    report:
+      print n
+      goto again
+
+This breaks the same sentence of README.md as bug 2 above. There it was the form of the store that
+mattered, and here it's only the order of the blocks.
+
+### For the owner to decide
+README.md or NOTES.md names the first two gaps, and neither names the rest.
+- **On a large heap, `run` hardly collects, and can pass an unsafe program.** Give examples/unsafe.ir
+  1,000 turns, and each of the seeds from 1 to 100 finds its missed link. Then have main first make
+  one object with a table of a million entries. Now 58 of those seeds exit with 0, and so does the
+  default, whose only hint is "collections 2". `verify` still refuses the file.
+- **One large function can take gigabytes.** With a new link register and a label every five lines,
+  as a compiler might write it, `thin` took 3 s and 0.7 GB for 50,000 lines, and 28 s and 6 GB for
+  150,000. A function with 50,000 jumps to one shared block, which jumps back to each by number,
+  last first, took 14 s.
+- **`--every 1` takes time that grows with the square of the run,** if the heap grows too.
+  `compare examples/bank.ir 40000` takes 0.1 s, and 92 s with it. It's the option that a user would
+  turn to for the first gap.
+- **A miss that's found in an extern cites the extern's declaration.** `run` says "failed the
+  collection at line 2", where line 2 is `extern log`, and not which call to `log` it was. The line
+  of the store is right.
