@@ -23,12 +23,22 @@ test "what thin prints is safe, and does the same" with scenarios {
   })
 }
 
-test "explain takes any program, even an empty one" with scenarios {
+test "explain takes a program with no main and no stores" with scenarios {
   with_tool(() => {
     expect run_command("explain bank.ir").stdout.contains("@customer was young, but the allocation")
-    expect run_command("explain -", input: "") == CommandResult {
+    expect run_command("explain -", input: "func f\nend") == CommandResult {
       stdout: "0 link stores. Barriers: 0 dropped, 0 combined, 0 kept, 0 added.\n",
     }
+  })
+}
+
+const no_function = "there's no function in this file"
+
+test "a build that made nothing doesn't pass" with scenarios {
+  with_tool(() => {
+    write_file("p.ir", "# The translator stopped here.\nrecord Bank @last\nextern log\n")
+    expect run_command("verify -", input: "") == refusal(no_function)
+    expect run_command("thin p.ir") == refusal(no_function)
   })
 }
 
