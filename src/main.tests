@@ -42,6 +42,45 @@ test "a build that made nothing doesn't pass" with scenarios {
   })
 }
 
+type Declaration = blank | comment | record | external | quiet_external | function | entry
+
+fn Declaration.source(self, n: Int) -> Text {
+  match self {
+    :blank => " \r\n"
+    :comment => "# func f{n}\n"
+    :record => "record R{n} @next\n"
+    :external => "extern {if n == 0 { "main" } else { "f{n}" }}\n"
+    :quiet_external => "extern f{n} nocollect\n"
+    :function => "func f{n}\nend\n"
+    :entry => "entry f{n}\nend\n"
+  }
+}
+
+test "a file is taken just if it has code of its own" (declared: [Declaration; 3]) with scenarios {
+  var source = ""
+  for n, declaration in declared { source.add(declaration.source(n)) }
+  with_tool(() => {
+    for command in ["thin", "explain", "verify"] {
+      result = run_command("{command} -", input: source)
+      if declared.has(:function) or declared.has(:entry) {
+        expect result.exit_code == 0 and result.stderr == ""
+      } else {
+        expect result == refusal(no_function)
+      }
+    }
+  })
+}
+
+test "any other fault in a file with no function comes first" with scenarios {
+  with_tool(() => {
+    expect run_command("{each("thin", "explain", "verify")} -", input: "record R\nrecord R")
+      == refusal("line 2: the record R is declared twice")
+    expect run_command("thin - --keep 1", input: "record R")
+      == refusal("line 1 has no link store to keep")
+    expect run_command("compare -", input: "record R") == refusal("there's no main to run")
+  })
+}
+
 test "compare counts the savings" with scenarios {
   source = """
     record Node @next
