@@ -54,7 +54,10 @@ A thinned program is only safe on a runtime that agrees with all four of these, 
 - `thin`, `explain` and `compare` refuse a program that already has a `store.bare` or a `barrier`.
 - A store that no path from main or an entry reaches keeps its barrier. If it's bare, `verify` says
   that it can't be checked, even if it stores null or its object is new, but `run` still runs the
-  file. An unreached `store` or `barrier` is no fault, and nor is a file with no main or entry.
+  file. An unreached `store` or `barrier` is no fault, and nor is a file that has a function but
+  no main or entry.
+- `thin`, `explain` and `verify` refuse a file with no `func` and no `entry`, with "there's no
+  function in this file". Any other fault in it, or in `--keep`, is reported first.
 - A function might collect if some path from its start reaches a `poll`, a `new` or a call that
   might. But a loop gets no barrier above it if any of its lines is one of those, reached or not.
 - A barrier covers its own register and later copies of it, but not a copy that was made before.

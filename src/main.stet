@@ -67,6 +67,13 @@ fn Simulation.settings(self, arguments: [Int]) -> Settings {
   }
 }
 
+// A file with no code of its own is what's left of a build that failed, so it mustn't pass.
+fn require_function(program: Program) {
+  if program.functions.all(function => function.linkage == :external) {
+    fail BadRequest { message: "there's no function in this file" }
+  }
+}
+
 fn find_main(program: Program, arguments: [Int]) -> FunctionId {
   id = program.find_function("main") else fail BadRequest { message: "there's no main to run" }
   parameters = program.functions[id].parameters
@@ -93,6 +100,7 @@ fn status_of(ending: Ending) -> Status {
 fn thin(source: Str, runtime: Runtime, asked: [Int]) -> Status {
   original = parser.parse(source, runtime)
   keep = keeping.store_lines(original, asked)
+  require_function(original)
   Stdout.write(thinning.thin(original, keep).listing(original, source))
   :ok
 }
@@ -100,6 +108,7 @@ fn thin(source: Str, runtime: Runtime, asked: [Int]) -> Status {
 fn explain(source: Str, runtime: Runtime, asked: [Int]) -> Status {
   original = parser.parse(source, runtime)
   keep = keeping.store_lines(original, asked)
+  require_function(original)
   Stdout.write(explanation.thinning_text(original, thinning.thin(original, keep)))
   :ok
 }
@@ -116,6 +125,7 @@ fn compare(source: Str, runtime: Runtime, asked: [Int], settings: Settings) -> S
 
 fn verify(source: Str, runtime: Runtime) -> Status {
   parsed = parser.parse(source, runtime)
+  require_function(parsed)
   _ = verdicts.verify(parsed) catch unsafe {
     Stdout.write(explanation.unsafe_text(parsed, unsafe.verdicts))
     return :unsafe
