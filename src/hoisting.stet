@@ -163,7 +163,8 @@ pub fn withdraw(edit hoists: List<Hoist>, should_go: fn(Verdict) -> Bool) -> Boo
   hoists.sum(hoist => hoist.stores.size) < count
 }
 
-// Says how each function lines up with the original, once the hoists have been inserted.
+// Says how each function lines up with the original, once the hoists have been inserted. The
+// leads are left at 0.
 pub fn pins(original: Program, hoists: [Hoist]) -> List<List<Pin>> {
   var by_function = List.filled(original.functions.size, List<Pin>()), done: Size = 0
   for id, function in original.functions {
@@ -175,27 +176,14 @@ pub fn pins(original: Program, hoists: [Hoist]) -> List<List<Pin>> {
   by_function
 }
 
-// A barrier above a loop puts the thinned run one ahead, up to the store that it was taken from.
 fn pins_in(function: Function, hoists: [Hoist]) -> List<Pin> {
-  var changes = List.filled(function.code.size, 0)
-  for hoist in hoists {
-    // Only a later turn can leave by a test that's been copied, and it isn't ahead by then.
-    changes[hoist.top + 1 + Int(hoist.copies_test)] += hoist.stores.size
-    for store in hoist.stores { changes[store.at + 1] -= 1 }
-  }
-
-  var found = List<Pin>(), lead = 0, done: Size = 0
-  for at, change in changes {
-    lead += change
-    var pin = Pin { at, lead: i32(lead) }
+  var found = List<Pin>(), done: Size = 0
+  for at in 0..function.code.size {
+    var pin = Pin { at }
     if hoists.get(done) is some(hoist) and hoist.top == at {
       if hoist.copies_test { found.push(pin) }
       pin.is_tested = hoist.copies_test
-      for _ in hoist.stores {
-        found.push(pin)
-        pin.lead += 1
-      }
-
+      found.grow_by(hoist.stores.size, pin)
       done += 1
     }
 

@@ -1,8 +1,48 @@
 // Works out whether a thinned program's bare stores pay for its added barriers, across branches,
 // loops and calls. A path's lead is how many more barriers it has run than the original's has.
+import bitset { BitSet }
 import graph { Graph }
 import ./matching { Pin }
 import ./program { Function, Line, Program }
+
+// Gives the pins their leads, where each barrier above a loop is paid for in that loop's first
+// turn. It only follows a path until it's even again.
+pub fn follow(take pins: List<List<Pin>>, program: Program) -> List<List<Pin>> {
+  for id, function in program.functions { follow_in(edit pins[id], function) }
+  pins
+}
+
+fn follow_in(edit pins: [Pin], function: Function) {
+  var stale = BitSet.new(), done: Size = 0
+  for at, instruction in function.code {
+    if instruction.op is :barrier(_) { stale.add(at) }
+  }
+
+  while (stale.first_from(done) else stale.first_from(0)) is some(at) {
+    stale.remove(at)
+    done = at
+    op = function.code[at].op
+    lead = pins[at].lead + i32(op is :barrier(_)) - i32(op is :store_link(_, _, false))
+    for way in ways_on(function, at, pins[at]) {
+      if way is some(next) and lead > pins[next].lead {
+        pins[next].lead = lead
+        stale.add(next)
+      }
+    }
+  }
+}
+
+// Returns the positions that can come after this one. A jump lands below its label, and a loop's
+// first turn passes a test that's been copied.
+fn ways_on(function: Function, at: Size, pin: Pin) -> [Size?; 2] {
+  match function.code[at].op {
+    :leave(_) => [none, none]
+    :jump(label) => [function.labels[label] + 1, none]
+    :branch(_, label) => [function.labels[label] + 1, at + 1]
+    :label(_) if pin.is_tested => [at + 2, none]
+    else => [at + 1, none]
+  }
+}
 
 // No lead or saving is counted past this, so that the checker's sums fit in a pin.
 const max_lead: i32 = 1 << 29
@@ -76,14 +116,9 @@ fn Leads.walk(edit self, id: Int, function: Function, keep: Set<Line>) {
     lead = pin.lead + cost
     if lead > max_lead { fail Unpaid {} }
 
-    // A jump lands below its label, and a loop's first turn passes a test that's been copied.
-    op = instruction.op
-    if op is :leave(_) { @raise_return(id, lead) }
-    if op is :jump(label) | :branch(_, label) { @raise(id, function.labels[label] + 1, lead) }
-    if op is :label(_) and pin.is_tested {
-      @raise(id, at + 2, lead)
-    } else if op is not :jump(_) | :leave(_) {
-      @raise(id, at + 1, lead)
+    if instruction.op is :leave(_) { @raise_return(id, lead) }
+    for way in ways_on(function, at, pin) {
+      if way is some(next) { @raise(id, next, lead) }
     }
   }
 }

@@ -4,6 +4,7 @@ import ./collecting { Collecting }
 import ./flow { Flow }
 import ./hoisting { Hoist }
 import ./keeping
+import ./leads
 import ./matching { Pin, is_matched }
 import ./parser
 import ./program { Line, Program }
@@ -66,7 +67,7 @@ pub fn thin(original: Program, keep: Set<Line> = Set()) -> Thinning {
   keeping.put_back(edit program, keep)
   decided = judge(program, flow)
   thinned = Certified.of(program, summaries) else panic("the checker disagrees with the analysis")
-  pins = repaid else hoisting.pins(original, hoists)
+  pins = repaid else leads.follow(hoisting.pins(original, hoists), thinned.program)
   if not is_matched(original, thinned.program, pins) { panic("thinning has changed the program") }
   if not keeping.is_obeyed(keep, original, thinned.program, pins) { panic("a kept store is bare") }
   Thinning { thinned, verdicts: decided, hoists, pins, keep, restored }
