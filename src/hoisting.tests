@@ -1,6 +1,9 @@
-// These tests run the real main on loops of several forms.
+// These tests run the real main on loops of several forms, and then check random loops.
 import server/scenarios { CommandResult, run_command }
 import ./main
+import ./parser
+import ./samples
+import ./thinning
 
 // A line of the thinned text that begins with + isn't in the original.
 fn expect_thinned(marked: Str) {
@@ -92,4 +95,25 @@ test "but not if that block might collect, or sets the object's register" with s
     """
 
   with_tool(() => expect_thinned(marked))
+}
+
+// Says which stores go bare and what's added above each loop, by the text of their lines.
+fn changes_to(source: Str) -> Set<Text> {
+  thinned = thinning.thin(parser.parse(source)).thinned.program
+  lines = source.lines()
+  var changes = Set<Text>()
+  for function in thinned.functions {
+    for instruction in function.code {
+      line = lines[instruction.line - 1]
+      if instruction.op is :store_link(_, _, false) { changes.add(line) }
+      if instruction.op is :barrier(object) { changes.add("{function.link_names[object]} {line}") }
+    }
+  }
+
+  changes
+}
+
+test "the order of a function's blocks doesn't change what's thinned" (seed: Int, order: Int) {
+  source = samples.numbered(samples.looping_text(seed))
+  expect changes_to(samples.shuffled(source, order)) == changes_to(source)
 }

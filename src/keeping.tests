@@ -226,10 +226,8 @@ fn rows_of(explained: Str) -> List<Text> {
 type Outcome = unnamed | stayed | went
 
 // Checks a sample against what's printed for it without `--keep`.
-fn check_sample(seed: Int, runtime: Runtime) -> Outcome {
-  // Each line says which it is, so that it can be found in a listing.
-  var source = ""
-  for index, line in samples.program_text(seed).lines() { source.add("{line} #{index + 1}\n") }
+fn check_sample(sample: Str, seed: Int, runtime: Runtime) -> Outcome {
+  source = samples.numbered(sample)
   original = parser.parse(source, runtime)
   keep = samples.lines_to_keep(original, seed)
   (plain, kept) = (thinning.thin(original), thinning.thin(original, keep))
@@ -259,10 +257,14 @@ fn check_sample(seed: Int, runtime: Runtime) -> Outcome {
 }
 
 test "only the named stores change, unless that could cost more than the original" (seed: Int) {
-  _ = check_sample(seed, each(samples.runtimes))
+  _ = check_sample(samples.program_text(seed), seed, each(samples.runtimes))
+}
+
+test "and that holds wherever a loop's blocks and stores are written" (seed: Int) {
+  _ = check_sample(samples.shuffled(samples.looping_text(seed), seed), seed, Runtime {})
 }
 
 test "and the samples give each outcome" {
-  outcomes = List.filled_by(300, seed => check_sample(seed, Runtime {}))
+  outcomes = List.filled_by(300, seed => check_sample(samples.program_text(seed), seed, Runtime {}))
   expect Outcome.all.all(outcome => outcomes.count(found => found == outcome) >= 20)
 }

@@ -214,6 +214,10 @@ test "even when some stores have to keep their barriers" (seed: Int) {
   for runtime in samples.runtimes { _ = check_rows(source, runtime, keep) }
 }
 
+test "and wherever a loop's blocks and stores are written" (seed: Int) {
+  _ = check_rows(samples.shuffled(samples.looping_text(seed), seed))
+}
+
 test "and the samples give every kind of reason" {
   var kinds = Map<Text, Int>()
   for seed in 0..300 {

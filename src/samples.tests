@@ -63,6 +63,46 @@ pub fn program_text(seed: Int, has_bare_stores: Bool = false) -> Text {
   writer.text
 }
 
+// Returns a small program that's mostly loops, stores and copies, and has no dead code in a
+// function. Its main takes no arguments.
+pub fn looping_text(seed: Int) -> Text {
+  var writer = Writer { rng: random.new(seed), has_bare_stores: false }
+  writer.add(declarations)
+  writer.add("func main\n@a = new Node\n@b = new Node\npoll\nk = 1")
+  writer.add_looping_body()
+  for name in functions[..2] {
+    writer.add("{writer.pick(["func", "func", "entry"])} {name} @a k @b")
+    writer.add_looping_body()
+  }
+
+  writer.text
+}
+
+// Returns the same program with each function's blocks in another order. A block here ends with a
+// goto or a return, and the first stays where it is.
+pub fn shuffled(source: Str, seed: Int) -> Text {
+  var rng = random.new(seed), text = "", blocks = List<Text>(), block = ""
+  for line in source.lines() {
+    block.add("{line}\n")
+    if line.starts_with("goto") or line.starts_with("return") {
+      blocks.push(replace(edit block, ""))
+    } else if line.starts_with("end") {
+      rng.shuffle(edit blocks[1..])
+      text.add(replace(edit blocks, []).join(""))
+      text.add(replace(edit block, ""))
+    }
+  }
+
+  text
+}
+
+// Each line says which it is, so that it can be found in a listing or once it's been moved.
+pub fn numbered(source: Str) -> Text {
+  var text = ""
+  for index, line in source.lines() { text.add("{line} #{index + 1}\n") }
+  text
+}
+
 // Nearly every sample has a store that nothing reaches. Here those keep their barriers, so that
 // it's the other bare stores that decide whether the program is safe.
 pub fn with_reached_bare_stores(seed: Int, runtime: Runtime = Runtime {}) -> Program {
@@ -226,4 +266,60 @@ fn Writer.add_statement(edit self, result: Str, may_collect: Bool) {
   }
 
   @add(statement)
+}
+
+fn Writer.add_looping_body(edit self) {
+  @label_count = 0
+  @add("@c = @a\n@d = @b\nL0:")
+  @add_looping_block(depth: 0)
+  @add("return\nend")
+}
+
+fn Writer.add_looping_block(edit self, depth: Int) {
+  for _ in 0..1 + @rng.below(3) {
+    if depth == 0 or (depth < 3 and @rng.chance(0.45)) {
+      @add_looping_compound(depth + 1)
+    } else {
+      @add(@looping_statement())
+    }
+  }
+}
+
+fn Writer.add_looping_compound(edit self, depth: Int) {
+  first = @new_label()
+  last = @new_label()
+  i = "i{first}"
+  parts: List<Text> = match @rng.below(if depth == 1 { 3 } else { 8 }) {
+    0 => ["{i} = 0\n{first}:", "{i} = {i} + 1\nif {i} < 3 goto {first}\n{last}:"]
+    1 => ["{i} = k % 4\n{first}:\nif {i} <= 0 goto {last}", "{i} = {i} - 1\ngoto {first}\n{last}:"]
+    // This loop's way out is in its middle.
+    2 => [
+      "{first}:",
+      "{@condition()} goto {first}on",
+      "goto {last}\n{first}on:",
+      "goto {first}\n{last}:",
+    ]
+    3 => ["{@condition()} goto {last}\n{first}:", "{last}:"]
+    4 => ["goto {first}\n{first}:", "goto {last}\n{last}:"]
+    else => ["{@condition()} goto {first}", "goto {last}\n{first}:", "goto {last}\n{last}:"]
+  }
+
+  @add(parts[0])
+  for part in parts[1..] {
+    @add_looping_block(depth)
+    @add(part)
+  }
+}
+
+fn Writer.looping_statement(edit self) -> Text {
+  object = @pick(["@a", "@a", "@a", "@a", "@b", "@c", "@c", "@d"])
+  match @rng.below(40) {
+    0 => "poll"
+    1 => "{object} = {@pick(["new Node nocollect", "@b"])}"
+    2 => "{@condition()} goto L{@rng.below(@label_count + 1)}"
+    3 | 4 => "call {@pick(functions[..2])} {object} k @b"
+    5 | 6 => "store {object} Node.next null"
+    7..=15 => "{@pick(["@c", "@c", "@d"])} = {object}"
+    else => "@young = new Node nocollect\nstore {object} {@field()} @young"
+  }
 }

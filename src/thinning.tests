@@ -268,12 +268,11 @@ test "a program that's been thinned isn't thinned again" {
 
 // Checks rules 3 to 5 on one sample, and returns how many barriers its runs saved.
 fn check_sample(
-  seed: Int,
+  source: Str,
   patterns: [Pattern],
   runtime: Runtime = Runtime {},
   keep: Set<Line> = Set(),
 ) -> Int {
-  source = samples.program_text(seed)
   original = parser.parse(source, runtime)
   thinning = thin(original, keep)
   listed = parser.parse(thinning.listing(original, source), runtime)
@@ -301,19 +300,26 @@ fn ops_of(program: Program) -> List<List<Op>> {
 }
 
 test "a thinned program does what the original does" (seed: Int, patterns: List<Pattern>) {
-  _ = check_sample(seed, patterns, each(samples.runtimes))
+  _ = check_sample(samples.program_text(seed), patterns, each(samples.runtimes))
 }
 
 test "and so it does when some stores keep their barriers" (seed: Int, patterns: List<Pattern>) {
   keep = samples.lines_to_keep(parser.parse(samples.program_text(seed)), seed)
-  _ = check_sample(seed, patterns, each(samples.runtimes), keep)
+  _ = check_sample(samples.program_text(seed), patterns, each(samples.runtimes), keep)
+}
+
+test "and wherever a loop's blocks and stores are written" (seed: Int, patterns: List<Pattern>) {
+  source = samples.shuffled(each(samples.looping_text(seed), samples.program_text(seed)), seed)
+  runtime = samples.runtimes[seed.floor_mod(samples.runtimes.size)]
+  _ = check_sample(source, patterns, runtime)
+  _ = check_sample(source, patterns, runtime, samples.lines_to_keep(parser.parse(source), seed))
 }
 
 test "and over many samples, it saves barriers" {
   var saved = 0
   var copied_tests = 0
   for seed in 0..500 {
-    saved += check_sample(seed, samples.patterns(seed))
+    saved += check_sample(samples.program_text(seed), samples.patterns(seed))
     copied_tests += thin(parser.parse(samples.program_text(seed))).hoists
       .count(hoist => hoist.copies_test)
   }
@@ -324,6 +330,9 @@ test "and over many samples, it saves barriers" {
 test "and so it does on each other runtime" {
   runtime = each(samples.runtimes[1..])
   var saved = 0
-  for seed in 0..100 { saved += check_sample(seed, samples.patterns(seed), runtime) }
+  for seed in 0..100 {
+    saved += check_sample(samples.program_text(seed), samples.patterns(seed), runtime)
+  }
+
   expect saved > 300
 }
