@@ -16,7 +16,7 @@ Each holds on the runtime that `--barrier` and `--large` describe.
 4. The thinned program does what the original does: the same output, the same heap and the same
    ending.
 5. A run that finishes never pays for more barriers after thinning than before, even with
-   `--keep`.
+   `--keep`, and wherever a loop's blocks and stores are written.
 6. Every barrier that remains comes with the reason why. A reason is true of the thinned program:
    the line that it blames might collect, and a barrier that it names is still there.
 7. When `verify` says that every bare store is safe, a path from main or an entry reaches each one,
@@ -66,6 +66,9 @@ A thinned program is only safe on a runtime that agrees with all four of these, 
 - Where paths meet, an explanation gives the cause on one of the paths where the least is known.
 - A function's callers all share what's known of its result. So where it returns an argument, the
   cause may be another caller's, and the explanation says so.
+- A loop's lines are those that can only be reached through its label, and can lead back to it
+  without leaving them, wherever they're written. So the code that it exits to isn't among them. A
+  line that no path reaches is among them if it runs into one of them, or lies between two.
 - A loop only gets a barrier above it if it's entered by running into its label. If it begins with
   its exit test, a copy of that test goes above the barrier. A run that stops between that barrier
   and the loop's first store has paid for it and saved nothing, so `compare` can report a saving

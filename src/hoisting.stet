@@ -5,7 +5,9 @@
 // the loop begins with its exit test, a copy of that test goes above the barrier, so that a loop of
 // no turns pays nothing. Only a store that can be combined counts.
 import ./collecting { Collecting }
+import ./first_turn { Turn }
 import ./flow { Flow }
+import ./loops { Loop, Loops }
 import ./matching { Pin }
 import ./program { Function, FunctionId, Instruction, Line, Program, Register }
 import ./verdicts { Verdict }
@@ -19,9 +21,6 @@ pub data Hoist {
   // For each object that gets a barrier above the loop, the store that would have run one first.
   stores: List<Verdict>,
 }
-
-// The positions of the first and the last jump to a label.
-type Sources { first: Size, last: Size }
 
 // Returns the hoists in the order of the program's text.
 pub fn find(program: Program, collecting: Collecting, verdicts: [Verdict]) -> List<Hoist> {
@@ -42,85 +41,29 @@ fn find_in(
   collecting: Collecting,
   needy: [Verdict],
 ) -> List<Hoist> {
-  sources = jump_sources(function)
+  if function.labels.is_empty() { return [] }
+  loops = Loops.of(function, collecting)
 
-  // Where the loop ends that each register last had its barrier moved above. Outer loops come
-  // first.
-  var covered_to = Map<Register, Size>(), hoists = List<Hoist>()
-  for label, top in function.labels {
-    bottom = sources[label]?.last else continue
-    if bottom < top { continue }
-    rewritten = rewritten_registers(function, collecting, sources, top, bottom) else continue
-    copies_test =
-      function.code[top + 1].op is :branch(_, exit) and not top <= function.labels[exit] <= bottom
+  // The loop that each register last had its barrier moved above. Outer loops come first.
+  var covering = Map<Register, Loop>(), hoists = List<Hoist>()
+  for body in loops.all {
+    if body.is_jumped_into or loops.might_collect(body) { continue }
+    top = body.top
+    copies_test = function.code[top + 1].op is :branch(_, exit)
+      and not loops.is_inside(function.labels[exit], body)
+    stores = Turn { function, loops, body, needy }.sure_stores(
+      top + 1 + Int(copies_test),
+      object => not (covering.get(object) is some(outer) and loops.is_inside(top, outer)),
+    )
 
-    var stores = List<Verdict>()
-    for at in certain_positions(function, top, bottom, skips_test: copies_test) {
-      store = needy.get(needy.partition_point(verdict => verdict.at < at)) else break
-      is_covered = covered_to.get(store.object) is some(end) and at <= end
-      if store.at == at and not is_covered and not rewritten.has(store.object) {
-        covered_to[store.object] = bottom
-        stores.push(store)
-      }
-    }
-
+    for store in stores { covering[store.object] = body }
     if not stores.is_empty() {
       hoists.push(Hoist { function: id, top, line: function.code[top].line, copies_test, stores })
     }
   }
 
+  hoists.sort_by_int(hoist => hoist.top)
   hoists
-}
-
-fn jump_sources(function: Function) -> List<Sources?> {
-  var sources: List<Sources?> = List.filled(function.labels.size, none)
-  for at, instruction in function.code {
-    if instruction.op is :jump(label) | :branch(_, label) {
-      sources[label] = Sources { first: sources[label]?.first else at, last: at }
-    }
-  }
-
-  sources
-}
-
-// Returns the link registers that a loop writes, or none if it might collect or has another way in.
-fn rewritten_registers(
-  function: Function,
-  collecting: Collecting,
-  sources: [Sources?],
-  top: Size,
-  bottom: Size,
-) -> Set<Register>? {
-  var rewritten = Set<Register>()
-  for instruction in function.code[top..bottom] {
-    if collecting.op_might(instruction.op) { return none }
-    match instruction.op {
-      :label(label) => if sources[label] is some(from)
-          and (from.first < top or from.last > bottom) {
-        return none
-      }
-      :allocate(to, _, _) | :move_link(to, _) | :load_link(to, _) => rewritten.add(to)
-      :call(call) => if call.destination is some(:link(to)) { rewritten.add(to) }
-      else => {}
-    }
-  }
-
-  rewritten
-}
-
-// Returns the positions that a turn has to pass before it can leave the loop or go back to its top.
-fn certain_positions(function: Function, top: Size, bottom: Size, skips_test: Bool) -> List<Size> {
-  var certain = List<Size>(), skipped_to = top
-  for at in top + 1 + Int(skips_test)..bottom {
-    if at > skipped_to { certain.push(at) }
-    if function.code[at].op is :leave(_) { break }
-    if function.code[at].op is :jump(label) | :branch(_, label) {
-      if function.labels[label] <= top { break }
-      skipped_to = max(skipped_to, function.labels[label])
-    }
-  }
-
-  certain
 }
 
 // Adds the hoists' barriers and tests. A barrier gets the line of its loop's label.

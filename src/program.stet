@@ -94,6 +94,15 @@ pub type Op =
 // Whether it's one of the two instructions that only a thinned program has.
 pub fn Op.is_thinned(self) -> Bool { self is :barrier(_) | :store_link(_, _, false) }
 
+// Returns the link register that it writes.
+pub fn Op.link_set(self) -> Register? {
+  match self {
+    :allocate(to, _, _) | :move_link(to, _) | :load_link(to, _) => to
+    :call(Call { destination: some(:link(to)), .. }) => to
+    else => none
+  }
+}
+
 pub type Number = register(Register) | literal(Int)
 pub type Value = link(Register) | number(Number)
 pub type Destination = link(Register) | number(Register)

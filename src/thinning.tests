@@ -95,6 +95,46 @@ test "and in one whose first turn might not store" {
   expect thinned(body) == body
 }
 
+// Expects the loop at x to get a barrier above it, and all its stores to go bare.
+fn expect_hoisted(body: Str) {
+  expect thinned(body) == body.replace("S", "bare").replace("x:", "barrier @p; x:")
+}
+
+test "a loop's blocks can be anywhere, and the code that it exits to isn't among them" {
+  expect_hoisted(
+    each(
+      "goto go; far:; print n; goto x; go:; x:; S; if n < 0 goto far",
+      "x:; goto far; y:; if n < 0 goto x; return; far:; S; goto y",
+      "x:; S; if n < 0 goto far; poll; @p = @q; return; far:; goto x",
+      "if n < 1 goto out; x:; S; if n < 0 goto far; out:; return; far:; goto x",
+    )
+  )
+}
+
+test "a block that's written elsewhere can be another way in, or a way out before the store" {
+  body = each(
+    "if n < 1 goto far; x:; S; y:; if n < 0 goto far; if n < 2 goto x; return; far:; goto y",
+    "goto far; x:; S; if n < 0 goto far; return; far:; print n; if n < 1 goto y; goto x; y:; goto x",
+    "x:; print n; if n < 0 goto far; y:; S; goto x; far:; if n < 1 goto y",
+  )
+
+  expect thinned(body) == body
+}
+
+test "a line that nothing reaches is a loop's if it runs into the loop, or lies within it" {
+  expect_hoisted("x:; S; goto x; {each("poll", "goto x")}")
+  expect_hoisted("x:; S; if n < 0 goto far; return; poll; return; far:; goto x")
+
+  body = each(
+    "x:; S; goto y; poll; y:; goto x",
+    "x:; S; goto y; @p = @q; return; y:; goto x",
+    "x:; S; if n < 0 goto y; return; poll; y:; goto x",
+    "x:; S; if n < 0 goto far; y:; goto x; far:; goto z; poll; return; z:; goto y",
+  )
+
+  expect thinned(body) == body
+}
+
 const to_table = "store @p Node.kids[0] @q"
 
 test "under card, only stores to plain fields are combined, or get a barrier above a loop" {
