@@ -97,6 +97,95 @@ test "but not if that block might collect, or sets the object's register" with s
   with_tool(() => expect_thinned(marked))
 }
 
+test "a loop that stores in both arms of an if gets one barrier above it" with scenarios {
+  source = """
+    record Bank @credit @debit
+    record Entry
+    func main n
+      @bank = new Bank
+      @entry = new Entry
+    again:
+      odd = n % 2
+      if odd == 1 goto debit
+      store @bank Bank.credit @entry
+      goto next
+    debit:
+      store @bank Bank.debit @entry
+    next:
+      n = n - 1
+      if n > 0 goto again
+    end
+    """
+
+  rows = """
+     6  main  added     once for the whole loop: @bank was young, but the allocation at line 5 might collect
+     9  main  combined  @bank is covered by the barrier above the loop at line 6
+    12  main  combined  @bank is covered by the barrier above the loop at line 6
+    2 link stores. Barriers: 0 dropped, 2 combined, 0 kept, 1 added.
+
+    """
+
+  with_tool(() => {
+    expect run_command("explain -", input: source) == CommandResult { stdout: rows }
+    expect run_command("compare - 1000", input: source).stdout.contains("saved 999 of 1,000")
+  })
+}
+
+test "and so does one that stores through a copy" with scenarios {
+  marked = """
+    record Bank @last
+    entry note @bank @entry n
+    + barrier @bank
+    again:
+      @b = @bank
+      store.bare @b Bank.last @entry
+      n = n - 1
+      if n > 0 goto again
+    end
+    """
+
+  with_tool(() => expect_thinned(marked))
+}
+
+test "but not if a path has no store, another object in the copy, or only a call" with scenarios {
+  marked = """
+    record Bank @last @big
+    func note @b @e
+      store @b Bank.last @e
+    end
+    entry skips @bank @e n
+    again:
+      n = n - 1
+      if n == 500 goto next
+      if n > 100 goto large
+      store @bank Bank.last @e
+      goto next
+    large:
+      store @bank Bank.big @e
+    next:
+      if n > 0 goto again
+    end
+    entry mixes @bank @other @e n
+    again:
+      @b = @bank
+      if n != 500 goto write
+      @b = @other
+    write:
+      store @b Bank.last @e
+      n = n - 1
+      if n > 0 goto again
+    end
+    entry calls @bank @e n
+    again:
+      call note @bank @e
+      n = n - 1
+      if n > 0 goto again
+    end
+    """
+
+  with_tool(() => expect_thinned(marked))
+}
+
 // Says which stores go bare and what's added above each loop, by the text of their lines.
 fn changes_to(source: Str) -> Set<Text> {
   thinned = thinning.thin(parser.parse(source)).thinned.program
