@@ -1,9 +1,12 @@
 // These tests run the real main on loops of several forms, and then check random loops.
+import graph
 import server/scenarios { CommandResult, run_command }
 import ./main
 import ./parser
+import ./program { Op, Runtime }
 import ./samples
 import ./thinning
+import ./verdicts
 
 // A line of the thinned text that begins with + isn't in the original.
 fn expect_thinned(marked: Str) {
@@ -205,4 +208,147 @@ fn changes_to(source: Str) -> Set<Text> {
 test "the order of a function's blocks doesn't change what's thinned" (seed: Int, order: Int) {
   source = samples.numbered(samples.looping_text(seed))
   expect changes_to(samples.shuffled(source, order)) == changes_to(source)
+}
+
+// A slow model of one loop, in a function that has no dead code.
+type SlowLoop { function: read Function, top: Size, lines: Set<Size> }
+
+fn after(function: Function, at: Size) -> List<Size> {
+  match function.code[at].op {
+    :leave(_) => []
+    :jump(label) => [function.labels[label]]
+    :branch(_, label) => [function.labels[label], at + 1]
+    else => [at + 1]
+  }
+}
+
+fn SlowLoop.new(function: Function, top: Size) -> SlowLoop {
+  outside = graph.reachable([Size(0)], at => if at == top { [] } else { after(function, at) })
+  var lines = Set<Size>(), size = -1
+  while lines.size > size {
+    size = lines.size
+    for at in reverse 0..function.code.size {
+      leads_back = after(function, at).any(next => next == top or lines.has(next))
+      if leads_back and (at == top or not outside.has(at)) { lines.add(at) }
+    }
+  }
+
+  SlowLoop { function, top, lines }
+}
+
+fn SlowLoop.is_over(self, at: Size) -> Bool { at == @top or not @lines.has(at) }
+
+fn SlowLoop.has_exit_test(self) -> Bool {
+  @function.code[@top + 1].op is :branch(_, exit) and not @lines.has(@function.labels[exit])
+}
+
+// Whether it's only entered from above, never collects, and leaves the register alone.
+fn SlowLoop.allows(self, collecting: Collecting, object: Register) -> Bool {
+  for at, instruction in @function.code {
+    op = instruction.op
+    if @lines.has(at) {
+      if collecting.op_might(op) or holders_after(op, [object]).is_empty() { return false }
+      if op is :move_link(to, _) and to == object { return false }
+    } else if op is :jump(label) | :branch(_, label) and @function.labels[label] == @top {
+      return false
+    }
+  }
+
+  not @lines.is_empty()
+}
+
+// Returns the registers that hold an object after an instruction, given those that did before.
+fn holders_after(op: Op, holders: [Register]) -> List<Register> {
+  match op {
+    :move_link(to, from) if holders.has(from) =>
+      (holders.filter(held => held != to) + [to]).sorted()
+    :move_link(to, _) | :allocate(to, _, _) | :load_link(to, _) =>
+      holders.filter(held => held != to)
+    :call(call) => holders.filter(held => call.destination != :link(held))
+    else => copy holders
+  }
+}
+
+// Whether every path of the first turn has one of these stores to the object. One through a copy
+// only counts if that's the object on each path to it, since otherwise it would keep its barrier.
+fn SlowLoop.is_sure(self, object: Register, needy: [Verdict]) -> Bool {
+  start: Size = @top + 1 + Int(@has_exit_test())
+  first: (Size, List<Register>) = (start, [object])
+  states = graph.reachable([first], ((at, holders)) => {
+    if @is_over(at) { return [] }
+    after(@function, at).map(next => (next, holders_after(@function.code[at].op, holders)))
+  })
+
+  paying = needy
+    .filter(store => states.all(((at, holders)) => at != store.at or holders.has(store.object)))
+    .map(store => store.at)
+  unpaid = graph.reachable([start], at => if @is_over(at) or paying.has(at) {
+    []
+  } else {
+    after(@function, at)
+  })
+
+  not unpaid.any(at => @is_over(at))
+}
+
+// The stores that would keep their barriers if none were added, and that can be combined.
+fn needy_stores(original: Program) -> List<Verdict> {
+  var program = copy original
+  for store in verdicts.judge(original, Flow.of(original)).filter(store => store.stores_null()) {
+    edit op = program.functions[store.function].code[store.at].op
+    if op is :store_link(place, value, _) { op = :store_link(place, value, has_barrier: false) }
+  }
+
+  verdicts.judge(program, Flow.of(program))
+    .filter(store => store.needs_barrier() and store.can_combine)
+}
+
+// What it takes to see that a first turn is sure to store to an object.
+type Sureness = one_store | several_stores | a_copy
+
+fn check_loops(seed: Int, runtime: Runtime) -> List<Sureness> {
+  original = parser.parse(samples.shuffled(samples.looping_text(seed), seed), runtime)
+  thinning = thinning.thin(original)
+  collecting = Collecting.of(original)
+  all_needy = needy_stores(original)
+  var found = List<Sureness>()
+  for id, function in original.functions {
+    needy = all_needy.filter(store => store.function == id)
+    for label, top in function.labels {
+      slow = SlowLoop(function, top)
+      for number in 0..function.link_names.size {
+        object = Register(number)
+        is_added = thinning.thinned.program.functions[id].code.has(Instruction {
+          line: function.code[top].line,
+          op: :barrier(object),
+        })
+
+        if not (slow.allows(collecting, object) and slow.is_sure(object, needy)) {
+          expect not is_added
+          continue
+        }
+
+        // The barrier may be above another loop.
+        expect thinning.thinned.summaries[id].at_labels[label] is some(known)
+          and known[object].implies(:covered)
+        direct = needy.filter(store => store.object == object)
+        if direct.any(store => slow.is_sure(object, [store])) {
+          found.push(:one_store)
+        } else {
+          found.push(if slow.is_sure(object, direct) { :several_stores } else { :a_copy })
+        }
+      }
+    }
+  }
+
+  found
+}
+
+test "a loop gets a barrier above it just if its first turn is sure to store" (seed: Int) {
+  for runtime in samples.runtimes[..4] { _ = check_loops(seed, runtime) }
+}
+
+test "and the samples have each way to be sure" {
+  found = List.filled_by(200, seed => check_loops(seed, Runtime {})).join([])
+  expect Sureness.all.all(kind => found.count(other => other == kind) >= 20)
 }
