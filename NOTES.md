@@ -73,6 +73,10 @@ A thinned program is only safe on a runtime that agrees with all four of these, 
   its exit test, a copy of that test goes above the barrier. A run that stops between that barrier
   and the loop's first store has paid for it and saved nothing, so `compare` can report a saving
   below 0.
+- A first turn is sure to store to an object if every path of it has a store to that object that
+  would otherwise keep its barrier. They may be different stores, through the register or a copy of
+  it made in that turn. A store through a copy only counts if it's to that object on every path
+  that reaches it, since it may otherwise keep its barrier and break rule 5.
 - A loop gets no barrier above it if the one above another loop already covers its object.
 - Registers and fields start as null or 0. A register that nothing in its function sets is refused.
 - A run faults on a null object, a field of another record, an index outside its table, an overflow,
@@ -100,11 +104,12 @@ A thinned program is only safe on a runtime that agrees with all four of these, 
 ### Putting a barrier back
 - `--keep` changes only the stores that it names, and their rows. Other stores are judged, and their
   reasons given, as if a barrier that's only there for `--keep` weren't.
-- The exception is a barrier above a loop that was taken from a named store. Such barriers stay if
-  other bare stores pay for them: no path through main or an entry, with its calls, runs more added
-  barriers than bare stores, and no loop or recursion does on a turn, even one that's never reached
-  or never ends. Otherwise they all go, and so does a copied test with no barrier left below it. The
-  stores that then need their barriers get them back, and the reasons are those of that program.
+- The exception is a barrier above a loop that was taken from a named store: without the named
+  stores, the first turn wouldn't be sure to store to its object. Such barriers stay if other bare
+  stores pay for them: no path through main or an entry, with its calls, runs more added barriers
+  than bare stores, and no loop or recursion does on a turn, even one that's never reached or never
+  ends. Otherwise they all go, and so does a copied test with no barrier left below it. The stores
+  that then need their barriers get them back, and the reasons are those of that program.
 - A named store that would be bare without the option always has the reason "--keep asks for it".
 - `--keep` comes after the command's name. A line with no link store is reported after a syntax
   error, but before any other fault in the file.

@@ -133,7 +133,9 @@ with `@` holds a link, and any other holds a 64-bit number. examples/bank.ir is 
 - It's **combined** with an earlier one if, on every path, the object is young or has been put on
   record since anything might have collected.
 - One is **added** above a loop, in place of those inside, if the loop never collects and its first
-  turn is sure to store to the object.
+  turn is sure to store to the object. Each path of that turn may have a store of its own, through
+  the object's register or a copy that's made in the turn, but a store in a called function doesn't
+  count. The loop's blocks can be written anywhere in its function.
 
 Under `card`, only stores to plain fields are combined or get a barrier above a loop, and a store to
 a table covers nothing. Under `slot`, barriers are only dropped.
@@ -202,7 +204,8 @@ keeps it as it was.
 **Only tested,** by examples and on random programs:
 - Reading the options and a program, which includes counting a record's slots and telling its tables
   from its plain fields, and that the thinned text keeps its comments and layout.
-- That needless barriers are found, and that the checkers accept what the thinning makes.
+- That needless barriers are found, and that the checkers accept what the thinning makes. A slow
+  model says which loops get a barrier above them, with their blocks in any order.
 - That `--keep` changes no other line or row, unless a path could then run more barriers than the
   original. A slow model decides which it is.
 - That neither interpreter panics, and that the simulator agrees with the plain one: on the output

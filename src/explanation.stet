@@ -39,7 +39,7 @@ pub fn thinning_text(original: Program, thinning: Thinning) -> Text {
   for hoist in thinning.hoists {
     function = original.functions[hoist.function]
     for store in hoist.stores {
-      reason = "once for the whole loop: {explainer.reason(store)}"
+      reason = "once for the whole loop: {explainer.reason(store.verdict)}"
       rows.push(Row { line: hoist.line, function: function.name, fate: :added, reason })
     }
   }

@@ -1,22 +1,43 @@
 // Works out which objects a loop's first turn is sure to store to, before it leaves the loop or
-// goes back to its top.
+// goes back to its top. An object goes by the register that holds it for the whole loop.
 //
 // It's a forward dataflow analysis of the one loop. What's known only weakens, so it ends.
 import ./loops { Loop, Loops }
-import ./program { Function, Register }
+import ./program { Function, Line, Register }
 import ./verdicts { Verdict }
+
+// Each path of the turn has a needy store to some object.
+pub data SureStore {
+  // One of those stores. Its `object` is the object's own register, even if it goes through a copy.
+  verdict: Verdict,
+  // Whether some path has none but those that `--keep` names.
+  is_kept: Bool,
+}
+
+// The same, part of the way through the turn. The store is given by its index among the needy ones.
+data Stored { store: Size, is_kept: Bool }
 
 // What every path from the start of the turn has done.
 type Progress {
-  // For each object that's been stored to, the store's index among the needy ones.
-  stored: Map<Register, Size> = Map(),
+  stored: Map<Register, Stored> = Map(),
+  // The object that's in each register that holds a copy.
+  copies: Map<Register, Register> = Map(),
 }
 
 // Takes another path into account, and returns true if less is now known.
 fn Progress.weaken(edit self, other: Progress) -> ignorable Bool {
-  size = @stored.size
-  @stored.retain((object, store) => other.stored.get(object) == store)
-  @stored.size < size
+  known = @amount_known()
+  @copies.retain((register, object) => other.copies.get(register) == object)
+  @stored.retain((object, _) => other.stored.has(object))
+  for object, edit stored in @stored {
+    if other.stored[object].is_kept { stored.is_kept = true }
+  }
+
+  @amount_known() < known
+}
+
+fn Progress.amount_known(self) -> Int {
+  @copies.size + @stored.size + @stored.count((_, stored) => not stored.is_kept)
 }
 
 pub data Turn {
@@ -25,6 +46,9 @@ pub data Turn {
   body: Loop,
   // The function's stores that keep their barriers and can be combined, in order.
   needy: [Verdict],
+  keep: read Set<Line>,
+  // The last loop that's been given a barrier above it, for each object that has one.
+  covering: read Map<Register, Loop>,
 }
 
 type Search {
@@ -34,39 +58,33 @@ type Search {
   stale: Heap<(Size, Size)> = Heap(),
 }
 
-// Returns a store for each such object that's wanted, and whose register the loop doesn't set. They
-// come in the order that a path makes them.
-pub fn Turn.sure_stores(self, start: Size, is_wanted: fn(Register) -> Bool) -> List<Verdict> {
+// The stores come in the order that a path makes them.
+pub fn Turn.sure_stores(self, start: Size) -> List<SureStore> {
   var search = Search {}
-  @walk(edit search, start, Progress {}, is_wanted)
+  @walk(edit search, start, Progress {})
   while search.stale.pop((a, b) => a < b) is some((_, at)) {
     if search.stale.peek()?.1 == at { continue }
     if search.at_end is some(end) and end.stored.is_empty() { break }
-    @walk(edit search, at, search.at_labels[at], is_wanted)
+    @walk(edit search, at, search.at_labels[at])
   }
 
   end = search.at_end else panic("a path leads back to a loop's top")
-  end.stored.map((_, store) => @needy[store])
+  end.stored.map((object, stored) => SureStore {
+    verdict: Verdict { ..@needy[stored.store], object },
+    is_kept: stored.is_kept,
+  })
 }
 
 // Follows a path up to the next label, or to the end of the turn.
-fn Turn.walk(
-  self,
-  edit search: Search,
-  start: Size,
-  take progress: Progress,
-  is_wanted: fn(Register) -> Bool,
-) {
+fn Turn.walk(self, edit search: Search, start: Size, take progress: Progress) {
   code = @function.code[..]
   for at in start..code.size {
     op = code[at].op
-    if op is :store_link(place, _, _) and not progress.stored.has(place.object) {
-      store = @needy.partition_point(verdict => verdict.at < at)
-      if @needy.get(store)?.at == at
-          and not @loops.sets(@body, place.object)
-          and is_wanted(place.object) {
-        progress.stored[place.object] = store
-      }
+    if op is :store_link(..) { @note_store(edit progress, at) }
+    if op is :move_link(to, from) and @object_in(from, progress) is some(object) {
+      progress.copies[to] = object
+    } else if op.link_set() is some(to) {
+      _ = progress.copies.swap_remove(to)
     }
 
     if op is :jump(label) | :branch(_, label) {
@@ -78,6 +96,22 @@ fn Turn.walk(
       return @arrive(edit search, at + 1, progress)
     }
   }
+}
+
+fn Turn.note_store(self, edit progress: Progress, at: Size) {
+  store = @needy.partition_point(verdict => verdict.at < at)
+  if @needy.get(store)?.at != at { return }
+  object = @object_in(@needy[store].object, progress) else return
+  edit stored = progress.stored.get_or_insert(object, Stored { store, is_kept: true })
+  if not @keep.has(@needy[store].line) { stored.is_kept = false }
+}
+
+// Returns the object that a register holds, unless a barrier above this loop couldn't cover it, or
+// one above an outer loop already does.
+fn Turn.object_in(self, register: Register, progress: Progress) -> Register? {
+  if @loops.sets(@body, register) { return progress.copies.get(register) }
+  if @covering.get(register) is some(outer) and @loops.is_inside(@body.top, outer) { return none }
+  register
 }
 
 fn Turn.arrive(self, edit search: Search, at: Size, progress: Progress) {

@@ -5,7 +5,7 @@
 // the loop begins with its exit test, a copy of that test goes above the barrier, so that a loop of
 // no turns pays nothing. Only a store that can be combined counts.
 import ./collecting { Collecting }
-import ./first_turn { Turn }
+import ./first_turn { SureStore, Turn }
 import ./flow { Flow }
 import ./loops { Loop, Loops }
 import ./matching { Pin }
@@ -18,18 +18,24 @@ pub data Hoist {
   top: Size,
   line: Line,
   copies_test: Bool,
-  // For each object that gets a barrier above the loop, the store that would have run one first.
-  stores: List<Verdict>,
+  // There's one for each object that gets a barrier above the loop.
+  stores: List<SureStore>,
 }
 
-// Returns the hoists in the order of the program's text.
-pub fn find(program: Program, collecting: Collecting, verdicts: [Verdict]) -> List<Hoist> {
+// Returns the hoists in the order of the program's text. They're the same whatever is in `keep`,
+// but for saying which were taken from those stores.
+pub fn find(
+  program: Program,
+  collecting: Collecting,
+  verdicts: [Verdict],
+  keep: Set<Line>,
+) -> List<Hoist> {
   var hoists = List<Hoist>()
   for group in verdicts
       .filter(verdict => verdict.needs_barrier() and verdict.can_combine)
       .chunks_by(verdict => verdict.function) {
     id = group[0].function
-    hoists.append(find_in(id, program.functions[id], collecting, group))
+    hoists.append(find_in(id, program.functions[id], collecting, group, keep))
   }
 
   hoists
@@ -40,23 +46,20 @@ fn find_in(
   function: Function,
   collecting: Collecting,
   needy: [Verdict],
+  keep: Set<Line>,
 ) -> List<Hoist> {
   if function.labels.is_empty() { return [] }
   loops = Loops.of(function, collecting)
 
-  // The loop that each register last had its barrier moved above. Outer loops come first.
   var covering = Map<Register, Loop>(), hoists = List<Hoist>()
   for body in loops.all {
     if body.is_jumped_into or loops.might_collect(body) { continue }
     top = body.top
     copies_test = function.code[top + 1].op is :branch(_, exit)
       and not loops.is_inside(function.labels[exit], body)
-    stores = Turn { function, loops, body, needy }.sure_stores(
-      top + 1 + Int(copies_test),
-      object => not (covering.get(object) is some(outer) and loops.is_inside(top, outer)),
-    )
-
-    for store in stores { covering[store.object] = body }
+    stores =
+      Turn { function, loops, body, needy, keep, covering }.sure_stores(top + 1 + Int(copies_test))
+    for store in stores { covering[store.verdict.object] = body }
     if not stores.is_empty() {
       hoists.push(Hoist { function: id, top, line: function.code[top].line, copies_test, stores })
     }
@@ -76,7 +79,7 @@ pub fn insert(edit program: Program, hoists: [Hoist]) {
       done = hoist.top
       if hoist.copies_test { code.push(function.code[hoist.top + 1]) }
       for store in hoist.stores {
-        code.push(Instruction { line: hoist.line, op: :barrier(store.object) })
+        code.push(Instruction { line: hoist.line, op: :barrier(store.verdict.object) })
       }
     }
 
@@ -90,16 +93,17 @@ pub fn insert(edit program: Program, hoists: [Hoist]) {
 pub fn review(edit hoists: List<Hoist>, flow: Flow) -> Bool {
   for edit hoist in hoists {
     for edit store in hoist.stores {
-      edit known = store.known else panic("a hoisted store is reached")
-      known.object = flow.before_barrier(hoist.line, store.object) else panic("so is its barrier")
+      object = store.verdict.object
+      edit known = store.verdict.known else panic("a hoisted store is reached")
+      known.object = flow.before_barrier(hoist.line, object) else panic("so is its barrier")
     }
   }
 
-  withdraw(edit hoists, store => not store.needs_barrier())
+  withdraw(edit hoists, store => not store.verdict.needs_barrier())
 }
 
 // Leaves out the barriers that were taken from some of the stores. Returns true if there were any.
-pub fn withdraw(edit hoists: List<Hoist>, should_go: fn(Verdict) -> Bool) -> Bool {
+pub fn withdraw(edit hoists: List<Hoist>, should_go: fn(SureStore) -> Bool) -> Bool {
   count = hoists.sum(hoist => hoist.stores.size)
   for edit hoist in hoists { hoist.stores.retain(store => not should_go(store)) }
   hoists.retain(hoist => not hoist.stores.is_empty())

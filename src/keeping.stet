@@ -90,7 +90,7 @@ pub fn put_back(edit program: Program, keep: Set<Line>) {
   }
 }
 
-// A barrier above a loop is paid for by the store that it was taken from. If one of those is in
+// A barrier above a loop is paid for by the stores that it was taken from. If one of those is in
 // `keep`, and other bare stores can pay in its place, returns the pins that show it.
 pub fn repaid_pins(
   original: Program,
@@ -98,7 +98,7 @@ pub fn repaid_pins(
   hoists: [Hoist],
   keep: Set<Line>,
 ) -> List<List<Pin>>? {
-  if not hoists.any(hoist => hoist.stores.any(store => keep.has(store.line))) { return none }
+  if not hoists.any(hoist => hoist.stores.any(store => store.is_kept)) { return none }
   leads.fit(hoisting.pins(original, hoists), thinned, keep)
 }
 

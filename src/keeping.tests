@@ -252,7 +252,7 @@ fn check_sample(sample: Str, seed: Int, runtime: Runtime) -> Outcome {
       if is_restored { "{words[0]} {words[1]} kept --keep asks for it" } else { row }
     })
 
-  is_named = plain.hoists.any(hoist => hoist.stores.any(store => keep.has(store.line)))
+  is_named = kept.hoists.any(hoist => hoist.stores.any(store => store.is_kept))
   if is_named { :stayed } else { :unnamed }
 }
 

@@ -37,7 +37,8 @@ pub fn thin(original: Program, keep: Set<Line> = Set()) -> Thinning {
   require_every_barrier(original)
 
   var program = without_null_barriers(original)
-  var hoists = hoisting.find(program, Collecting.of(program), judge(program, Flow.of(program)))
+  var hoists =
+    hoisting.find(program, Collecting.of(program), judge(program, Flow.of(program)), keep)
   hoisting.insert(edit program, hoists)
 
   // The barrier above one loop may cover the object of another, such as one in a function it calls.
@@ -53,7 +54,7 @@ pub fn thin(original: Program, keep: Set<Line> = Set()) -> Thinning {
 
   // A barrier above a loop goes if nothing pays for it. Other stores may then need their own again.
   repaid = keeping.repaid_pins(original, program, hoists, keep)
-  if repaid is none and hoisting.withdraw(edit hoists, store => keep.has(store.line)) {
+  if repaid is none and hoisting.withdraw(edit hoists, store => store.is_kept) {
     program = without_null_barriers(original)
     hoisting.insert(edit program, hoists)
     flow = Flow.of(program)
@@ -137,11 +138,11 @@ fn Thinning.edit_source(take self, original: Program, source: Str) -> Text {
   for hoist in @hoists {
     function = original.functions[hoist.function]
     first = lines[function.code[hoist.top + 1].line - 1]
-    indent = indent_of(lines[hoist.stores[0].line - 1])
+    indent = indent_of(lines[hoist.stores[0].verdict.line - 1])
     var added = ""
     if hoist.copies_test { added.add("{first.cut('#').0.trim_end()}\n") }
     for store in hoist.stores {
-      added.add("{indent}barrier {function.link_names[store.object]}\n")
+      added.add("{indent}barrier {function.link_names[store.verdict.object]}\n")
     }
 
     lines[hoist.line - 1].insert(0, added)

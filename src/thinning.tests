@@ -135,6 +135,30 @@ test "a line that nothing reaches is a loop's if it runs into the loop, or lies 
   expect thinned(body) == body
 }
 
+test "a first turn can store on different paths, or through a copy that it makes" {
+  to_copy = "store @c Node.next @q"
+  body = each(
+    "x:; if n < 0 goto y; S; goto z; y:; @c = @p; {to_copy}; z:; goto x",
+    "x:; @b = @p; @c = @b; @b = @q; {to_copy}; goto x",
+    "x:; @c = @p; y:; {to_copy}; if n < 0 goto y; goto x",
+  )
+
+  expect thinned(body)
+    == "barrier @p; {body.replace("S", "bare").replace("store @c", "store.bare @c")}"
+}
+
+test "a copy doesn't count if it may be from before the turn, or of another object" {
+  to_copy = "store @c Node.next @q"
+  body = each(
+    "@c = @p; x:; {to_copy}; @c = @p; goto x",
+    "x:; @c = @p; y:; {to_copy}; @c = load @c Node.next; if n < 0 goto y; goto x",
+    "x:; @c = @p; if n < 0 goto y; S; @c = @q; y:; {to_copy}; goto x",
+    "x:; @c = @p; {to_copy}; @p = @q; goto x",
+  )
+
+  expect thinned(body) == body
+}
+
 const to_table = "store @p Node.kids[0] @q"
 
 test "under card, only stores to plain fields are combined, or get a barrier above a loop" {
@@ -227,6 +251,18 @@ test "and then the stores that only it covered get their barriers back" {
   callee = "end; func g n @p @q; if n < 0 goto y; S; y:"
   expect thinned("x:; call g n @p @q; S!; if n < 0 goto x; {callee}")
     == "x:; call g n @p @q; S; if n < 0 goto x; {callee}"
+}
+
+test "a barrier is only taken from a named store if some path of the turn has no other" {
+  arms = "x:; if n < 0 goto y; S!; goto z; y:; S; z:; if n < 1 goto x"
+  expect thinned(arms) == arms.replace("!", "")
+  expect thinned("{arms}; S")
+    == "barrier @p; {arms.replace("S", "bare").replace("bare!", "S")}; bare"
+
+  // The barrier above the second loop goes, and that above the first has no need to.
+  unpaid = "end; entry g n @p @q; x:; S!; if n < 0 goto x"
+  expect thinned("x:; if n < 0 goto y; S!; y:; S; goto x; {unpaid}")
+    == "barrier @p; x:; if n < 0 goto y; S; y:; bare; goto x; {unpaid.replace("!", "")}"
 }
 
 test "one saving can't pay for the barriers above two loops" {
