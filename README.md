@@ -221,5 +221,6 @@ program twice, and takes about two thirds longer. One very large function can be
 memory grows with the number of labels times the number of link registers, and its time with at
 least the number of lines times that of link registers. Time also grows with the square of how deep
 its loops nest, and of how many calls in a row each take the link that the last returned:
-1,000 such calls take 0.1 s, and 10,000 take 11 s. If `--keep` costs a loop its barrier, time can grow
-with the square of the labels in one function, or in functions that call each other: 20,000 take 5 s.
+1,000 such calls take 0.1 s, and 10,000 take 11 s. `--keep` adds about a third, even in a ring of
+20,000 functions or with 20,000 loops inside an outer one. That's timed on nine shapes of program,
+and isn't a bound: at worst, finding what pays for a barrier grows with the square of a cycle's size.

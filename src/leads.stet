@@ -47,90 +47,189 @@ fn ways_on(function: Function, at: Size, pin: Pin) -> [Size?; 2] {
 // No lead or saving is counted past this, so that the checker's sums fit in a pin.
 const max_lead: i32 = 1 << 29
 
+// Going back at once settles a small cycle before its leads are passed on. This stops one that
+// gains on each turn from holding up the rest.
+const visits_per_round = 3
+
 type Unpaid {}
 
+// What a path does to its lead as it leaves a node.
+type Step =
+  | add(i32)
+  | call(callee_end: Size)
+  | end  // The function has returned, and the node's edges lead to its calls.
+
+// A graph of the whole program. Each function has a node for each position, and then one for its
+// end.
+type Paths { edges: Graph, steps: List<Step>, starts: List<Size> }
+
+fn Paths.of(program: Program, pins: [List<Pin>], keep: Set<Line>) -> Paths {
+  var starts: List<Size> = [0], edges = List<(Int, Int)>(), steps = List<Step>()
+  for id, function in program.functions { starts.push(starts[id] + function.code.size + 1) }
+  for id, function in program.functions {
+    for at, instruction in function.code {
+      node = starts[id] + at
+      step: Step = match instruction.op {
+        :barrier(_) => :add(1)
+        :store_link(_, _, false) if not keep.has(instruction.line) => :add(-1)
+        :call(call) => :call(starts[call.callee + 1] - 1)
+        else => :add(0)
+      }
+
+      steps.push(step)
+      if step is :call(callee_end) { edges.push((callee_end, node)) }
+      if instruction.op is :leave(_) { edges.push((node, starts[id + 1] - 1)) }
+      for way in ways_on(function, at, pins[id][at]) {
+        if way is some(next) { edges.push((node, starts[id] + next)) }
+      }
+    }
+
+    steps.push(:end)
+  }
+
+  linked = Graph.from_edges(steps.size, edges) else panic("each edge is between two nodes")
+  Paths { edges: linked, steps, starts }
+}
+
 type Leads {
-  // Each has the greatest lead of a path to it from its function's start.
-  pins: List<List<Pin>>,
-  // For each function, the greatest lead that it can return with.
-  at_return: List<i32>,
-  is_settled: Bool = false,
+  paths: read Paths,
+  // For each node, the greatest lead of a path to it from its function's start, and the node before
+  // it on that path.
+  greatest: List<i32>,
+  causes: List<u32?>,
+  // The nodes in the order that they're visited, and each one's rank in that.
+  order: [u32],
+  ranks: List<Size>,
+  // The ranks of the nodes that have to be visited again. None is below `lowest`.
+  stale: BitSet = BitSet.new(),
+  lowest: Size = 0,
+  // By rank.
+  visits: List<Int>,
 }
 
 // Gives the pins new leads, for when the stores in `keep` have their barriers. Returns none if main
 // or an entry can return with a lead above 0, or if one can grow without limit.
 pub fn fit(take pins: List<List<Pin>>, program: Program, keep: Set<Line>) -> List<List<Pin>>? {
-  for edit own in pins {
-    for at, edit pin in own {
-      pin.lead = if at == 0 { 0 } else { -max_lead }
-    }
-  }
-
-  var leads = Leads { pins, at_return: List.filled(program.functions.size, -max_lead) }
-  for group in callees_first(program) {
-    leads.settle(program, group, keep) catch Unpaid(_) { return none }
-  }
+  paths = Paths.of(program, pins, keep)
+  greatest = greatest_leads(paths) catch Unpaid(_) { return none }
 
   // The checker wants each function to return with no lead, and its caller to make up for that.
   for id, function in program.functions {
-    if function.linkage == :entry and leads.at_return[id] > 0 { return none }
-    for edit pin in leads.pins[id] { pin.lead -= leads.at_return[id] }
+    at_return = greatest[paths.starts[id + 1] - 1]
+    if function.linkage == :entry and at_return > 0 { return none }
+    for at, edit pin in pins[id] { pin.lead = greatest[paths.starts[id] + at] - at_return }
   }
 
-  leads.pins
+  pins
 }
 
-// Functions that call each other are in one group.
-fn callees_first(program: Program) -> List<List<Int>> {
-  calls = Graph.of(program.functions, (edit edges, function) => {
-    for instruction in function.code {
-      if instruction.op is :call(call) { edges.add(call.callee) }
+// Returns the nodes in the order to visit them, whatever order they're written in. The members of a
+// group lead to each other, and come after all else that leads to them. Among them, a node comes
+// after those that lead to it without going round a cycle, and as soon after as it can.
+fn Paths.order(self, groups: [u32]) -> List<u32> {
+  // allow(slow-guard): it looks at each node once, as the search does.
+  var order = @edges.postorder(List.filled_by(@steps.size, node => node))
+  var depths = List.filled(@steps.size, 0), is_placed = List.filled(@steps.size, false)
+  for node in reverse order {
+    is_placed[node] = true
+    for next in @edges.successors(node) {
+      if not is_placed[next] { depths[next] = max(depths[next], depths[node] + 1) }
+    }
+  }
+
+  order.sort_by_int(node => depths[node])
+  order.sort_by_int(node => -Int(groups[node]))
+  order
+}
+
+fn greatest_leads(paths: Paths) -> List<i32> {
+  count = paths.steps.size
+  groups = paths.edges.strongly_connected_components().labels
+  order = paths.order(groups)
+  var leads = Leads {
+    paths,
+    greatest: List.filled(count, -max_lead),
+    causes: List.filled(count, none),
+    order,
+    ranks: List.filled(count, 0),
+    visits: List.filled(count, 0),
+  }
+
+  for start in paths.starts[..paths.starts.size - 1] { leads.greatest[start] = 0 }
+  for rank, node in order { leads.ranks[node] = rank }
+  _ = leads.stale.add_range(0, count)
+
+  var done: Size = 0
+  for group in order.chunks_by(node => groups[node]) {
+    leads.settle(done, done + group.size)
+    done += group.size
+  }
+
+  leads.greatest
+}
+
+// Visits the nodes of these ranks until none has a greater lead to pass on. A search for a cycle
+// can cost far more than a round does, so there's only one each time that their count doubles.
+fn Leads.settle(edit self, first: Size, end: Size) {
+  var round = 1, next_search = 1, put_off: List<Size> = []
+  loop {
+    @lowest = first
+    while @stale.first_from(@lowest) is some(rank) and rank < end {
+      @stale.remove(rank)
+      @lowest = rank
+      if @visits[rank] < round * visits_per_round { @visit(rank) } else { put_off.push(rank) }
+    }
+
+    if put_off.is_empty() { return }
+    if round == next_search {
+      if @has_gaining_cycle(first, end) { fail Unpaid {} }
+      next_search *= 2
+    }
+
+    while put_off.pop() is some(rank) { @stale.add(rank) }
+    round += 1
+  }
+}
+
+fn Leads.mark_stale(edit self, node: u32) {
+  @stale.add(@ranks[node])
+  @lowest = min(@lowest, @ranks[node])
+}
+
+fn Leads.visit(edit self, rank: Size) {
+  @visits[rank] += 1
+  node = @order[rank]
+  successors = @paths.edges.successors(node)
+  lead = @greatest[node] + match @paths.steps[node] {
+    :add(cost) => cost
+    :call(callee_end) => @greatest[callee_end]
+    :end => {
+      for call in successors { @mark_stale(call) }
+      return
+    }
+  }
+
+  if lead > max_lead { fail Unpaid {} }
+  for next in successors {
+    if lead > @greatest[next] {
+      @greatest[next] = lead
+      @causes[next] = node
+      @mark_stale(next)
+    }
+  }
+}
+
+// Whether a node of these ranks got its lead from itself, by a loop or a recursion. A lead is only
+// passed on if it's greater, so then it has gained by going round, and can do so without limit.
+fn Leads.has_gaining_cycle(self, first: Size, end: Size) -> Bool {
+  sources = Graph.of(@order[first..end], (edit edges, node) => {
+    cause = @causes[node] else return
+    if @ranks[cause] >= first { edges.add(@ranks[cause] - first) }
+    if @paths.steps[cause] is :call(callee_end) and @ranks[callee_end] >= first {
+      edges.add(@ranks[callee_end] - first)
     }
   })
 
-  calls.strongly_connected_components().to_lists()
-}
-
-// Each round follows the paths through one more backward jump or recursive call. A path that needs
-// more rounds than there are labels and functions has gained by going round.
-fn Leads.settle(edit self, program: Program, group: [Int], keep: Set<Line>) {
-  for _ in 0..=group.sum(id => 1 + program.functions[id].labels.size) {
-    @is_settled = true
-    for id in group { @walk(id, program.functions[id], keep) }
-    if @is_settled { return }
-  }
-
-  fail Unpaid {}
-}
-
-fn Leads.walk(edit self, id: Int, function: Function, keep: Set<Line>) {
-  for at, instruction in function.code {
-    pin = @pins[id][at]
-    cost: i32 = match instruction.op {
-      :barrier(_) => 1
-      :store_link(_, _, false) if not keep.has(instruction.line) => -1
-      :call(call) => @at_return[call.callee]
-      else => 0
-    }
-
-    lead = pin.lead + cost
-    if lead > max_lead { fail Unpaid {} }
-
-    if instruction.op is :leave(_) { @raise_return(id, lead) }
-    for way in ways_on(function, at, pin) {
-      if way is some(next) { @raise(id, next, lead) }
-    }
-  }
-}
-
-fn Leads.raise(edit self, id: Int, at: Int, lead: i32) {
-  if lead <= @pins[id][at].lead { return }
-  @pins[id][at].lead = lead
-  @is_settled = false
-}
-
-fn Leads.raise_return(edit self, id: Int, lead: i32) {
-  if lead <= @at_return[id] { return }
-  @at_return[id] = lead
-  @is_settled = false
+  _ = sources.reverse_toposort() catch _ { return true }
+  false
 }

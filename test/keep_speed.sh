@@ -63,6 +63,11 @@ blocks() {
         print "part" i ":"
         loop(i, shape == "exit_tests", shape == "nest" ? 15 : 5)
         if (shape == "overlapping" && i > 0) print "if k < 0 goto part" i - 1
+        if (shape == "two_ways_in") {
+          saving = "store @a Node.next null\n"
+          print "if k < 0 goto side" i "\nturn" i ":\n" saving "goto test" i
+          print "side" i ":\n" saving saving "test" i ":\nif k < 0 goto turn" i
+        }
         print "goto part" i + 1
       }
       print "part" n ":\nif k < 0 goto part0\nend"
@@ -79,3 +84,7 @@ for is_paid in 0 1; do
     check "$shape" "$is_paid"
   done
 done
+
+# Between its loops are small ones that have two ways in, and whose savings always pay.
+blocks two_ways_in 1 > p.ir
+check two_ways_in 1
