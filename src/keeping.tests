@@ -136,6 +136,61 @@ test "compare counts the barrier that's put back" with scenarios {
   })
 }
 
+fn back_too(line: Int) -> Text {
+  "barriers: line {line} has its barrier back too, as --keep takes away a barrier above a loop\n"
+}
+
+test "a store that wasn't named doesn't get its barrier back in silence" with scenarios {
+  source = """
+    record Bank @last @big
+    entry post @bank @e n
+    again:
+      if n < 100 goto small
+      store @bank Bank.big @e
+    small:
+      store @bank Bank.last @e
+      n = n - 1
+      if n > 0 goto again
+    end
+
+    """
+
+  with_tool(() => {
+    expect run_command("thin - --keep 7", input: source)
+      == CommandResult { stdout: source, stderr: back_too(5) }
+    expect run_command("thin - --keep {each("5", "5 --keep 7")}", input: source).stderr == ""
+  })
+}
+
+test "nor does one in the other arm of an if" with scenarios {
+  source = """
+    record Bank @credit @debit
+    record Entry
+    func main n
+      @bank = new Bank
+      @entry = new Entry
+    again:
+      odd = n % 2
+      if odd == 1 goto debit
+      store @bank Bank.credit @entry
+      goto next
+    debit:
+      store @bank Bank.debit @entry
+    next:
+      n = n - 1
+      if n > 0 goto again
+    end
+
+    """
+
+  with_tool(() => {
+    expect run_command("thin - --keep 9", input: source)
+      == CommandResult { stdout: source, stderr: back_too(12) }
+    result = run_command("{each("explain -", "compare - 1000")} --keep 9", input: source)
+    expect result.exit_code == 0 and result.stderr == back_too(12)
+  })
+}
+
 fn nothing_at(line: Int) -> CommandResult {
   CommandResult { exit_code: 2, stderr: "barriers: line {line} has no link store to keep\n" }
 }
