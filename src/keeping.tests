@@ -323,3 +323,38 @@ test "and the samples give each outcome" {
   outcomes = List.filled_by(300, seed => check_sample(samples.program_text(seed), seed, Runtime {}))
   expect Outcome.all.all(outcome => outcomes.count(found => found == outcome) >= 20)
 }
+
+// Returns the lines of the original that are bare in what `thin` prints for a numbered sample.
+fn bare_in(listing: Str) -> List<Int> {
+  listing.lines()
+    .filter(line => line.starts_with("store.bare"))
+    .map(line => line.cut('#').1?.to_int() else panic("each line has its number"))
+}
+
+// Checks what each command says against the two texts, and returns how many stores it had to name.
+fn check_warnings(seed: Int, runtime: Runtime) -> Int {
+  source = samples.numbered(samples.shuffled(samples.looping_text(seed), seed))
+  keep = samples.lines_to_keep(parser.parse(source), seed)
+  options = samples.options(runtime)
+  asked = options + keep.map(line => " --keep {line}").reversed().join("")
+  before = bare_in(run_command("thin -{options}", input: source).stdout)
+  after = bare_in(run_command("thin -{asked}", input: source).stdout)
+  unnamed = before.filter(line => not after.has(line) and not keep.has(Line(line)))
+  for command in ["thin -", "explain -", "compare - --fuel 20"] {
+    expect run_command("{command}{asked}", input: source).stderr == unnamed.map(back_too).join("")
+  }
+
+  unnamed.size
+}
+
+test "each command lists just the unnamed stores that get a barrier back" (seed: Int)
+    with scenarios {
+  with_tool(() => { _ = check_warnings(seed, each(samples.runtimes[..2])) })
+}
+
+test "and the samples have none of those, one and several" with scenarios {
+  with_tool(() => {
+    counts = List.filled_by(150, seed => min(check_warnings(seed, Runtime {}), 2))
+    expect [0, 1, 2].all(count => counts.count(found => found == count) >= 3)
+  })
+}
