@@ -1,11 +1,7 @@
 # Notes
 
 ## Open questions about the spec
-- **Should `--keep` be allowed to cost more barriers than the original?** It's meant to leave the
-  rest of the text alone. But a barrier above a loop is paid for by a store that goes bare, so
-  naming that store can break rule 5. Where it could, rule 5 wins, and the barrier above the loop
-  goes: see "Putting a barrier back" below. If `--keep` were let off rule 5, the text could always
-  stay.
+None.
 
 ## Rules that must always hold
 Each holds on the runtime that `--barrier` and `--large` describe.
@@ -26,6 +22,7 @@ Each holds on the runtime that `--barrier` and `--large` describe.
    the other runtimes mustn't change its answers, or slow it.
 10. Each store that `--keep` names has its barrier in the thinned program.
 11. Support for `--keep` mustn't change an answer without it, or slow one.
+12. `--keep` never gives an unnamed store its barrier back without saying so.
 
 ## Other rules
 ### The runtime
@@ -110,6 +107,7 @@ A thinned program is only safe on a runtime that agrees with all four of these, 
   than bare stores, and no loop or recursion does on a turn, even one that's never reached or never
   ends. Otherwise they all go, and so does a copied test with no barrier left below it. The stores
   that then need their barriers get them back, and the reasons are those of that program.
+- The lines on standard error about unnamed stores come before any standard output.
 - A named store that would be bare without the option always has the reason "--keep asks for it".
 - `--keep` comes after the command's name. A line with no link store is reported after a syntax
   error, but before any other fault in the file.

@@ -46,6 +46,8 @@ It runs the two side by side, and compares their heaps word for word after each 
 and that outside code calls too, is only checked for outside callers if it's marked. Otherwise `thin`
 and `verify` go by the file's own calls alone, and can't tell that the mark is missing.
 
+A file with no `func` and no `entry` is bad input, so the output of a build that failed doesn't pass.
+
 A file of `-` is standard input. The numbers after the file are main's arguments. `compare` and `run`
 collect at random moments, which `--seed N` changes, or with `--every N` at every Nth chance.
 `--fuel N` stops a run after N calls and backward jumps.
@@ -101,6 +103,10 @@ A store that keeps its barrier anyway has its usual reason. A line with no link 
 store's. If you name that store, and some path could then run more barriers than the original does,
 the barriers above loops that stood in for named stores are left out. Stores that relied on them get
 their own back, and `explain` and `compare` describe that program. NOTES.md has the exact rule.
+All three commands name each such store on standard error, in order of line, so that you don't blame
+the wrong one. That changes neither the output nor the exit code:
+
+    barriers: line 5 has its barrier back too, as --keep takes away a barrier above a loop
 
 ## Programs
 Each line is one record, with spaces between its words, and `#` starts a comment. A name that begins
@@ -207,7 +213,8 @@ keeps it as it was.
 - That needless barriers are found, and that the checkers accept what the thinning makes. A slow
   model says which loops get a barrier above them, with their blocks in any order.
 - That `--keep` changes no other line or row, unless a path could then run more barriers than the
-  original. A slow model decides which it is.
+  original. A slow model decides which it is. And that standard error then names just the other
+  stores that get their barriers back.
 - That neither interpreter panics, and that the simulator agrees with the plain one: on the output
   and the heap after each collection, on the counts, and on how and where a run ends.
 - That `verify` lists just the bare stores that are unreached or unsafe, once each and in order, and

@@ -63,15 +63,11 @@ spec fn is_each_found(code: [Instruction], wanted: Set<Int>, found: Set<Line>) -
   }
 }
 
-// Returns those of these lines whose stores are bare.
-pub fn bare_lines(program: Program, keep: Set<Line>) -> Set<Line> {
+pub fn bare_lines(program: Program) -> Set<Line> {
   var bare = Set<Line>()
-  if keep.is_empty() { return bare }
   for function in program.functions {
     for instruction in function.code {
-      if instruction.op is :store_link(_, _, false) and keep.has(instruction.line) {
-        bare.add(instruction.line)
-      }
+      if instruction.op is :store_link(_, _, false) { bare.add(instruction.line) }
     }
   }
 

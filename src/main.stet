@@ -8,9 +8,9 @@ import ./explanation
 import ./keeping { NothingToKeep }
 import ./machine { Ending, Interval, Settings }
 import ./parser
-import ./program { Barrier, FunctionId, Program, Runtime, SlotCount }
+import ./program { Barrier, FunctionId, Line, Program, Runtime, SlotCount }
 import ./report
-import ./thinning { AlreadyThinned }
+import ./thinning { AlreadyThinned, Thinning }
 import ./verdicts
 
 // Finds the write barriers that a generational collector can do without.
@@ -97,11 +97,23 @@ fn status_of(ending: Ending) -> Status {
   }
 }
 
+// The warnings come before any output, since a reader that stops early ends the command.
+fn thin_and_warn(original: Program, keep: Set<Line>) -> Thinning {
+  done = thinning.thin(original, keep)
+  for line in done.unasked {
+    io.print_error(
+      "barriers: line {line} has its barrier back too, as --keep takes away a barrier above a loop"
+    )
+  }
+
+  done
+}
+
 fn thin(source: Str, runtime: Runtime, asked: [Int]) -> Status {
   original = parser.parse(source, runtime)
   keep = keeping.store_lines(original, asked)
   require_function(original)
-  Stdout.write(thinning.thin(original, keep).listing(original, source))
+  Stdout.write(thin_and_warn(original, keep).listing(original, source))
   :ok
 }
 
@@ -109,7 +121,7 @@ fn explain(source: Str, runtime: Runtime, asked: [Int]) -> Status {
   original = parser.parse(source, runtime)
   keep = keeping.store_lines(original, asked)
   require_function(original)
-  Stdout.write(explanation.thinning_text(original, thinning.thin(original, keep)))
+  Stdout.write(explanation.thinning_text(original, thin_and_warn(original, keep)))
   :ok
 }
 
@@ -118,7 +130,7 @@ fn compare(source: Str, runtime: Runtime, asked: [Int], settings: Settings) -> S
   keep = keeping.store_lines(original, asked)
   start = find_main(original, settings.arguments)
   runs =
-    comparison.compare(original, thinning.thin(original, keep).thinned.program, start, settings)
+    comparison.compare(original, thin_and_warn(original, keep).thinned.program, start, settings)
   Stdout.write(report.comparison_text(original, runs))
   if runs.agree() { status_of(runs.thinned.ending) } else { :unsafe }
 }

@@ -20,6 +20,8 @@ pub data Thinning {
   // The lines of the stores that had to keep their barriers, and those of them that wouldn't have.
   keep: Set<Line>,
   restored: Set<Line>,
+  // In order, the lines of the other stores that only have their barriers because of `keep`.
+  unasked: List<Line>,
 }
 
 // The program has a bare store or a barrier instruction at this line. Dropping one of its barriers
@@ -50,7 +52,7 @@ pub fn thin(original: Program, keep: Set<Line> = Set()) -> Thinning {
   }
 
   drop_barriers(edit program, flow, verdict => verdict.can_be_bare())
-  restored = keeping.bare_lines(program, keep)
+  was_bare = if keep.is_empty() { Set<Line>() } else { keeping.bare_lines(program) }
 
   // A barrier above a loop goes if nothing pays for it. Other stores may then need their own again.
   repaid = keeping.repaid_pins(original, program, hoists, keep)
@@ -71,7 +73,14 @@ pub fn thin(original: Program, keep: Set<Line> = Set()) -> Thinning {
   pins = repaid else leads.follow(hoisting.pins(original, hoists), thinned.program)
   if not is_matched(original, thinned.program, pins) { panic("thinning has changed the program") }
   if not keeping.is_obeyed(keep, original, thinned.program, pins) { panic("a kept store is bare") }
-  Thinning { thinned, verdicts: decided, hoists, pins, keep, restored }
+
+  unasked = decided
+    .filter(
+      verdict => verdict.has_barrier and was_bare.has(verdict.line) and not keep.has(verdict.line)
+    )
+    .map(verdict => verdict.line)
+  restored = keep.intersection(was_bare)
+  Thinning { thinned, verdicts: decided, hoists, pins, keep, restored, unasked }
 }
 
 fn require_every_barrier(program: Program) {
