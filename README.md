@@ -141,7 +141,8 @@ with `@` holds a link, and any other holds a 64-bit number. examples/bank.ir is 
 - One is **added** above a loop, in place of those inside, if the loop never collects and its first
   turn is sure to store to the object. Each path of that turn may have a store of its own, through
   the object's register or a copy that's made in the turn, but a store in a called function doesn't
-  count. The loop's blocks can be written anywhere in its function.
+  count. Nor does one through a register that only holds the copy on some of the paths to it. The
+  loop's blocks can be written anywhere in its function.
 
 Under `card`, only stores to plain fields are combined or get a barrier above a loop, and a store to
 a table covers nothing. Under `slot`, barriers are only dropped.
@@ -228,6 +229,6 @@ program twice, and takes about two thirds longer. One very large function can be
 memory grows with the number of labels times the number of link registers, and its time with at
 least the number of lines times that of link registers. Time also grows with the square of how deep
 its loops nest, and of how many calls in a row each take the link that the last returned:
-1,000 such calls take 0.1 s, and 10,000 take 11 s. `--keep` adds about a third, even in a ring of
+1,000 such calls take 0.1 s, and 10,000 take 11 s. `--keep` adds about 40%, even in a ring of
 20,000 functions or with 20,000 loops inside an outer one. That's timed on nine shapes of program,
 and isn't a bound: at worst, finding what pays for a barrier grows with the square of a cycle's size.

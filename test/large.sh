@@ -73,6 +73,20 @@ awk 'BEGIN {
 check deep.ir '1 combined, 0 kept, 1 added' 'saved 0 of 1 barrier'
 check_keeping deep.ir '^store' '0 combined, 1 kept, 0 added' 'saved 0 of 1 barrier'
 
+# One function with 20,000 loops. Each stores in one arm of an if, and through a copy in the other,
+# which is written at the end of the function.
+awk 'BEGIN {
+  print "record Node @next\nfunc main\n@a = new Node"
+  for (i = 1; i <= 20000; i++) {
+    print "poll\nk = 3\ntop" i ":\nk = k - 1\nif k == 1 goto far" i "\nstore @a Node.next @a"
+    print "back" i ":\nif k > 0 goto top" i
+  }
+  print "return"
+  for (i = 1; i <= 20000; i++) print "far" i ":\n@b = @a\nstore @b Node.next @a\ngoto back" i
+  print "end"
+}' > far.ir
+check far.ir '40000 combined, 0 kept, 20000 added' 'saved 40,000 of 60,000'
+
 # A table that's born old, and has a million entries put on record one by one.
 cat > table.ir <<'END'
 record Ledger @entries[1000000]
