@@ -46,7 +46,7 @@ It runs the two side by side, and compares their heaps word for word after each 
 and that outside code calls too, is only checked for outside callers if it's marked. Otherwise `thin`
 and `verify` go by the file's own calls alone, and can't tell that the mark is missing.
 
-A file with no `func` and no `entry` is bad input, so the output of a build that failed doesn't pass.
+A file with no `func` and no `entry` is bad input, so a build that made nothing doesn't pass.
 
 A file of `-` is standard input. The numbers after the file are main's arguments. `compare` and `run`
 collect at random moments, which `--seed N` changes, or with `--every N` at every Nth chance.
