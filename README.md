@@ -147,7 +147,7 @@ with `@` holds a link, and any other holds a 64-bit number. examples/bank.ir is 
 Under `card`, only stores to plain fields are combined or get a barrier above a loop, and a store to
 a table covers nothing. Under `slot`, barriers are only dropped.
 
-NOTES.md lists what else this assumes of your runtime. Read that before you use the output.
+The next section lists what else this assumes of your runtime. Read that before you use the output.
 
 ## How sure it is
 All of this is for each of the three kinds of barrier, with any `--large` or none, and with any
@@ -224,6 +224,7 @@ keeps it as it was.
 - That each link store and each barrier has a row in `explain`, and that its reason is true. A slow
   model checks each row against every path of the thinned program.
 
+There's no limit on a program's size.
 It thins 900,000 lines of small functions in two or three seconds. Under `card` it analyzes the
 program twice, and takes about two thirds longer. One very large function can be much slower. Its
 memory grows with the number of labels times the number of link registers, and its time with at
