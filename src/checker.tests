@@ -3,10 +3,11 @@ import ./machine { Settings }
 import ./parser
 import ./program { Runtime }
 import ./samples
+import ./shorthand { expand }
 
 // Returns whether a program passes with the analysis's summaries, once `forge` has changed them.
 fn passes(source: Str, forge: fn(edit List<Summary>)) -> Bool {
-  parsed = parser.parse("{source.replace("; ", "\n")}\nrecord Node @next")
+  parsed = parser.parse("{expand(source)}\nrecord Node @next")
   var summaries = Flow.of(parsed).summaries(parsed)
   forge(edit summaries)
   Certified.of(parsed, summaries) is not none
@@ -67,7 +68,7 @@ test "a summary can't overstate what's known at a label, a start or a return" {
 
 // Returns whether a program passes on a runtime, with the summaries that suit the usual one.
 fn passes_on(runtime: Runtime, source: Str) -> Bool {
-  usual = parser.parse("{source.replace("; ", "\n")}\nrecord Node @next @kids[1]")
+  usual = parser.parse("{expand(source)}\nrecord Node @next @kids[1]")
   Certified.of(Program { ..usual, runtime }, Flow.of(usual).summaries(usual)) is not none
 }
 
@@ -91,7 +92,7 @@ test "summaries or labels that don't fit the code are refused" {
   expect not passes(source, (edit summaries) => summaries.clear())
   expect not passes(source, (edit summaries) => summaries[0].at_labels.clear())
 
-  var parsed = parser.parse(source.replace("; ", "\n"))
+  var parsed = parser.parse(expand(source))
   summaries = Flow.of(parsed).summaries(parsed)
   parsed.functions[0].labels[0] = 2
   expect Certified.of(parsed, summaries) is none

@@ -1,10 +1,9 @@
 import ./parser
+import ./shorthand { expand }
 
 // The lines are separated by semicolons.
 fn with_main(body: Str) -> Program {
-  parser.parse(
-    "record Node @next count total\nfunc main\n@a = new Node\n{body.replace("; ", "\n")}\nend"
-  )
+  parser.parse("record Node @next count total\nfunc main\n@a = new Node\n{expand(body)}\nend")
 }
 
 fn agree(first: Str, second: Str) -> Bool {

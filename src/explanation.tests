@@ -2,6 +2,7 @@ import ./declarations { kind_of }
 import ./flow { Flow }
 import ./parser
 import ./samples
+import ./shorthand { expand }
 
 const declared = """
   record Node @next
@@ -22,7 +23,7 @@ const declared = """
 
 // Returns the reason for a store to @a after these lines, which start at line 14.
 fn reason_after(lines: Str, value: Str = "@p") -> Text {
-  parsed = parser.parse("{declared}{lines.replace("; ", "\n")}\nstore @a Node.next {value}\nend")
+  parsed = parser.parse("{declared}{expand(lines)}\nstore @a Node.next {value}\nend")
   Explainer(parsed).reason(verdicts.judge(parsed, Flow.of(parsed))[0])
 }
 
@@ -101,7 +102,7 @@ test "a barrier above a loop has a row too" {
 test "its reason isn't from a path that the barrier above another loop covers" {
   body = "poll; x:; call g @a; store @a Node.next @p; if @p == null goto x; call g @p; end"
   inner = "func g @b; y:; store @b Node.next @b; goto y; end"
-  original = parser.parse(declared + "{body}; {inner}".replace("; ", "\n"))
+  original = parser.parse(declared + expand("{body}; {inner}"))
   expect thinning_text(original, thinning.thin(original))
     .contains("once for the whole loop: @b may be old, as outside code can pass it to f")
 }

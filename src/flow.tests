@@ -1,4 +1,5 @@
 import ./parser
+import ./shorthand { expand }
 
 const declared = "\nrecord Node @next\nextern busy\nextern quiet nocollect"
 
@@ -26,8 +27,7 @@ fn beliefs(source: Str) -> Text {
 
 // The lines are separated by semicolons. @a is made on line 2, and the last line stores to it.
 fn belief_after(lines: Str) -> Text {
-  body = lines.replace("; ", "\n")
-  beliefs("entry f n @p\n@a = new Node\n{body}\nstore @a Node.next @a\nend")
+  beliefs("entry f n @p\n@a = new Node\n{expand(lines)}\nstore @a Node.next @a\nend")
 }
 
 test "an object is young until something might collect" {

@@ -1,11 +1,11 @@
 // These tests run the real main on loops of several forms, and then check random loops.
 import graph
 import server/scenarios { CommandResult, run_command }
-import ./main
 import ./parser
 import ./program { Op, Runtime }
 import ./samples
 import ./thinning
+import ./tool { with_tool }
 import ./verdicts
 
 // A line of the thinned text that begins with + isn't in the original.
@@ -18,8 +18,6 @@ fn expect_thinned(marked: Str) {
 
   expect run_command("thin -", input: source) == CommandResult { stdout: thinned }
 }
-
-fn with_tool(scene: fn()) { scenarios.run(main.main, autostart: false, scene) }
 
 test "a loop that goes out to a block and comes back gets a barrier above it" with scenarios {
   marked = """

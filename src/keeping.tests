@@ -1,11 +1,11 @@
 // These tests run the real main with `--keep`, and then check random programs against a slow model.
 import server/scenarios { CommandResult, run_command }
 import ./explanation
-import ./main
 import ./parser
 import ./program { Runtime }
 import ./samples
 import ./thinning
+import ./tool { refusal, with_tool }
 
 const posting = """
   record Account @owner @hold @entries[4] balance
@@ -21,9 +21,7 @@ const posting = """
 
   """
 
-fn with_tool(scene: fn()) {
-  scenarios.run(main.main, autostart: false, files: [("p.ir", posting)], scene)
-}
+const files: List<(Str, [u8])> = [("p.ir", posting)]
 
 test "thin prints a named store as it was written" with scenarios {
   thinned = """
@@ -40,7 +38,7 @@ test "thin prints a named store as it was written" with scenarios {
 
     """
 
-  with_tool(() => {
+  with_tool(files, () => {
     expect run_command("thin p.ir --keep 8 --keep 5") == CommandResult { stdout: thinned }
   })
 }
@@ -60,7 +58,7 @@ test "no other store goes bare because of it" with scenarios {
 
     """
 
-  with_tool(() => {
+  with_tool(files, () => {
     expect run_command("thin p.ir --keep 3") == CommandResult { stdout: thinned }
   })
 }
@@ -76,7 +74,7 @@ test "explain blames --keep, unless the barrier would stay anyway" with scenario
 
     """
 
-  with_tool(() => {
+  with_tool(files, () => {
     expect run_command("explain p.ir --keep 9 --keep 3 --keep 4 --keep 9")
       == CommandResult { stdout: rows }
   })
@@ -93,7 +91,7 @@ test "and that depends on the runtime" with scenarios {
 
     """
 
-  with_tool(() => {
+  with_tool(files, () => {
     expect run_command("explain p.ir --barrier card --large 7 --keep 5 --keep 9")
       == CommandResult { stdout: rows }
   })
@@ -191,13 +189,11 @@ test "nor does one in the other arm of an if" with scenarios {
   })
 }
 
-fn nothing_at(line: Int) -> CommandResult {
-  CommandResult { exit_code: 2, stderr: "barriers: line {line} has no link store to keep\n" }
-}
+fn nothing_at(line: Int) -> CommandResult { refusal("line {line} has no link store to keep") }
 
 test "the lowest line with no link store is refused" with scenarios {
   command = each("thin", "explain", "compare")
-  with_tool(() => {
+  with_tool(files, () => {
     expect run_command("{command} p.ir --keep 99 --keep 5 --keep 6") == nothing_at(6)
     expect run_command("{command} - --keep 1", input: "") == nothing_at(1)
 
@@ -220,19 +216,17 @@ test "--keep takes a whole number from 1 up, and verify and run don't take it" w
     "run p.ir --keep 5",
   )
 
-  with_tool(() => {
+  with_tool(files, () => {
     result = run_command(command)
     expect result.exit_code == 2 and result.stdout == "" and result.stderr.contains("--keep")
   })
 }
 
 test "--keep doesn't mend a file that's already thinned" with scenarios {
-  with_tool(() => {
+  with_tool(files, () => {
     thinned = run_command("thin p.ir").stdout
-    expect run_command("thin - --keep 5", input: thinned) == CommandResult {
-      exit_code: 2,
-      stderr: "barriers: line 3: this is already thinned, so verify or run it\n",
-    }
+    expect run_command("thin - --keep 5", input: thinned)
+      == refusal("line 3: this is already thinned, so verify or run it")
   })
 }
 
@@ -281,7 +275,7 @@ fn rows_of(explained: Str) -> List<Text> {
 type Outcome = unnamed | stayed | went
 
 // Checks a sample against what's printed for it without `--keep`.
-fn check_sample(sample: Str, seed: Int, runtime: Runtime) -> Outcome {
+fn check_changes(sample: Str, seed: Int, runtime: Runtime) -> Outcome {
   source = samples.numbered(sample)
   original = parser.parse(source, runtime)
   keep = samples.lines_to_keep(original, seed)
@@ -312,15 +306,16 @@ fn check_sample(sample: Str, seed: Int, runtime: Runtime) -> Outcome {
 }
 
 test "only the named stores change, unless that could cost more than the original" (seed: Int) {
-  _ = check_sample(samples.program_text(seed), seed, each(samples.runtimes))
+  _ = check_changes(samples.program_text(seed), seed, each(samples.runtimes))
 }
 
 test "and that holds wherever a loop's blocks and stores are written" (seed: Int) {
-  _ = check_sample(samples.shuffled(samples.looping_text(seed), seed), seed, Runtime {})
+  _ = check_changes(samples.shuffled(samples.looping_text(seed), seed), seed, Runtime {})
 }
 
 test "and the samples give each outcome" {
-  outcomes = List.filled_by(300, seed => check_sample(samples.program_text(seed), seed, Runtime {}))
+  outcomes =
+    List.filled_by(300, seed => check_changes(samples.program_text(seed), seed, Runtime {}))
   expect Outcome.all.all(outcome => outcomes.count(found => found == outcome) >= 20)
 }
 

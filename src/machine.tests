@@ -1,5 +1,6 @@
 import ./parser
 import ./program { Barrier, Runtime }
+import ./shorthand { expand }
 
 const records = "record Node @next @kids[2] count\nrecord Leaf\n"
 
@@ -62,7 +63,7 @@ test "a missing barrier is found by the next collection, even if that's the last
 
 // Runs the body of main, whose lines are separated by semicolons and start at line 4.
 fn run_on(runtime: Runtime, body: Str) -> Outcome {
-  run_main("func main\n{body.replace("; ", "\n")}\nend", always, runtime).0
+  run_main("func main\n{expand(body)}\nend", always, runtime).0
 }
 
 // A Node has three links and a number.
@@ -88,7 +89,7 @@ test "a link to it needs no record" {
 // Runs some lines in which @a is an old Row and @y is a young Leaf. "S f" stores @y in the field f
 // of @a, and "B f" does that with no barrier.
 fn run_row(barrier: Barrier, lines: Str) -> Outcome {
-  body = lines.split_text("; ").map(line => match line.cut(' ') {
+  body = expand(lines).lines().map(line => match line.cut(' ') {
     ("S", some(field)) => "store @a Row.{field} @y"
     ("B", some(field)) => "store.bare @a Row.{field} @y"
     else => Text(line)

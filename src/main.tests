@@ -1,19 +1,13 @@
 // These tests run the real main on a simulated machine.
 import server/scenarios { CommandResult, run_command, write_file }
+import ./tool { refusal, with_tool }
 
 const bank: Str = embed "../examples/bank.ir"
 const unsafe: Str = embed "../examples/unsafe.ir"
-
-fn with_tool(scene: fn()) {
-  scenarios.run(main, autostart: false, files: [("bank.ir", bank), ("unsafe.ir", unsafe)], scene)
-}
-
-fn refusal(message: Str) -> CommandResult {
-  CommandResult { exit_code: 2, stderr: "barriers: {message}\n" }
-}
+const examples: List<(Str, [u8])> = [("bank.ir", bank), ("unsafe.ir", unsafe)]
 
 test "what thin prints is safe, and does the same" with scenarios {
-  with_tool(() => {
+  with_tool(examples, () => {
     thinned = run_command("thin bank.ir").stdout
     expect thinned.contains("  store.bare @debit Entry.other @credit\n")
     expect run_command("verify -", input: thinned).exit_code == 0
@@ -24,7 +18,7 @@ test "what thin prints is safe, and does the same" with scenarios {
 }
 
 test "explain takes a program with no main and no stores" with scenarios {
-  with_tool(() => {
+  with_tool(examples, () => {
     expect run_command("explain bank.ir").stdout.contains("@customer was young, but the allocation")
     expect run_command("explain -", input: "func f\nend") == CommandResult {
       stdout: "0 link stores. Barriers: 0 dropped, 0 combined, 0 kept, 0 added.\n",
@@ -117,7 +111,7 @@ test "compare counts the savings" with scenarios {
 }
 
 test "verify says why a bare store isn't safe" with scenarios {
-  with_tool(() => {
+  with_tool(examples, () => {
     expect run_command("verify bank.ir")
       == CommandResult { stdout: "Every bare store is safe on every path.\n" }
     expect run_command("verify unsafe.ir") == CommandResult {
@@ -265,7 +259,7 @@ test "verify doesn't take a file whose lines end with CR for one long comment" w
 }
 
 test "run prints the program's output, and counts its barriers" with scenarios {
-  with_tool(() => {
+  with_tool(examples, () => {
     result = run_command("run - -4 --every 1", input: "func main n\n  print n\n  poll\nend")
     expect result == CommandResult {
       stdout: "-4\n",
@@ -285,7 +279,7 @@ test "run prints the program's output, and counts its barriers" with scenarios {
 }
 
 test "run names a link that isn't on record" with scenarios {
-  with_tool(() => {
+  with_tool(examples, () => {
     result = run_command("run unsafe.ir --every 1")
     expect result.exit_code == 1
     expect result.stderr.ends_with(
@@ -296,7 +290,7 @@ test "run names a link that isn't on record" with scenarios {
 }
 
 test "run says where a program stopped" with scenarios {
-  with_tool(() => {
+  with_tool(examples, () => {
     result = run_command("run bank.ir 20 --fuel 0")
     expect result.exit_code == 3
     expect result.stderr.ends_with("The run stopped at line 15: the fuel has run out.\n")
@@ -304,7 +298,7 @@ test "run says where a program stopped" with scenarios {
 }
 
 test "bad input is refused" with scenarios {
-  with_tool(() => {
+  with_tool(examples, () => {
     write_file("binary", [u8(255)])
     expect run_command("run x") == refusal("\"x\": no such file or folder")
     expect run_command("run binary") == refusal("binary isn't UTF-8 text")

@@ -1,6 +1,7 @@
 import ./hoisting
 import ./parser
 import ./program { Runtime }
+import ./shorthand { expand }
 
 const declared = "record Node @next count\nextern busy\nentry f n @p @q\n"
 
@@ -8,7 +9,7 @@ const declared = "record Node @next count\nextern busy\nentry f n @p @q\n"
 // one.
 fn text_of(body: Str) -> Text {
   lines = body.replace("S", "store @p Node.next @q").replace("B", "store.bare @p Node.next @q")
-  "{declared}{lines.replace("; ", "\n")}\nend"
+  "{declared}{expand(lines)}\nend"
 }
 
 // Whether any pins at all make the two match, given the original's position for each instruction.

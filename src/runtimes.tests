@@ -1,8 +1,6 @@
 // These tests run the real main with the options that describe a runtime.
 import server/scenarios { CommandResult, run_command }
-import ./main
-
-fn with_tool(scene: fn()) { scenarios.run(main.main, autostart: false, scene) }
+import ./tool { with_tool }
 
 test "a large object is born old, and its barriers combine" with scenarios {
   source = """

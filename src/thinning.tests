@@ -4,6 +4,7 @@ import ./machine { Pattern, Settings }
 import ./parser
 import ./program { Barrier, Op, Runtime }
 import ./samples
+import ./shorthand { expand }
 
 const declared =
   "record Node @next @kids[1]\nextern busy\nextern quiet nocollect\nentry f n @p @q\n"
@@ -11,7 +12,7 @@ const declared =
 // Thins the body of f, whose lines are separated by semicolons. S is short for a store to @p. A
 // store that ends with ! has to keep its barrier.
 fn thinned(body: Str, barrier: Barrier = :object) -> Text {
-  marked = declared + body.replace("; ", "\n").replace("S", "store @p Node.next @q") + "\nend\n"
+  marked = declared + expand(body).replace("S", "store @p Node.next @q") + "\nend\n"
   var keep = Set<Line>()
   for index, line in marked.lines() {
     if line.ends_with("!") { keep.add(Line(index + 1)) }
@@ -343,7 +344,7 @@ test "a program that's been thinned isn't thinned again" {
 }
 
 // Checks rules 3 to 5 on one sample, and returns how many barriers its runs saved.
-fn check_sample(
+fn check_runs(
   source: Str,
   patterns: [Pattern],
   runtime: Runtime = Runtime {},
@@ -376,26 +377,26 @@ fn ops_of(program: Program) -> List<List<Op>> {
 }
 
 test "a thinned program does what the original does" (seed: Int, patterns: List<Pattern>) {
-  _ = check_sample(samples.program_text(seed), patterns, each(samples.runtimes))
+  _ = check_runs(samples.program_text(seed), patterns, each(samples.runtimes))
 }
 
 test "and so it does when some stores keep their barriers" (seed: Int, patterns: List<Pattern>) {
   keep = samples.lines_to_keep(parser.parse(samples.program_text(seed)), seed)
-  _ = check_sample(samples.program_text(seed), patterns, each(samples.runtimes), keep)
+  _ = check_runs(samples.program_text(seed), patterns, each(samples.runtimes), keep)
 }
 
 test "and wherever a loop's blocks and stores are written" (seed: Int, patterns: List<Pattern>) {
   source = samples.shuffled(each(samples.looping_text(seed), samples.program_text(seed)), seed)
   runtime = samples.runtimes[seed.floor_mod(samples.runtimes.size)]
-  _ = check_sample(source, patterns, runtime)
-  _ = check_sample(source, patterns, runtime, samples.lines_to_keep(parser.parse(source), seed))
+  _ = check_runs(source, patterns, runtime)
+  _ = check_runs(source, patterns, runtime, samples.lines_to_keep(parser.parse(source), seed))
 }
 
 test "and over many samples, it saves barriers" {
   var saved = 0
   var copied_tests = 0
   for seed in 0..500 {
-    saved += check_sample(samples.program_text(seed), samples.patterns(seed))
+    saved += check_runs(samples.program_text(seed), samples.patterns(seed))
     copied_tests += thin(parser.parse(samples.program_text(seed))).hoists
       .count(hoist => hoist.copies_test)
   }
@@ -407,7 +408,7 @@ test "and so it does on each other runtime" {
   runtime = each(samples.runtimes[1..])
   var saved = 0
   for seed in 0..100 {
-    saved += check_sample(samples.program_text(seed), samples.patterns(seed), runtime)
+    saved += check_runs(samples.program_text(seed), samples.patterns(seed), runtime)
   }
 
   expect saved > 300

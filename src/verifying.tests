@@ -2,11 +2,11 @@
 import random
 import server/scenarios { CommandResult, run_command }
 import ./causes { Model, Point }
-import ./main
 import ./parser
 import ./program { Runtime }
 import ./samples
 import ./thinning
+import ./tool { with_tool }
 
 // What a line of the report should say of its store.
 data Fault { line: Int, is_reached: Bool }
@@ -106,20 +106,20 @@ fn check_report(source: Str, runtime: Runtime = Runtime {}) -> List<Fault> {
 }
 
 test "verify lists just the bare stores that are unreached or unsafe" (seed: Int) with scenarios {
-  scenarios.run(main.main, autostart: false, () => { _ = check_report(slipped_sample(seed)) })
+  with_tool(() => { _ = check_report(slipped_sample(seed)) })
 }
 
 test "so it does on each runtime, for a file thinned for that or another" (seed: Int)
     with scenarios {
   other = samples.runtimes[seed.floor_mod(samples.runtimes.size)]
-  scenarios.run(main.main, autostart: false, () => {
+  with_tool(() => {
     source = slipped_sample(seed, thinned_for: other)
     for runtime in samples.runtimes { _ = check_report(source, runtime) }
   })
 }
 
 test "and the samples give reports with neither kind, each kind and both" with scenarios {
-  scenarios.run(main.main, autostart: false, () => {
+  with_tool(() => {
     var kinds = Map<(Bool, Bool), Int>()
     for seed in 0..300 {
       faults = check_report(slipped_sample(seed))
