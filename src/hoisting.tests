@@ -1,22 +1,134 @@
-// These tests run the real main on loops of several forms, and then check random loops.
+// Which loops get a barrier above them: first in shorthand, then through the real main, and then on
+// random programs against a slow model.
 import graph
 import server/scenarios { CommandResult, run_command }
 import ./parser
 import ./program { Op, Runtime }
 import ./samples
+import ./shorthand { thinned }
 import ./thinning
 import ./tool { with_tool }
 import ./verdicts
 
+test "a loop's barriers become one above it" {
+  expect thinned("x:; S; if n < 0 goto x") == "barrier @p; x:; bare; if n < 0 goto x"
+  expect thinned("x:; if n < 0 goto y; S; y:; S; goto x")
+    == "barrier @p; x:; if n < 0 goto y; bare; y:; bare; goto x"
+}
+
+test "a loop that may have no turns has its test copied" {
+  expect thinned("x:; if n < 0 goto y # done?; S; goto x; y:")
+    == "if n < 0 goto y; barrier @p; x:; if n < 0 goto y # done?; bare; goto x; y:"
+}
+
+test "the barrier goes above the outermost loop that allows it" {
+  expect thinned("x:; y:; S; if n < 0 goto y; goto x")
+    == "barrier @p; x:; y:; bare; if n < 0 goto y; goto x"
+  expect thinned("x:; poll; y:; S; if n < 0 goto y; goto x")
+    == "x:; poll; barrier @p; y:; bare; if n < 0 goto y; goto x"
+}
+
+test "a loop gets no barrier if the one above another loop covers its object" {
+  inner = "end; func g n @p @q; y:; if n < 0 goto z"
+  expect thinned("x:; call g n @p @q; S; goto x; {inner}; S; goto y; z:")
+    == "barrier @p; x:; call g n @p @q; bare; goto x; {inner}; bare; goto y; z:"
+}
+
+test "it stays in a loop that might collect, changes the object or has another way in" {
+  body = each(
+    "x:; S; call busy; goto x",
+    "x:; S; @p = load @p Node.next; goto x",
+    "if n < 0 goto y; x:; print n; y:; S; goto x",
+    "x:; print n; y:; S; if n < 0 goto x; poll; goto y",
+  )
+
+  expect thinned(body) == body
+}
+
+test "and in one whose first turn might not store" {
+  body = each(
+    "x:; print n; if n < 0 goto y; S; goto x; y:",
+    "x:; if n < 0 goto y; S; y:; if n < 9 goto x",
+    "x:; if n < 0 goto y; if n < 9 goto x; S; goto x; y:",
+    "x:; if n < 0 goto y; return; y:; S; goto x",
+  )
+
+  expect thinned(body) == body
+}
+
+// Expects the loop at x to get a barrier above it, and all its stores to go bare.
+fn expect_hoisted(body: Str) {
+  expect thinned(body) == body.replace("S", "bare").replace("x:", "barrier @p; x:")
+}
+
+test "a loop's blocks can be anywhere, and the code that it exits to isn't among them" {
+  expect_hoisted(
+    each(
+      "goto go; far:; print n; goto x; go:; x:; S; if n < 0 goto far",
+      "x:; goto far; y:; if n < 0 goto x; return; far:; S; goto y",
+      "x:; S; if n < 0 goto far; poll; @p = @q; return; far:; goto x",
+      "if n < 1 goto out; x:; S; if n < 0 goto far; out:; return; far:; goto x",
+    )
+  )
+}
+
+test "a block that's written elsewhere can be another way in, or a way out before the store" {
+  body = each(
+    "if n < 1 goto far; x:; S; y:; if n < 0 goto far; if n < 2 goto x; return; far:; goto y",
+    "goto far; x:; S; if n < 0 goto far; return; far:; print n; if n < 1 goto y; goto x; y:; goto x",
+    "x:; print n; if n < 0 goto far; y:; S; goto x; far:; if n < 1 goto y",
+  )
+
+  expect thinned(body) == body
+}
+
+test "a line that nothing reaches is a loop's if it runs into the loop, or lies within it" {
+  expect_hoisted("x:; S; goto x; {each("poll", "goto x")}")
+  expect_hoisted("x:; S; if n < 0 goto far; return; poll; return; far:; goto x")
+
+  body = each(
+    "x:; S; goto y; poll; y:; goto x",
+    "x:; S; goto y; @p = @q; return; y:; goto x",
+    "x:; S; if n < 0 goto y; return; poll; y:; goto x",
+    "x:; S; if n < 0 goto far; y:; goto x; far:; goto z; poll; return; z:; goto y",
+  )
+
+  expect thinned(body) == body
+}
+
+test "a first turn can store on different paths, or through a copy that it makes" {
+  to_copy = "store @c Node.next @q"
+  body = each(
+    "x:; if n < 0 goto y; S; goto z; y:; @c = @p; {to_copy}; z:; goto x",
+    "x:; @b = @p; @c = @b; @b = @q; {to_copy}; goto x",
+    "x:; @c = @p; y:; {to_copy}; if n < 0 goto y; goto x",
+  )
+
+  expect thinned(body)
+    == "barrier @p; {body.replace("S", "bare").replace("store @c", "store.bare @c")}"
+}
+
+test "a copy doesn't count if it may be from before the turn, or of another object" {
+  to_copy = "store @c Node.next @q"
+  body = each(
+    "@c = @p; x:; {to_copy}; @c = @p; goto x",
+    "x:; @c = @p; y:; {to_copy}; @c = load @c Node.next; if n < 0 goto y; goto x",
+    "x:; @c = @p; if n < 0 goto y; S; @c = @q; y:; {to_copy}; goto x",
+    "x:; @c = @p; {to_copy}; @p = @q; goto x",
+  )
+
+  expect thinned(body) == body
+}
+
 // A line of the thinned text that begins with + isn't in the original.
 fn expect_thinned(marked: Str) {
-  var source = "", thinned = ""
+  var source = "", expected = ""
   for line in marked.lines() {
     if not line.starts_with("+") { source.add("{line.replace("store.bare", "store")}\n") }
-    thinned.add("{line.replace("+ ", "  ")}\n")
+    expected.add("{line.replace("+ ", "  ")}\n")
   }
 
-  expect run_command("thin -", input: source) == CommandResult { stdout: thinned }
+  expect run_command("thin -", input: source) == CommandResult { stdout: expected }
 }
 
 test "a loop that goes out to a block and comes back gets a barrier above it" with scenarios {
@@ -189,10 +301,10 @@ test "but not if a path has no store, another object in the copy, or only a call
 
 // Says which stores go bare and what's added above each loop, by the text of their lines.
 fn changes_to(source: Str) -> Set<Text> {
-  thinned = thinning.thin(parser.parse(source)).thinned.program
+  program = thinning.thin(parser.parse(source)).thinned.program
   lines = source.lines()
   var changes = Set<Text>()
-  for function in thinned.functions {
+  for function in program.functions {
     for instruction in function.code {
       line = lines[instruction.line - 1]
       if instruction.op is :store_link(_, _, false) { changes.add(line) }

@@ -1,6 +1,30 @@
-// These tests run the real main with the options that describe a runtime.
+// What `--barrier` and `--large` change: first in shorthand, and then through the real main.
 import server/scenarios { CommandResult, run_command }
+import ./program { Barrier }
+import ./shorthand { thinned }
 import ./tool { with_tool }
+
+const to_table = "store @p Node.kids[0] @q"
+
+test "under card, only stores to plain fields are combined, or get a barrier above a loop" {
+  expect thinned("{to_table}; {to_table}; S; {to_table}; S", :card)
+    == "{to_table}; {to_table}; S; {to_table}; bare"
+  expect thinned("x:; {to_table}; goto x", :card) == "x:; {to_table}; goto x"
+  expect thinned("x:; {to_table}; S; goto x", :card) == "barrier @p; x:; {to_table}; bare; goto x"
+
+  seldom_plain = "x:; {to_table}; if n < 0 goto y; S; y:; goto x"
+  expect thinned(seldom_plain, :card) == seldom_plain
+}
+
+test "under slot, nothing is combined or added" {
+  body = each("S; S", "x:; S; goto x")
+  expect thinned(body, :slot) == body
+}
+
+test "under every kind, a young object or a null value needs no barrier" {
+  body = each("@p = new Node; {to_table}", "store @p Node.kids[0] null")
+  expect thinned(body, each(Barrier.all)) == body.replace("store", "store.bare")
+}
 
 test "a large object is born old, and its barriers combine" with scenarios {
   source = """

@@ -2,31 +2,9 @@ import random
 import ./comparison
 import ./machine { Pattern, Settings }
 import ./parser
-import ./program { Barrier, Op, Runtime }
+import ./program { Op, Runtime }
 import ./samples
-import ./shorthand { expand }
-
-const declared =
-  "record Node @next @kids[1]\nextern busy\nextern quiet nocollect\nentry f n @p @q\n"
-
-// Thins the body of f, whose lines are separated by semicolons. S is short for a store to @p. A
-// store that ends with ! has to keep its barrier.
-fn thinned(body: Str, barrier: Barrier = :object) -> Text {
-  marked = declared + expand(body).replace("S", "store @p Node.next @q") + "\nend\n"
-  var keep = Set<Line>()
-  for index, line in marked.lines() {
-    if line.ends_with("!") { keep.add(Line(index + 1)) }
-  }
-
-  source = marked.replace("!\n", "\n")
-  original = parser.parse(source, Runtime { barrier })
-  listing = thin(original, keep).listing(original, source)
-  listing.trim_prefix(declared)
-    .trim_suffix("\nend\n")
-    .replace("store @p Node.next @q", "S")
-    .replace("store.bare @p Node.next @q", "bare")
-    .replace("\n", "; ")
-}
+import ./shorthand { declared, thinned }
 
 test "a store to a young object loses its barrier" {
   expect thinned("@p = new Node; S; call quiet; S") == "@p = new Node; bare; call quiet; bare"
@@ -49,138 +27,6 @@ test "a store of null has no barrier, and so covers nothing" {
 }
 
 test "a store that nothing reaches is left alone" { expect thinned("return; S") == "return; S" }
-
-test "a loop's barriers become one above it" {
-  expect thinned("x:; S; if n < 0 goto x") == "barrier @p; x:; bare; if n < 0 goto x"
-  expect thinned("x:; if n < 0 goto y; S; y:; S; goto x")
-    == "barrier @p; x:; if n < 0 goto y; bare; y:; bare; goto x"
-}
-
-test "a loop that may have no turns has its test copied" {
-  expect thinned("x:; if n < 0 goto y # done?; S; goto x; y:")
-    == "if n < 0 goto y; barrier @p; x:; if n < 0 goto y # done?; bare; goto x; y:"
-}
-
-test "the barrier goes above the outermost loop that allows it" {
-  expect thinned("x:; y:; S; if n < 0 goto y; goto x")
-    == "barrier @p; x:; y:; bare; if n < 0 goto y; goto x"
-  expect thinned("x:; poll; y:; S; if n < 0 goto y; goto x")
-    == "x:; poll; barrier @p; y:; bare; if n < 0 goto y; goto x"
-}
-
-test "a loop gets no barrier if the one above another loop covers its object" {
-  inner = "end; func g n @p @q; y:; if n < 0 goto z"
-  expect thinned("x:; call g n @p @q; S; goto x; {inner}; S; goto y; z:")
-    == "barrier @p; x:; call g n @p @q; bare; goto x; {inner}; bare; goto y; z:"
-}
-
-test "it stays in a loop that might collect, changes the object or has another way in" {
-  body = each(
-    "x:; S; call busy; goto x",
-    "x:; S; @p = load @p Node.next; goto x",
-    "if n < 0 goto y; x:; print n; y:; S; goto x",
-    "x:; print n; y:; S; if n < 0 goto x; poll; goto y",
-  )
-
-  expect thinned(body) == body
-}
-
-test "and in one whose first turn might not store" {
-  body = each(
-    "x:; print n; if n < 0 goto y; S; goto x; y:",
-    "x:; if n < 0 goto y; S; y:; if n < 9 goto x",
-    "x:; if n < 0 goto y; if n < 9 goto x; S; goto x; y:",
-    "x:; if n < 0 goto y; return; y:; S; goto x",
-  )
-
-  expect thinned(body) == body
-}
-
-// Expects the loop at x to get a barrier above it, and all its stores to go bare.
-fn expect_hoisted(body: Str) {
-  expect thinned(body) == body.replace("S", "bare").replace("x:", "barrier @p; x:")
-}
-
-test "a loop's blocks can be anywhere, and the code that it exits to isn't among them" {
-  expect_hoisted(
-    each(
-      "goto go; far:; print n; goto x; go:; x:; S; if n < 0 goto far",
-      "x:; goto far; y:; if n < 0 goto x; return; far:; S; goto y",
-      "x:; S; if n < 0 goto far; poll; @p = @q; return; far:; goto x",
-      "if n < 1 goto out; x:; S; if n < 0 goto far; out:; return; far:; goto x",
-    )
-  )
-}
-
-test "a block that's written elsewhere can be another way in, or a way out before the store" {
-  body = each(
-    "if n < 1 goto far; x:; S; y:; if n < 0 goto far; if n < 2 goto x; return; far:; goto y",
-    "goto far; x:; S; if n < 0 goto far; return; far:; print n; if n < 1 goto y; goto x; y:; goto x",
-    "x:; print n; if n < 0 goto far; y:; S; goto x; far:; if n < 1 goto y",
-  )
-
-  expect thinned(body) == body
-}
-
-test "a line that nothing reaches is a loop's if it runs into the loop, or lies within it" {
-  expect_hoisted("x:; S; goto x; {each("poll", "goto x")}")
-  expect_hoisted("x:; S; if n < 0 goto far; return; poll; return; far:; goto x")
-
-  body = each(
-    "x:; S; goto y; poll; y:; goto x",
-    "x:; S; goto y; @p = @q; return; y:; goto x",
-    "x:; S; if n < 0 goto y; return; poll; y:; goto x",
-    "x:; S; if n < 0 goto far; y:; goto x; far:; goto z; poll; return; z:; goto y",
-  )
-
-  expect thinned(body) == body
-}
-
-test "a first turn can store on different paths, or through a copy that it makes" {
-  to_copy = "store @c Node.next @q"
-  body = each(
-    "x:; if n < 0 goto y; S; goto z; y:; @c = @p; {to_copy}; z:; goto x",
-    "x:; @b = @p; @c = @b; @b = @q; {to_copy}; goto x",
-    "x:; @c = @p; y:; {to_copy}; if n < 0 goto y; goto x",
-  )
-
-  expect thinned(body)
-    == "barrier @p; {body.replace("S", "bare").replace("store @c", "store.bare @c")}"
-}
-
-test "a copy doesn't count if it may be from before the turn, or of another object" {
-  to_copy = "store @c Node.next @q"
-  body = each(
-    "@c = @p; x:; {to_copy}; @c = @p; goto x",
-    "x:; @c = @p; y:; {to_copy}; @c = load @c Node.next; if n < 0 goto y; goto x",
-    "x:; @c = @p; if n < 0 goto y; S; @c = @q; y:; {to_copy}; goto x",
-    "x:; @c = @p; {to_copy}; @p = @q; goto x",
-  )
-
-  expect thinned(body) == body
-}
-
-const to_table = "store @p Node.kids[0] @q"
-
-test "under card, only stores to plain fields are combined, or get a barrier above a loop" {
-  expect thinned("{to_table}; {to_table}; S; {to_table}; S", :card)
-    == "{to_table}; {to_table}; S; {to_table}; bare"
-  expect thinned("x:; {to_table}; goto x", :card) == "x:; {to_table}; goto x"
-  expect thinned("x:; {to_table}; S; goto x", :card) == "barrier @p; x:; {to_table}; bare; goto x"
-
-  seldom_plain = "x:; {to_table}; if n < 0 goto y; S; y:; goto x"
-  expect thinned(seldom_plain, :card) == seldom_plain
-}
-
-test "under slot, nothing is combined or added" {
-  body = each("S; S", "x:; S; goto x")
-  expect thinned(body, :slot) == body
-}
-
-test "under every kind, a young object or a null value needs no barrier" {
-  body = each("@p = new Node; {to_table}", "store @p Node.kids[0] null")
-  expect thinned(body, each(Barrier.all)) == body.replace("store", "store.bare")
-}
 
 test "a store that has to keep its barrier does, and no other changes" {
   expect thinned("@p = new Node; S; S!; S") == "@p = new Node; bare; S; bare"
