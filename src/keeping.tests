@@ -1,11 +1,105 @@
-// These tests run the real main with `--keep`, and then check random programs against a slow model.
+// What `--keep` changes: first in shorthand, then through the real main, and then on random
+// programs against a slow model.
 import server/scenarios { CommandResult, run_command }
 import ./explanation
 import ./parser
 import ./program { Runtime }
 import ./samples
+import ./shorthand { thinned }
 import ./thinning
 import ./tool { refusal, with_tool }
+
+test "a store that has to keep its barrier does, and no other changes" {
+  expect thinned("@p = new Node; S; S!; S") == "@p = new Node; bare; S; bare"
+  expect thinned("S!; S!; S") == "S; S; bare"
+  expect thinned("store @p Node.next null!; S") == "store @p Node.next null; S"
+  expect thinned("x:; S; S!; goto x") == "barrier @p; x:; bare; S; goto x"
+  expect thinned("return; S!") == "return; S"
+}
+
+test "a barrier above a loop stays if another of the function's stores pays for it" {
+  null_store = "store @p Node.next null"
+  saved = "store.bare @p Node.next null"
+  expect thinned("x:; S!; S; if n < 0 goto x") == "barrier @p; x:; S; bare; if n < 0 goto x"
+  expect thinned("x:; if n < 0 goto y; S!; S; goto x; y:")
+    == "if n < 0 goto y; barrier @p; x:; if n < 0 goto y; S; bare; goto x; y:"
+  expect thinned("x:; S!; if n < 0 goto x; S") == "barrier @p; x:; S; if n < 0 goto x; bare"
+  expect thinned("{null_store}; x:; S!; if n < 0 goto x")
+    == "{saved}; barrier @p; x:; S; if n < 0 goto x"
+
+  // One saving can't pay for each turn of an outer loop.
+  expect thinned("{null_store}; y:; poll; x:; S!; if n < 0 goto x; if n < 1 goto y")
+    == "{saved}; y:; poll; x:; S; if n < 0 goto x; if n < 1 goto y"
+}
+
+test "or if a caller or a callee does, each time that it runs" {
+  null_store = "store @p Node.next null"
+  looping = "end; func g n @p @q; poll; x:; S!; if n < 0 goto x"
+  call = "call g n @p @q"
+  expect thinned("{null_store}; {call}; {looping}").contains("barrier @p")
+  expect thinned("y:; {call}; {null_store}; goto y; {looping}").contains("barrier @p")
+  expect thinned("x:; S!; if n < 0 goto x; {call}; end; func g n @p @q; {null_store}")
+    .contains("barrier @p")
+
+  unpaid = each(
+    "{null_store}; {call}; {call}; {looping}",
+    "{null_store}; y:; {call}; if n < 0 goto y; {looping}",
+    "{null_store}; {call}; {looping}; if n < 1 goto z; {call}; z:",
+    "{null_store}; {call}; {looping.replace("func", "entry")}",
+  )
+
+  expect not thinned(unpaid).contains("barrier @p")
+}
+
+test "calls can multiply a saving or a cost past any count" {
+  var doubling = ""
+  for n in 0..80 {
+    doubling.add("end; func g{n} @p @q; call g{n + 1} @p @q; call g{n + 1} @p @q; ")
+  }
+
+  doubling.add("end; func g80 @p @q")
+  looping = "poll; x:; S!; if @p == @q goto x"
+  expect thinned("call g0 @p @q; {looping}; {doubling}; store @p Node.next null")
+    .contains("barrier @p")
+  expect not thinned("call g0 @p @q; {doubling}; {looping}").contains("barrier @p")
+}
+
+test "a barrier above a loop goes if keeping its store would leave it unpaid for" {
+  expect thinned("x:; S!; if n < 0 goto x") == "x:; S; if n < 0 goto x"
+  expect thinned("x:; if n < 0 goto y; S!; goto x; y:") == "x:; if n < 0 goto y; S; goto x; y:"
+  expect thinned("x:; S!; S!; if n < 0 goto x") == "x:; S; S; if n < 0 goto x"
+  expect thinned("x:; if n < 0 goto y; S!; store @q Node.next @p; goto x; y:")
+    == "if n < 0 goto y; barrier @q; x:; if n < 0 goto y; S; store.bare @q Node.next @p; goto x; y:"
+}
+
+test "and then the stores that only it covered get their barriers back" {
+  expect thinned("x:; if n < 0 goto y; S; y:; S!; if n < 1 goto z; S; z:; if n < 2 goto x")
+    == "x:; if n < 0 goto y; S; y:; S; if n < 1 goto z; bare; z:; if n < 2 goto x"
+
+  callee = "end; func g n @p @q; if n < 0 goto y; S; y:"
+  expect thinned("x:; call g n @p @q; S!; if n < 0 goto x; {callee}")
+    == "x:; call g n @p @q; S; if n < 0 goto x; {callee}"
+}
+
+test "a barrier is only taken from a named store if some path of the turn has no other" {
+  arms = "x:; if n < 0 goto y; S!; goto z; y:; S; z:; if n < 1 goto x"
+  expect thinned(arms) == arms.replace("!", "")
+  expect thinned("{arms}; S")
+    == "barrier @p; {arms.replace("S", "bare").replace("bare!", "S")}; bare"
+
+  // The barrier above the second loop goes, and that above the first has no need to.
+  unpaid = "end; entry g n @p @q; x:; S!; if n < 0 goto x"
+  expect thinned("x:; if n < 0 goto y; S!; y:; S; goto x; {unpaid}")
+    == "barrier @p; x:; if n < 0 goto y; S; y:; bare; goto x; {unpaid.replace("!", "")}"
+}
+
+test "one saving can't pay for the barriers above two loops" {
+  caller = "x:; call g n @p @q; S; if n < 0 goto x"
+  callee = "end; func g n @p @q; S; @p = load @q Node.next; y:; S!; if n < 0 goto y"
+  expect thinned("{caller}; {callee}")
+    .ends_with("bare; @p = load @q Node.next; barrier @p; y:; S; if n < 0 goto y")
+  expect thinned("{caller.replace("S", "S!")}; {callee}") == "{caller}; {callee.replace("!", "")}"
+}
 
 const posting = """
   record Account @owner @hold @entries[4] balance
@@ -24,7 +118,7 @@ const posting = """
 const files: List<(Str, [u8])> = [("p.ir", posting)]
 
 test "thin prints a named store as it was written" with scenarios {
-  thinned = """
+  text = """
     record Account @owner @hold @entries[4] balance
     entry post @account @entry
       store.bare @account Account.hold null
@@ -39,12 +133,12 @@ test "thin prints a named store as it was written" with scenarios {
     """
 
   with_tool(files, () => {
-    expect run_command("thin p.ir --keep 8 --keep 5") == CommandResult { stdout: thinned }
+    expect run_command("thin p.ir --keep 8 --keep 5") == CommandResult { stdout: text }
   })
 }
 
 test "no other store goes bare because of it" with scenarios {
-  thinned = """
+  text = """
     record Account @owner @hold @entries[4] balance
     entry post @account @entry
       store @account Account.hold null
@@ -59,7 +153,7 @@ test "no other store goes bare because of it" with scenarios {
     """
 
   with_tool(files, () => {
-    expect run_command("thin p.ir --keep 3") == CommandResult { stdout: thinned }
+    expect run_command("thin p.ir --keep 3") == CommandResult { stdout: text }
   })
 }
 
@@ -224,8 +318,8 @@ test "--keep takes a whole number from 1 up, and verify and run don't take it" w
 
 test "--keep doesn't mend a file that's already thinned" with scenarios {
   with_tool(files, () => {
-    thinned = run_command("thin p.ir").stdout
-    expect run_command("thin - --keep 5", input: thinned)
+    text = run_command("thin p.ir").stdout
+    expect run_command("thin - --keep 5", input: text)
       == refusal("line 3: this is already thinned, so verify or run it")
   })
 }

@@ -28,98 +28,6 @@ test "a store of null has no barrier, and so covers nothing" {
 
 test "a store that nothing reaches is left alone" { expect thinned("return; S") == "return; S" }
 
-test "a store that has to keep its barrier does, and no other changes" {
-  expect thinned("@p = new Node; S; S!; S") == "@p = new Node; bare; S; bare"
-  expect thinned("S!; S!; S") == "S; S; bare"
-  expect thinned("store @p Node.next null!; S") == "store @p Node.next null; S"
-  expect thinned("x:; S; S!; goto x") == "barrier @p; x:; bare; S; goto x"
-  expect thinned("return; S!") == "return; S"
-}
-
-test "a barrier above a loop stays if another of the function's stores pays for it" {
-  null_store = "store @p Node.next null"
-  saved = "store.bare @p Node.next null"
-  expect thinned("x:; S!; S; if n < 0 goto x") == "barrier @p; x:; S; bare; if n < 0 goto x"
-  expect thinned("x:; if n < 0 goto y; S!; S; goto x; y:")
-    == "if n < 0 goto y; barrier @p; x:; if n < 0 goto y; S; bare; goto x; y:"
-  expect thinned("x:; S!; if n < 0 goto x; S") == "barrier @p; x:; S; if n < 0 goto x; bare"
-  expect thinned("{null_store}; x:; S!; if n < 0 goto x")
-    == "{saved}; barrier @p; x:; S; if n < 0 goto x"
-
-  // One saving can't pay for each turn of an outer loop.
-  expect thinned("{null_store}; y:; poll; x:; S!; if n < 0 goto x; if n < 1 goto y")
-    == "{saved}; y:; poll; x:; S; if n < 0 goto x; if n < 1 goto y"
-}
-
-test "or if a caller or a callee does, each time that it runs" {
-  null_store = "store @p Node.next null"
-  looping = "end; func g n @p @q; poll; x:; S!; if n < 0 goto x"
-  call = "call g n @p @q"
-  expect thinned("{null_store}; {call}; {looping}").contains("barrier @p")
-  expect thinned("y:; {call}; {null_store}; goto y; {looping}").contains("barrier @p")
-  expect thinned("x:; S!; if n < 0 goto x; {call}; end; func g n @p @q; {null_store}")
-    .contains("barrier @p")
-
-  unpaid = each(
-    "{null_store}; {call}; {call}; {looping}",
-    "{null_store}; y:; {call}; if n < 0 goto y; {looping}",
-    "{null_store}; {call}; {looping}; if n < 1 goto z; {call}; z:",
-    "{null_store}; {call}; {looping.replace("func", "entry")}",
-  )
-
-  expect not thinned(unpaid).contains("barrier @p")
-}
-
-test "calls can multiply a saving or a cost past any count" {
-  var doubling = ""
-  for n in 0..80 {
-    doubling.add("end; func g{n} @p @q; call g{n + 1} @p @q; call g{n + 1} @p @q; ")
-  }
-
-  doubling.add("end; func g80 @p @q")
-  looping = "poll; x:; S!; if @p == @q goto x"
-  expect thinned("call g0 @p @q; {looping}; {doubling}; store @p Node.next null")
-    .contains("barrier @p")
-  expect not thinned("call g0 @p @q; {doubling}; {looping}").contains("barrier @p")
-}
-
-test "a barrier above a loop goes if keeping its store would leave it unpaid for" {
-  expect thinned("x:; S!; if n < 0 goto x") == "x:; S; if n < 0 goto x"
-  expect thinned("x:; if n < 0 goto y; S!; goto x; y:") == "x:; if n < 0 goto y; S; goto x; y:"
-  expect thinned("x:; S!; S!; if n < 0 goto x") == "x:; S; S; if n < 0 goto x"
-  expect thinned("x:; if n < 0 goto y; S!; store @q Node.next @p; goto x; y:")
-    == "if n < 0 goto y; barrier @q; x:; if n < 0 goto y; S; store.bare @q Node.next @p; goto x; y:"
-}
-
-test "and then the stores that only it covered get their barriers back" {
-  expect thinned("x:; if n < 0 goto y; S; y:; S!; if n < 1 goto z; S; z:; if n < 2 goto x")
-    == "x:; if n < 0 goto y; S; y:; S; if n < 1 goto z; bare; z:; if n < 2 goto x"
-
-  callee = "end; func g n @p @q; if n < 0 goto y; S; y:"
-  expect thinned("x:; call g n @p @q; S!; if n < 0 goto x; {callee}")
-    == "x:; call g n @p @q; S; if n < 0 goto x; {callee}"
-}
-
-test "a barrier is only taken from a named store if some path of the turn has no other" {
-  arms = "x:; if n < 0 goto y; S!; goto z; y:; S; z:; if n < 1 goto x"
-  expect thinned(arms) == arms.replace("!", "")
-  expect thinned("{arms}; S")
-    == "barrier @p; {arms.replace("S", "bare").replace("bare!", "S")}; bare"
-
-  // The barrier above the second loop goes, and that above the first has no need to.
-  unpaid = "end; entry g n @p @q; x:; S!; if n < 0 goto x"
-  expect thinned("x:; if n < 0 goto y; S!; y:; S; goto x; {unpaid}")
-    == "barrier @p; x:; if n < 0 goto y; S; y:; bare; goto x; {unpaid.replace("!", "")}"
-}
-
-test "one saving can't pay for the barriers above two loops" {
-  caller = "x:; call g n @p @q; S; if n < 0 goto x"
-  callee = "end; func g n @p @q; S; @p = load @q Node.next; y:; S!; if n < 0 goto y"
-  expect thinned("{caller}; {callee}")
-    .ends_with("bare; @p = load @q Node.next; barrier @p; y:; S; if n < 0 goto y")
-  expect thinned("{caller.replace("S", "S!")}; {callee}") == "{caller}; {callee.replace("!", "")}"
-}
-
 test "comments and indents stay" {
   expect thinned("S; \t S  # store it") == "S; \t bare  # store it"
 }
