@@ -1,10 +1,6 @@
 // These tests run the real main on a simulated machine.
 import server/scenarios { CommandResult, run_command, write_file }
-import ./tool { refusal, with_tool }
-
-const bank: Str = embed "../examples/bank.ir"
-const unsafe: Str = embed "../examples/unsafe.ir"
-const examples: List<(Str, [u8])> = [("bank.ir", bank), ("unsafe.ir", unsafe)]
+import ./tool { examples, refusal, with_tool }
 
 test "what thin prints is safe, and does the same" with scenarios {
   with_tool(examples, () => {
@@ -107,154 +103,6 @@ test "compare counts the savings" with scenarios {
     expect stopped.exit_code == 3
     expect stopped.stdout.contains("Both runs stopped at line 2: the divisor is 0.\n")
     expect stopped.stdout.ends_with("there were none to save.\n")
-  })
-}
-
-test "verify says why a bare store isn't safe" with scenarios {
-  with_tool(examples, () => {
-    expect run_command("verify bank.ir")
-      == CommandResult { stdout: "Every bare store is safe on every path.\n" }
-    expect run_command("verify unsafe.ir") == CommandResult {
-      exit_code: 1,
-      stdout: "line 10 needs a barrier: @account was young, but the allocation at line 9 might collect\n",
-    }
-  })
-}
-
-const all_safe = CommandResult { stdout: "Every bare store is safe on every path.\n" }
-
-fn unchecked(line: Int) -> Text {
-  "line {line} can't be checked: no path from main or an entry reaches it\n"
-}
-
-test "verify doesn't pass a file whose main is misspelled" with scenarios {
-  with_tool(() => {
-    expect run_command("verify -", input: unsafe.replace("func main", "func Main"))
-      == CommandResult { exit_code: 1, stdout: unchecked(10) }
-  })
-}
-
-test "verify lists unreached and unsafe stores together, by line" with scenarios {
-  source = """
-    record Account @owner @history
-    func set_owner @account @owner
-      store.bare @account Account.owner @owner
-    end
-    entry post @account @posting
-      store.bare @account Account.history @posting
-    end
-    func close @account @posting
-      store.bare @account Account.history @posting
-      call set_owner @account @posting
-    end
-    """
-
-  needy = "line 6 needs a barrier: @account may be old, as outside code can pass it to post\n"
-  with_tool(() => {
-    expect run_command("verify -", input: source)
-      == CommandResult { exit_code: 1, stdout: unchecked(3) + needy + unchecked(9) }
-  })
-}
-
-test "verify lists an unreached store to a new object, or of null" with scenarios {
-  source = """
-    record Node @next
-    func unused
-      @a = new Node
-      store.bare @a Node.next @a
-      store.bare @a Node.next null
-    end
-    func main
-    end
-    """
-
-  with_tool(() => {
-    expect run_command("verify -", input: source)
-      == CommandResult { exit_code: 1, stdout: unchecked(4) + unchecked(5) }
-  })
-}
-
-test "verify lists what a goto or a return cuts off, and run still runs it" with scenarios {
-  source = """
-    record Node @next
-    func link @a
-      store.bare @a Node.next @a
-    end
-    func main
-      @a = new Node
-      store.bare @a Node.next @a
-      goto done
-      store.bare @a Node.next @a
-    done:
-      print 7
-      return
-      call link @a
-    end
-    """
-
-  with_tool(() => {
-    ran = run_command("run -", input: source)
-    expect ran.exit_code == 0 and ran.stdout == "7\n"
-    expect run_command("verify -", input: source)
-      == CommandResult { exit_code: 1, stdout: unchecked(3) + unchecked(9) }
-  })
-}
-
-test "verify passes an unreached barrier, or a store that has one" with scenarios {
-  source = "record Node @next\nfunc link @a @b\n  barrier @a\n  store @a Node.next @b\nend\n"
-  with_tool(() => { expect run_command("verify -", input: source) == all_safe })
-}
-
-test "verify takes each call to return, and each branch to go both ways" with scenarios {
-  source = """
-    record Node @next
-    func abend
-    spin:
-      goto spin
-    end
-    func link @a @b
-      store.bare @a Node.next @b
-    end
-    entry make @b
-      @a = new Node
-      if 1 == 1 goto done
-      call abend
-      call link @a @b
-    done:
-    end
-    """
-
-  with_tool(() => { expect run_command("verify -", input: source) == all_safe })
-}
-
-test "thin leaves the barrier on an unreached store, so verify passes it" with scenarios {
-  source = """
-    record Node @next
-    func unused
-      @a = new Node
-      store @a Node.next null
-    end
-    func main
-      @a = new Node
-      store @a Node.next @a
-      return
-      store @a Node.next @a
-    end
-
-    """
-
-  thinned =
-    source.replace("store @a Node.next @a\n  return", "store.bare @a Node.next @a\n  return")
-  with_tool(() => {
-    expect run_command("thin -", input: source) == CommandResult { stdout: thinned }
-    expect run_command("verify -", input: thinned) == all_safe
-  })
-}
-
-test "verify doesn't take a file whose lines end with CR for one long comment" with scenarios {
-  with_tool(() => {
-    expect run_command("verify -", input: unsafe.replace("\n", "\r"))
-      == refusal("line 1: a line has to end with LF or CR LF, but this has another line break")
   })
 }
 

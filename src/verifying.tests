@@ -1,12 +1,162 @@
-// Checks all that `verify` says of a random program against the slow model.
+// What `verify` says: first of small programs, and then of random ones against the slow model.
 import random
 import server/scenarios { CommandResult, run_command }
 import ./causes { Model, Point }
+import ./checker { Certified }
+import ./flow { Flow }
 import ./parser
 import ./program { Runtime }
 import ./samples
 import ./thinning
-import ./tool { with_tool }
+import ./tool { examples, refusal, unsafe, with_tool }
+import ./verdicts
+
+const all_safe = CommandResult { stdout: "Every bare store is safe on every path.\n" }
+
+test "verify says why a bare store isn't safe" with scenarios {
+  with_tool(examples, () => {
+    expect run_command("verify bank.ir") == all_safe
+    expect run_command("verify unsafe.ir") == CommandResult {
+      exit_code: 1,
+      stdout: "line 10 needs a barrier: @account was young, but the allocation at line 9 might collect\n",
+    }
+  })
+}
+
+fn unchecked(line: Int) -> Text {
+  "line {line} can't be checked: no path from main or an entry reaches it\n"
+}
+
+test "verify doesn't pass a file whose main is misspelled" with scenarios {
+  with_tool(() => {
+    expect run_command("verify -", input: unsafe.replace("func main", "func Main"))
+      == CommandResult { exit_code: 1, stdout: unchecked(10) }
+  })
+}
+
+test "verify lists unreached and unsafe stores together, by line" with scenarios {
+  source = """
+    record Account @owner @history
+    func set_owner @account @owner
+      store.bare @account Account.owner @owner
+    end
+    entry post @account @posting
+      store.bare @account Account.history @posting
+    end
+    func close @account @posting
+      store.bare @account Account.history @posting
+      call set_owner @account @posting
+    end
+    """
+
+  needy = "line 6 needs a barrier: @account may be old, as outside code can pass it to post\n"
+  with_tool(() => {
+    expect run_command("verify -", input: source)
+      == CommandResult { exit_code: 1, stdout: unchecked(3) + needy + unchecked(9) }
+  })
+}
+
+test "verify lists an unreached store to a new object, or of null" with scenarios {
+  source = """
+    record Node @next
+    func unused
+      @a = new Node
+      store.bare @a Node.next @a
+      store.bare @a Node.next null
+    end
+    func main
+    end
+    """
+
+  with_tool(() => {
+    expect run_command("verify -", input: source)
+      == CommandResult { exit_code: 1, stdout: unchecked(4) + unchecked(5) }
+  })
+}
+
+test "verify lists what a goto or a return cuts off, and run still runs it" with scenarios {
+  source = """
+    record Node @next
+    func link @a
+      store.bare @a Node.next @a
+    end
+    func main
+      @a = new Node
+      store.bare @a Node.next @a
+      goto done
+      store.bare @a Node.next @a
+    done:
+      print 7
+      return
+      call link @a
+    end
+    """
+
+  with_tool(() => {
+    ran = run_command("run -", input: source)
+    expect ran.exit_code == 0 and ran.stdout == "7\n"
+    expect run_command("verify -", input: source)
+      == CommandResult { exit_code: 1, stdout: unchecked(3) + unchecked(9) }
+  })
+}
+
+test "verify passes an unreached barrier, or a store that has one" with scenarios {
+  source = "record Node @next\nfunc link @a @b\n  barrier @a\n  store @a Node.next @b\nend\n"
+  with_tool(() => { expect run_command("verify -", input: source) == all_safe })
+}
+
+test "verify takes each call to return, and each branch to go both ways" with scenarios {
+  source = """
+    record Node @next
+    func abend
+    spin:
+      goto spin
+    end
+    func link @a @b
+      store.bare @a Node.next @b
+    end
+    entry make @b
+      @a = new Node
+      if 1 == 1 goto done
+      call abend
+      call link @a @b
+    done:
+    end
+    """
+
+  with_tool(() => { expect run_command("verify -", input: source) == all_safe })
+}
+
+test "thin leaves the barrier on an unreached store, so verify passes it" with scenarios {
+  source = """
+    record Node @next
+    func unused
+      @a = new Node
+      store @a Node.next null
+    end
+    func main
+      @a = new Node
+      store @a Node.next @a
+      return
+      store @a Node.next @a
+    end
+
+    """
+
+  thinned =
+    source.replace("store @a Node.next @a\n  return", "store.bare @a Node.next @a\n  return")
+  with_tool(() => {
+    expect run_command("thin -", input: source) == CommandResult { stdout: thinned }
+    expect run_command("verify -", input: thinned) == all_safe
+  })
+}
+
+test "verify doesn't take a file whose lines end with CR for one long comment" with scenarios {
+  with_tool(() => {
+    expect run_command("verify -", input: unsafe.replace("\n", "\r"))
+      == refusal("line 1: a line has to end with LF or CR LF, but this has another line break")
+  })
+}
 
 // What a line of the report should say of its store.
 data Fault { line: Int, is_reached: Bool }
@@ -87,7 +237,7 @@ fn check_report(source: Str, runtime: Runtime = Runtime {}) -> List<Fault> {
   faults = faults_in(source, runtime)
   result = run_command("verify -{samples.options(runtime)}", input: source)
   if faults.is_empty() {
-    expect result == CommandResult { stdout: "Every bare store is safe on every path.\n" }
+    expect result == all_safe
     return faults
   }
 
@@ -130,4 +280,18 @@ test "and the samples give reports with neither kind, each kind and both" with s
 
     expect kinds.size == 4 and kinds.all((_, count) => count >= 5)
   })
+}
+
+test "the analysis and the checker accept the same programs" (seed: Int) {
+  runtime = each(samples.runtimes)
+  parsed = if each(true, false) {
+    samples.with_reached_bare_stores(seed, runtime)
+  } else {
+    parser.parse(samples.program_text(seed, has_bare_stores: true), runtime)
+  }
+
+  is_certified = Certified.of(parsed, Flow.of(parsed).summaries(parsed)) is not none
+  var is_verified = true
+  _ = verdicts.verify(parsed) catch _ { is_verified = false }
+  expect is_verified == is_certified
 }
