@@ -27,7 +27,7 @@ test "a bare store needs a young object, one on record, or a null value" {
   expect not is_safe("entry f @a; barrier @a; poll; {bare}; end")
 }
 
-test "and a path that reaches it" {
+test "a bare store needs a path that reaches it" {
   safe = "@a = new Node; {bare}"
   expect is_safe("func g; {safe}; end; entry f; goto x; return; x:; call g; end")
   expect not is_safe("func g; {safe}; end")
@@ -77,7 +77,7 @@ test "a summary can't make a large object young" {
   expect passes_on(Runtime { large: 3 }, source) and not passes_on(Runtime { large: 2 }, source)
 }
 
-test "nor make a barrier cover more than the runtime records" {
+test "a summary can't make a barrier cover more than the runtime records" {
   (plain, entry) = ("store @a Node.next @a", "store @a Node.kids[0] @a")
   first = each(plain, entry, "barrier @a")
   second = each(plain, entry)
@@ -123,7 +123,7 @@ test "no program that passes ever misses a link" {
   expect 100 < passed < 900
 }
 
-test "nor does one that passes for another runtime, on that runtime" {
+test "no program that passes for another runtime misses a link on that runtime" {
   runtime = each(samples.runtimes[1..])
   var passed = 0
   for seed in 0..600 {

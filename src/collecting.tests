@@ -16,19 +16,19 @@ test "a poll, an allocation and outside code might collect" {
   expect collectors("func a\n@x = new Node nocollect\ncall b\nend\nextern b nocollect") == ""
 }
 
-test "so might their callers, however far up, and through recursion" {
+test "a function might collect if one that it calls might, however deep, and through recursion" {
   cycle = "func a\ncall b\nend\nfunc b\ncall a\ncall c\nend\nfunc leaf\nend\n"
   expect collectors("{cycle}extern c") == "a b c"
   expect collectors("{cycle}extern c nocollect") == ""
 }
 
-test "but not by code that no path reaches" {
+test "code that no path reaches can't make a function collect" {
   dead = each("poll", "@x = new Node", "call c", "y:\npoll\ngoto y")
   expect collectors("func a\nreturn\n{dead}\nend\nfunc b\ngoto x\n{dead}\nx:\nend\nextern c") == "c"
   expect collectors("func a\ngoto y\nx:\npoll\nreturn\ny:\nif 1 < 0 goto x\nend") == "a"
 }
 
-test "each is traced to a point where it collects, even through a cycle" {
+test "a function that might collect is traced to where it does, even through a cycle" {
   parsed = parser.parse("func a\ncall a\ncall b\nend\nfunc b\ncall a\npoll\nend")
   found = Collecting.of(parsed)
   expect found.point_of(each(0, 1)) == Point { function: 1, at: 1 }

@@ -14,7 +14,7 @@ test "a needless barrier makes no difference" {
   expect agree("store @a Node.next @a", "store.bare @a Node.next @a")
 }
 
-test "other output, another heap or a missed link does" {
+test "runs differ if they print other things, leave other heaps, or one misses a link" {
   expect not agree("print 1", "print 2")
   expect not agree(
     "store @a Node.count 1; poll; @a = null",
@@ -28,12 +28,12 @@ test "other output, another heap or a missed link does" {
 }
 
 // These two heaps had the same 64-bit hash, when that was all that was compared.
-test "so do changes to two words that would cancel out in a hash" {
+test "runs differ if two words do, even ones that would cancel out in a hash" {
   changed = "store @a Node.count -9223372036854775808; store @a Node.total 4194304"
   expect not agree("store @a Node.count 0; store @a Node.total 0", changed)
 }
 
-test "so does a heap that differs at just one collection" {
+test "runs differ if their heaps do at just one collection" {
   counts = each((1, 0, 0), (0, 1, 0), (0, 0, 1))
   expect not agree(with_counts((0, 0, 0)), with_counts(counts))
 }
@@ -42,7 +42,7 @@ fn with_counts(counts: (Int, Int, Int)) -> Text {
   [counts.0, counts.1, counts.2].map(count => "store @a Node.count {count}").join("; poll; ")
 }
 
-test "so do other roots, and one more collection" {
+test "runs differ if their roots do, or one has another collection" {
   expect not agree("@b = @a", "@b = null")
   expect not agree("poll", "n = 0") and not agree("n = 0", "poll")
 }

@@ -51,7 +51,7 @@ test "a poll that can never run isn't blamed, and keeps no barrier" {
   expect reason_after("end; func g; return; poll; {caller}") == "@a is still young, from line 20"
 }
 
-test "a barrier that isn't needed has a reason too" {
+test "a barrier that isn't needed has a reason" {
   expect reason_after("") == "@a is still young, from line 13"
   expect reason_after("poll; barrier @a") == "@a is covered by the barrier at line 15"
   expect reason_after("poll", value: "null") == "it only ever stores null"
@@ -89,7 +89,7 @@ test "every store has a row, and they're added up" {
     """
 }
 
-test "a barrier above a loop has a row too" {
+test "a barrier above a loop has a row of its own" {
   original = parser.parse("{declared}poll\nx:\nstore @a Node.next @p\ngoto x\nend")
   expect thinning_text(original, thinning.thin(original)) == """
     15  f  added     once for the whole loop: @a was young, but the poll at line 14 might collect
@@ -99,7 +99,7 @@ test "a barrier above a loop has a row too" {
     """
 }
 
-test "its reason isn't from a path that the barrier above another loop covers" {
+test "an added barrier's reason isn't from a path that the barrier above another loop covers" {
   body = "poll; x:; call g @a; store @a Node.next @p; if @p == null goto x; call g @p; end"
   inner = "func g @b; y:; store @b Node.next @b; goto y; end"
   original = parser.parse(declared + expand("{body}; {inner}"))

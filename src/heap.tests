@@ -19,7 +19,7 @@ test "a link from old to young that isn't on record is reported" {
   expect heap.collect(edit roots) fails MissedLink { holder: 0, slot: 1, target: 0, stored_at: 12 }
 }
 
-test "so is one in an object that has died" {
+test "a missed link is reported even in an object that has died" {
   var (heap, roots) = old_to_young()
   roots.clear()
   expect heap.collect(edit roots) fails MissedLink { .. }

@@ -34,7 +34,7 @@ test "a loop gets no barrier if the one above another loop covers its object" {
     == "barrier @p; x:; call g n @p @q; bare; goto x; {inner}; bare; goto y; z:"
 }
 
-test "it stays in a loop that might collect, changes the object or has another way in" {
+test "a loop gets no barrier if it might collect, changes the object or has another way in" {
   body = each(
     "x:; S; call busy; goto x",
     "x:; S; @p = load @p Node.next; goto x",
@@ -45,7 +45,7 @@ test "it stays in a loop that might collect, changes the object or has another w
   expect thinned(body) == body
 }
 
-test "and in one whose first turn might not store" {
+test "a loop gets no barrier if its first turn might not store" {
   body = each(
     "x:; print n; if n < 0 goto y; S; goto x; y:",
     "x:; if n < 0 goto y; S; y:; if n < 9 goto x",
@@ -155,7 +155,7 @@ test "a loop that goes out to a block and comes back gets a barrier above it" wi
   with_tool(() => expect_thinned(marked))
 }
 
-test "and so does one whose exit lies above such a block" with scenarios {
+test "a loop gets a barrier above it though its exit lies above one of its blocks" with scenarios {
   marked = """
     record Bank @last
     entry post @bank @entry n
@@ -178,7 +178,8 @@ test "and so does one whose exit lies above such a block" with scenarios {
   with_tool(() => expect_thinned(marked))
 }
 
-test "but not if that block might collect, or sets the object's register" with scenarios {
+test "a loop gets no barrier if a block below it might collect, or sets the object's register"
+    with scenarios {
   marked = """
     record Bank @last @big
     entry polls @bank @e n
@@ -244,7 +245,7 @@ test "a loop that stores in both arms of an if gets one barrier above it" with s
   })
 }
 
-test "and so does one that stores through a copy" with scenarios {
+test "a loop that stores through a copy gets a barrier above it" with scenarios {
   marked = """
     record Bank @last
     entry note @bank @entry n
@@ -260,7 +261,8 @@ test "and so does one that stores through a copy" with scenarios {
   with_tool(() => expect_thinned(marked))
 }
 
-test "but not if a path has no store, another object in the copy, or only a call" with scenarios {
+test "a loop gets no barrier if a path has no store, another object in the copy, or only a call"
+    with scenarios {
   marked = """
     record Bank @last @big
     func note @b @e
@@ -458,7 +460,7 @@ test "a loop gets a barrier above it just if its first turn is sure to store" (s
   for runtime in samples.runtimes[..4] { _ = check_loops(seed, runtime) }
 }
 
-test "and the samples have each way to be sure" {
+test "the sample loops have each way to be sure of a store" {
   found = List.filled_by(200, seed => check_loops(seed, Runtime {})).join([])
   expect Sureness.all.all(kind => found.count(other => other == kind) >= 20)
 }

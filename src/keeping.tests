@@ -32,7 +32,7 @@ test "a barrier above a loop stays if another of the function's stores pays for 
     == "{saved}; y:; poll; x:; S; if n < 0 goto x; if n < 1 goto y"
 }
 
-test "or if a caller or a callee does, each time that it runs" {
+test "a barrier above a loop stays if a caller or a callee pays for it each time that it runs" {
   null_store = "store @p Node.next null"
   looping = "end; func g n @p @q; poll; x:; S!; if n < 0 goto x"
   call = "call g n @p @q"
@@ -72,7 +72,7 @@ test "a barrier above a loop goes if keeping its store would leave it unpaid for
     == "if n < 0 goto y; barrier @q; x:; if n < 0 goto y; S; store.bare @q Node.next @p; goto x; y:"
 }
 
-test "and then the stores that only it covered get their barriers back" {
+test "when a barrier above a loop goes, the stores that only it covered get theirs back" {
   expect thinned("x:; if n < 0 goto y; S; y:; S!; if n < 1 goto z; S; z:; if n < 2 goto x")
     == "x:; if n < 0 goto y; S; y:; S; if n < 1 goto z; bare; z:; if n < 2 goto x"
 
@@ -137,7 +137,7 @@ test "thin prints a named store as it was written" with scenarios {
   })
 }
 
-test "no other store goes bare because of it" with scenarios {
+test "no other store goes bare because a named one has its barrier" with scenarios {
   text = """
     record Account @owner @hold @entries[4] balance
     entry post @account @entry
@@ -174,7 +174,7 @@ test "explain blames --keep, unless the barrier would stay anyway" with scenario
   })
 }
 
-test "and that depends on the runtime" with scenarios {
+test "whether explain blames --keep depends on the runtime" with scenarios {
   rows = """
     3  post  dropped  it only ever stores null
     4  post  kept     @account may be old, as outside code can pass it to post
@@ -254,7 +254,8 @@ test "a store that wasn't named doesn't get its barrier back in silence" with sc
   })
 }
 
-test "nor does one in the other arm of an if" with scenarios {
+test "an unnamed store in the other arm of an if doesn't get its barrier back in silence"
+    with scenarios {
   source = """
     record Bank @credit @debit
     record Entry
@@ -403,11 +404,11 @@ test "only the named stores change, unless that could cost more than the origina
   _ = check_changes(samples.program_text(seed), seed, each(samples.runtimes))
 }
 
-test "and that holds wherever a loop's blocks and stores are written" (seed: Int) {
+test "only the named stores change, wherever a loop's blocks and stores are written" (seed: Int) {
   _ = check_changes(samples.shuffled(samples.looping_text(seed), seed), seed, Runtime {})
 }
 
-test "and the samples give each outcome" {
+test "the samples have barriers above loops that --keep leaves alone, lets stay and takes away" {
   outcomes =
     List.filled_by(300, seed => check_changes(samples.program_text(seed), seed, Runtime {}))
   expect Outcome.all.all(outcome => outcomes.count(found => found == outcome) >= 20)
@@ -441,7 +442,7 @@ test "each command lists just the unnamed stores that get a barrier back" (seed:
   with_tool(() => { _ = check_warnings(seed, each(samples.runtimes[..2])) })
 }
 
-test "and the samples have none of those, one and several" with scenarios {
+test "the samples give no warning, one and several about unnamed stores" with scenarios {
   with_tool(() => {
     counts = List.filled_by(150, seed => min(check_warnings(seed, Runtime {}), 2))
     expect [0, 1, 2].all(count => counts.count(found => found == count) >= 3)

@@ -80,7 +80,7 @@ test "a large object is born old and off the record" {
   expect outcome.links_checked == 1
 }
 
-test "a link to it needs no record" {
+test "a link to a large object needs no record" {
   body = "@a = new Node; poll; @b = new Node nocollect; store.bare @a Node.next @b"
   outcome = run_on(large_nodes, body)
   expect outcome.ending == :finished and outcome.links_checked == 0 and outcome.collections == 3

@@ -40,7 +40,7 @@ fn has_pins(function: Match, positions: [Size], chosen: [Pin]) -> Bool {
 
 test "a store may lose its barrier" { expect can_match("S; S", "S; B", [0, 1, 2]) }
 
-test "any other change to an instruction is refused" {
+test "a change to an instruction is refused, unless it's a store that loses its barrier" {
   (before, after) = each(
     ("print 1", "print 2"),
     ("S", "store.bare @q Node.next @q"),
@@ -53,7 +53,7 @@ test "any other change to an instruction is refused" {
   expect not can_match(before, after, [0, 1])
 }
 
-test "and so is one to a jump, or to where it goes" {
+test "a change to a jump, or to where it goes, is refused" {
   expect can_match("x:; print n; goto x", "x:; print n; goto x", [0, 1, 2])
   expect not can_match("x:; print n; goto x", "print n; x:; goto x", [each(0..3), each(0..3), 2])
   expect not can_match("x:; if n < 0 goto x", "x:; if n < 1 goto x", [0, 1, 2])
@@ -76,7 +76,7 @@ test "an added barrier has to be paid for on every path" {
   ])
 }
 
-test "a store above it can pay, if no path goes round that store" {
+test "a store above an added barrier can pay for it, if no path goes round that store" {
   expect can_match("S", "B; barrier @p", [0, 1, 1])
   expect not can_match("S", "B; barrier @p; barrier @q", [0, 1, 1, 1])
   expect not can_match("if n < 0 goto x; S; x:", "if n < 0 goto x; B; x:; barrier @p", [
@@ -145,7 +145,7 @@ test "a change to a declaration is refused" {
   expect not is_matched(original, parser.parse(source.replace(before, after)), pins)
 }
 
-test "and so is another runtime" {
+test "a change of runtime is refused" {
   original = parser.parse(text_of("S"))
   other = parser.parse(text_of("S"), Runtime { large: 1 })
   expect not is_matched(original, other, hoisting.pins(original, []))

@@ -86,7 +86,7 @@ test "links and numbers can't be mixed" {
   expect parse("func f -> link\npoll\nend") fails declarations.SyntaxError { line: 3, .. }
 }
 
-test "other mistakes are refused" {
+test "a malformed instruction, or a name that's declared twice, is refused" {
   expect refusal("jump x") == "7: \"jump x\" isn't an instruction"
   expect refusal("null = @a") == "7: \"null\" can't be a name"
   expect refusal("x:\nx:") == "8: the label x is declared twice"

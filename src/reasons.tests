@@ -208,17 +208,17 @@ test "each reason is true" (seed: Int) {
   for runtime in samples.runtimes { _ = check_rows(samples.program_text(seed), runtime) }
 }
 
-test "even when some stores have to keep their barriers" (seed: Int) {
+test "each reason is true when some stores have to keep their barriers" (seed: Int) {
   source = samples.program_text(seed)
   keep = samples.lines_to_keep(parser.parse(source), seed)
   for runtime in samples.runtimes { _ = check_rows(source, runtime, keep) }
 }
 
-test "and wherever a loop's blocks and stores are written" (seed: Int) {
+test "each reason is true wherever a loop's blocks and stores are written" (seed: Int) {
   _ = check_rows(samples.shuffled(samples.looping_text(seed), seed))
 }
 
-test "and the samples give every kind of reason" {
+test "the samples give every kind of reason" {
   var kinds = Map<Text, Int>()
   for seed in 0..300 {
     for kind in check_rows(samples.program_text(seed)) { kinds.increment(kind) }

@@ -167,7 +167,7 @@ test "the machine agrees with the reference, and misses the same links" (
   for runtime in samples.runtimes { _ = run_both(parser.parse(source, runtime), pattern) }
 }
 
-test "they agree on samples that end in each way" {
+test "the machine and the reference agree on samples that end in each way" {
   var endings = Map<Text, Int>()
   for seed in 0..400 {
     parsed = parser.parse(samples.program_text(seed, has_bare_stores: true))
@@ -179,7 +179,7 @@ test "they agree on samples that end in each way" {
   expect ["wrong_record", "bad_index", "overflow", "zero_divisor"].all(name => endings.has(name))
 }
 
-test "and on samples that another runtime makes miss a link, or stops from missing one" {
+test "the machine and the reference agree on samples whose misses depend on the runtime" {
   runtime = each(samples.runtimes[1..])
   var changed = 0
   for seed in 0..100 {

@@ -77,13 +77,13 @@ test "a listing that has lost or gained a line is refused" {
   }
 }
 
-test "and so is one that has lost a barrier that it needs" {
+test "a listing that has lost a barrier that it needs is refused" {
   original = parser.parse("{declared}store @p Node.next @q\nend")
   listing = "{declared}store.bare @p Node.next @q\nend"
   expect not is_thinned_text(listing, original, thin(original).pins)
 }
 
-test "or one that it had to keep" {
+test "a listing that has lost a barrier that it had to keep is refused" {
   original = parser.parse("{declared}store @p Node.next null\nend")
   listing = "{declared}store.bare @p Node.next null\nend"
   pins = thin(original).pins
@@ -134,19 +134,25 @@ test "a thinned program does what the original does" (seed: Int, patterns: List<
   _ = check_runs(samples.program_text(seed), patterns, each(samples.runtimes))
 }
 
-test "and so it does when some stores keep their barriers" (seed: Int, patterns: List<Pattern>) {
+test "a program that's thinned with --keep does what the original does" (
+  seed: Int,
+  patterns: List<Pattern>,
+) {
   keep = samples.lines_to_keep(parser.parse(samples.program_text(seed)), seed)
   _ = check_runs(samples.program_text(seed), patterns, each(samples.runtimes), keep)
 }
 
-test "and wherever a loop's blocks and stores are written" (seed: Int, patterns: List<Pattern>) {
+test "thinning changes no run, wherever a loop's blocks and stores are written" (
+  seed: Int,
+  patterns: List<Pattern>,
+) {
   source = samples.shuffled(each(samples.looping_text(seed), samples.program_text(seed)), seed)
   runtime = samples.runtimes[seed.floor_mod(samples.runtimes.size)]
   _ = check_runs(source, patterns, runtime)
   _ = check_runs(source, patterns, runtime, samples.lines_to_keep(parser.parse(source), seed))
 }
 
-test "and over many samples, it saves barriers" {
+test "over many samples, thinning saves barriers and copies tests" {
   var saved = 0
   var copied_tests = 0
   for seed in 0..500 {
@@ -158,7 +164,7 @@ test "and over many samples, it saves barriers" {
   expect saved > 10_000 and copied_tests > 50
 }
 
-test "and so it does on each other runtime" {
+test "thinning saves barriers on each runtime that the options can describe" {
   runtime = each(samples.runtimes[1..])
   var saved = 0
   for seed in 0..100 {

@@ -259,7 +259,7 @@ test "verify lists just the bare stores that are unreached or unsafe" (seed: Int
   with_tool(() => { _ = check_report(slipped_sample(seed)) })
 }
 
-test "so it does on each runtime, for a file thinned for that or another" (seed: Int)
+test "verify lists the right stores on each runtime, whichever the file was thinned for" (seed: Int)
     with scenarios {
   other = samples.runtimes[seed.floor_mod(samples.runtimes.size)]
   with_tool(() => {
@@ -268,7 +268,7 @@ test "so it does on each runtime, for a file thinned for that or another" (seed:
   })
 }
 
-test "and the samples give reports with neither kind, each kind and both" with scenarios {
+test "the samples give reports of unreached stores, unsafe ones, both and neither" with scenarios {
   with_tool(() => {
     var kinds = Map<(Bool, Bool), Int>()
     for seed in 0..300 {
