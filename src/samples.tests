@@ -171,27 +171,42 @@ fn Writer.add_block(edit self, count: Int, depth: Int, result: Str, may_collect:
   }
 }
 
+// A loop or a branch is written as a list of parts, with a block to go between each two. These are
+// the forms that both kinds of sample have.
+fn loop_tested_last(top: Str, exit: Str) -> List<Text> {
+  i = "i{top}"
+  ["{i} = 0\n{top}:", "{i} = {i} + 1\nif {i} < 3 goto {top}\n{exit}:"]
+}
+
+fn loop_tested_first(top: Str, exit: Str) -> List<Text> {
+  i = "i{top}"
+  ["{i} = k % 4\n{top}:\nif {i} <= 0 goto {exit}", "{i} = {i} - 1\ngoto {top}\n{exit}:"]
+}
+
+fn Writer.one_armed_if(edit self, top: Str, exit: Str) -> List<Text> {
+  ["{@condition()} goto {exit}\n{top}:", "{exit}:"]
+}
+
 fn Writer.add_compound(edit self, depth: Int, result: Str, may_collect: Bool) {
   first = @new_label()
   last = @new_label()
   i = "i{first}"
-  (before, after) = match @rng.below(5) {
-    0 => ("{@condition()} goto {first}", "goto {last}\n{first}:\n{@store()}\n{last}:")
-    1 => ("{@condition()} goto {last}\n{first}:", "{last}:")
-    2 => ("{i} = 0\n{first}:", "{i} = {i} + 1\nif {i} < 3 goto {first}\n{last}:")
+  parts: List<Text> = match @rng.below(5) {
+    0 => ["{@condition()} goto {first}", "goto {last}\n{first}:\n{@store()}\n{last}:"]
+    1 => @one_armed_if(first, last)
+    2 => loop_tested_last(first, last)
     // This loop's exit is above it.
-    3 => (
+    3 => [
       "{i} = k % 4\ngoto {first}in\n{first}out:\ngoto {last}\n{first}in:\n{first}:\n"
         + "if {i} <= 0 goto {first}out",
       "{i} = {i} - 1\ngoto {first}\n{last}:",
-    )
-    else =>
-      ("{i} = k % 4\n{first}:\nif {i} <= 0 goto {last}", "{i} = {i} - 1\ngoto {first}\n{last}:")
+    ]
+    else => loop_tested_first(first, last)
   }
 
-  @add(before)
+  @add(parts[0])
   @add_block(1 + @rng.below(4), depth, result, may_collect)
-  @add(after)
+  @add(parts[1])
 }
 
 // Steps k through a cycle, so that a branch goes both ways in one run.
@@ -288,10 +303,9 @@ fn Writer.add_looping_block(edit self, depth: Int) {
 fn Writer.add_looping_compound(edit self, depth: Int) {
   first = @new_label()
   last = @new_label()
-  i = "i{first}"
   parts: List<Text> = match @rng.below(if depth == 1 { 3 } else { 8 }) {
-    0 => ["{i} = 0\n{first}:", "{i} = {i} + 1\nif {i} < 3 goto {first}\n{last}:"]
-    1 => ["{i} = k % 4\n{first}:\nif {i} <= 0 goto {last}", "{i} = {i} - 1\ngoto {first}\n{last}:"]
+    0 => loop_tested_last(first, last)
+    1 => loop_tested_first(first, last)
     // This loop's way out is in its middle.
     2 => [
       "{first}:",
@@ -299,7 +313,7 @@ fn Writer.add_looping_compound(edit self, depth: Int) {
       "goto {last}\n{first}on:",
       "goto {first}\n{last}:",
     ]
-    3 => ["{@condition()} goto {last}\n{first}:", "{last}:"]
+    3 => @one_armed_if(first, last)
     4 => ["goto {first}\n{first}:", "goto {last}\n{last}:"]
     else => ["{@condition()} goto {first}", "goto {last}\n{first}:", "goto {last}\n{last}:"]
   }
