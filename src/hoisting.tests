@@ -301,6 +301,100 @@ test "a loop gets no barrier if a path has no store, another object in the copy,
   with_tool(() => expect_thinned(marked))
 }
 
+test "the barrier above a caller's loop covers a callee's loop, which gets no row" with scenarios {
+  source = """
+    record Bank @last
+    entry post @bank @e n
+    again:
+      call note @bank @e n
+      store @bank Bank.last @e
+      n = n - 1
+      if n > 0 goto again
+    end
+    func note @b @e k
+    more:
+      store @b Bank.last @e
+      k = k - 1
+      if k > 0 goto more
+    end
+
+    """
+
+  rows = """
+     3  post  added     once for the whole loop: @bank may be old, as outside code can pass it to post
+     5  post  combined  @bank is covered by the barrier above the loop at line 3
+    11  note  combined  @b is covered by the barrier above the loop at line 3
+    2 link stores. Barriers: 0 dropped, 2 combined, 0 kept, 1 added.
+
+    """
+
+  with_tool(() => {
+    expect run_command("explain -", input: source) == CommandResult { stdout: rows }
+  })
+}
+
+test "a poll that nothing reaches costs a loop its barrier, if it lies within it" with scenarios {
+  source = """
+    record Bank @last
+    entry post @bank @e n
+    again:
+      store @bank Bank.last @e
+      goto next
+      poll
+    next:
+      n = n - 1
+      if n > 0 goto again
+    end
+
+    """
+
+  rows = """
+    4  post  kept  @bank may be old, as outside code can pass it to post
+    1 link store. Barriers: 0 dropped, 0 combined, 1 kept, 0 added.
+
+    """
+
+  with_tool(() => {
+    expect run_command("explain -", input: source) == CommandResult { stdout: rows }
+  })
+}
+
+test "compare reports a saving below 0 if a run stops before a loop's first store" with scenarios {
+  source = """
+    record Bank @last
+    func main n
+      @bank = new Bank
+      poll
+      store @bank Bank.last @bank
+      poll
+    again:
+      share = 100 / n
+      store @bank Bank.last @bank
+      n = n - 1
+      if n > 0 goto again
+    end
+
+    """
+
+  counts = """
+                                original  thinned
+    links stored                       1        1
+    barriers run                       1        2
+    objects put on record              1        2
+    collections                        4        4
+    old-to-young links checked         0        0
+    Both runs stopped at line 8: the divisor is 0.
+    They printed the same, and had the same heap at each collection.
+    Thinning saved -1 of 1 barrier (-100.0%).
+
+    """
+
+  with_tool(() => {
+    expect run_command("compare - 0 --every 1", input: source)
+      == CommandResult { exit_code: 3, stdout: counts }
+  })
+}
+
 // Says which stores go bare and what's added above each loop, by the text of their lines.
 fn changes_to(source: Str) -> Set<Text> {
   program = thinning.thin(parser.parse(source)).thinned.program

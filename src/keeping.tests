@@ -228,6 +228,80 @@ test "compare counts the barrier that's put back" with scenarios {
   })
 }
 
+test "thin leaves the barrier above a loop if a callee's store of null pays for it" with scenarios {
+  source = """
+    record Bank @last @hold
+    entry post @bank @e n
+    again:
+      store @bank Bank.last @e
+      n = n - 1
+      if n > 0 goto again
+      call clear @bank
+    end
+    func clear @b
+      store @b Bank.hold null
+    end
+
+    """
+
+  text = """
+    record Bank @last @hold
+    entry post @bank @e n
+      barrier @bank
+    again:
+      store @bank Bank.last @e
+      n = n - 1
+      if n > 0 goto again
+      call clear @bank
+    end
+    func clear @b
+      store.bare @b Bank.hold null
+    end
+
+    """
+
+  with_tool(() => {
+    expect run_command("thin - --keep 4", input: source) == CommandResult { stdout: text }
+  })
+}
+
+test "a copied test stays for the loop's other barrier, without its comment or CR" with scenarios {
+  source = """
+    record Bank @last
+    entry post @from @to n
+    again:
+      if n == 0 goto done  # Nothing left.
+      store @from Bank.last @to
+      store @to Bank.last @from
+      n = n - 1
+      goto again
+    done:
+    end
+
+    """
+
+  text = """
+    record Bank @last
+    entry post @from @to n
+      if n == 0 goto done
+      barrier @to
+    again:
+      if n == 0 goto done  # Nothing left.
+      store @from Bank.last @to
+      store.bare @to Bank.last @from
+      n = n - 1
+      goto again
+    done:
+    end
+
+    """
+
+  with_tool(() => {
+    expect run_command("thin - --keep 5", input: source.replace("\n", "\r\n"))
+      == CommandResult { stdout: text }
+  })
+}
+
 fn back_too(line: Int) -> Text {
   "barriers: line {line} has its barrier back too, as --keep takes away a barrier above a loop\n"
 }

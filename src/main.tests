@@ -71,6 +71,34 @@ test "any other fault in a file with no function comes first" with scenarios {
   })
 }
 
+test "compare and run take a file that has just an extern main" with scenarios {
+  with_tool(() => {
+    expect run_command("{each("compare", "run")} -", input: "extern main").exit_code == 0
+  })
+}
+
+test "a syntax error comes first, then --keep, then main, and then being thinned" with scenarios {
+  source = """
+    record Bank @last
+    entry post @bank @e
+      barrier @bank
+      store.bare @bank Bank.last @e
+    end
+
+    """
+
+  command = each("thin", "explain", "compare")
+  with_tool(() => {
+    expect run_command("{command} - --keep 3", input: source + "record Bank")
+      == refusal("line 6: the record Bank is declared twice")
+    expect run_command("{command} - --keep 3", input: source)
+      == refusal("line 3 has no link store to keep")
+    expect run_command("compare - --keep 4", input: source) == refusal("there's no main to run")
+    expect run_command("{command} - --keep 4", input: source + "func main\nend")
+      == refusal("line 3: this is already thinned, so verify or run it")
+  })
+}
+
 test "compare counts the savings" with scenarios {
   source = """
     record Node @next
@@ -133,6 +161,33 @@ test "run names a link that isn't on record" with scenarios {
     expect result.stderr.ends_with(
       "The run failed the collection at line 8: line 10 stored a young Entry in entries of an old"
         + " Account, which isn't on record.\n"
+    )
+  })
+}
+
+test "run cites an extern's declaration for a miss that's found in it" with scenarios {
+  source = """
+    record Node @next
+    extern log
+    func main
+      @a = new Node
+      call log
+      @b = new Node nocollect
+      store.bare @a Node.next @b
+      n = -7 / 2
+      print n
+      call log
+      print 0
+    end
+
+    """
+
+  with_tool(() => {
+    result = run_command("run - --every 1", input: source)
+    expect result.exit_code == 1 and result.stdout == "-3\n"
+    expect result.stderr.ends_with(
+      "The run failed the collection at line 2: line 7 stored a young Node in next of an old Node,"
+        + " which isn't on record.\n"
     )
   })
 }
