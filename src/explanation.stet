@@ -36,12 +36,11 @@ pub fn thinning_text(original: Program, thinning: Thinning) -> Text {
     },
   })
 
-  for hoist in thinning.hoists {
-    function = original.functions[hoist.function]
-    for store in hoist.stores {
-      reason = "once for the whole loop: {explainer.reason(store.verdict)}"
-      rows.push(Row { line: hoist.line, function: function.name, fate: :added, reason })
-    }
+  for added in thinning.additions {
+    function = original.functions[added.function]
+    cause = explainer.belief_text(function.link_names[added.object], added.known)
+    reason = "once for the whole loop: {cause}"
+    rows.push(Row { line: added.line, function: function.name, fate: :added, reason })
   }
 
   rows.sort_by_int(row => row.line)
@@ -65,9 +64,11 @@ pub fn unsafe_text(program: Program, unsafe: [Verdict]) -> Text {
 fn Explainer.reason(self, verdict: Verdict) -> Text {
   store = verdict.known else return "no path from main or an entry reaches it"
   if verdict.stores_null() { return "it only ever stores null" }
+  @belief_text(@program.functions[verdict.function].link_names[verdict.object], store.object)
+}
 
-  object = @program.functions[verdict.function].link_names[verdict.object]
-  Belief { reason, line, route } = store.object
+fn Explainer.belief_text(self, object: Str, belief: Belief) -> Text {
+  Belief { reason, line, route } = belief
   cause = match reason {
     :null => return "{object} is always null, so the store can only fault"
     :allocated => "{object} is still young, from line {line}"

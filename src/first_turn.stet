@@ -6,20 +6,19 @@ import ./loops { Loop, Loops }
 import ./program { Function, Line, Register }
 import ./verdicts { Verdict }
 
-// Each path of the turn has a needy store to some object.
-pub data SureStore {
-  // One of those stores. Its `object` is the object's own register, even if it goes through a copy.
-  verdict: Verdict,
+// An object that each path has a needy store to.
+pub data Target {
+  // Its own register, even if those stores go through copies.
+  object: Register,
+  // The line of one of them.
+  store_line: Line,
   // Whether some path has none but those that `--keep` names.
-  is_kept: Bool,
+  relies_on_named: Bool,
 }
-
-// The same, part of the way through the turn. The store is given by its index among the needy ones.
-data Stored { store: Size, is_kept: Bool }
 
 // What every path from the start of the turn has done.
 type Progress {
-  stored: Map<Register, Stored> = Map(),
+  targets: Map<Register, Target> = Map(),
   // The object that's in each register that holds a copy.
   copies: Map<Register, Register> = Map(),
 }
@@ -28,16 +27,16 @@ type Progress {
 fn Progress.weaken(edit self, other: Progress) -> ignorable Bool {
   known = @amount_known()
   @copies.retain((register, object) => other.copies.get(register) == object)
-  @stored.retain((object, _) => other.stored.has(object))
-  for object, edit stored in @stored {
-    if other.stored[object].is_kept { stored.is_kept = true }
+  @targets.retain((object, _) => other.targets.has(object))
+  for object, edit target in @targets {
+    if other.targets[object].relies_on_named { target.relies_on_named = true }
   }
 
   @amount_known() < known
 }
 
 fn Progress.amount_known(self) -> Int {
-  @copies.size + @stored.size + @stored.count((_, stored) => not stored.is_kept)
+  @copies.size + @targets.size + @targets.count((_, target) => not target.relies_on_named)
 }
 
 pub data Turn {
@@ -58,21 +57,18 @@ type Search {
   stale: Heap<(Size, Size)> = Heap(),
 }
 
-// The stores come in the order that a path makes them.
-pub fn Turn.sure_stores(self, start: Size) -> List<SureStore> {
+// The targets come in the order that a path stores to them.
+pub fn Turn.targets(self, start: Size) -> List<Target> {
   var search = Search {}
   @walk(edit search, start, Progress {})
   while search.stale.pop((a, b) => a < b) is some((_, at)) {
     if search.stale.peek()?.1 == at { continue }
-    if search.at_end is some(end) and end.stored.is_empty() { break }
+    if search.at_end is some(end) and end.targets.is_empty() { break }
     @walk(edit search, at, search.at_labels[at])
   }
 
   end = search.at_end else panic("a path leads back to a loop's top")
-  end.stored.map((object, stored) => SureStore {
-    verdict: Verdict { ..@needy[stored.store], object },
-    is_kept: stored.is_kept,
-  })
+  end.targets.values()
 }
 
 // Follows a path up to the next label, or to the end of the turn.
@@ -99,11 +95,12 @@ fn Turn.walk(self, edit search: Search, start: Size, take progress: Progress) {
 }
 
 fn Turn.note_store(self, edit progress: Progress, at: Size) {
-  store = @needy.partition_point(verdict => verdict.at < at)
-  if @needy.get(store)?.at != at { return }
-  object = @object_in(@needy[store].object, progress) else return
-  edit stored = progress.stored.get_or_insert(object, Stored { store, is_kept: true })
-  if not @keep.has(@needy[store].line) { stored.is_kept = false }
+  store = @needy.get(@needy.partition_point(verdict => verdict.at < at)) else return
+  if store.at != at { return }
+  object = @object_in(store.object, progress) else return
+  first = Target { object, store_line: store.line, relies_on_named: true }
+  edit target = progress.targets.get_or_insert(object, first)
+  if not @keep.has(store.line) { target.relies_on_named = false }
 }
 
 // Returns the object that a register holds, unless a barrier above this loop couldn't cover it, or

@@ -5,8 +5,8 @@
 // the loop begins with its exit test, a copy of that test goes above the barrier, so that a loop of
 // no turns pays nothing. Only a store that can be combined counts.
 import ./collecting { Collecting }
-import ./first_turn { SureStore, Turn }
-import ./flow { Flow }
+import ./first_turn { Target, Turn }
+import ./flow { Belief, Flow }
 import ./loops { Loop, Loops }
 import ./matching { Pin }
 import ./program { Function, FunctionId, Instruction, Line, Program, Register }
@@ -18,12 +18,12 @@ pub data Hoist {
   top: Size,
   line: Line,
   copies_test: Bool,
-  // There's one for each object that gets a barrier above the loop.
-  stores: List<SureStore>,
+  // Each gets a barrier above the loop.
+  targets: List<Target>,
 }
 
 // Returns the hoists in the order of the program's text. They're the same whatever is in `keep`,
-// but for saying which were taken from those stores.
+// but for saying which targets rely on those stores.
 pub fn find(
   program: Program,
   collecting: Collecting,
@@ -57,11 +57,11 @@ fn find_in(
     top = body.top
     copies_test = function.code[top + 1].op is :branch(_, exit)
       and not loops.is_inside(function.labels[exit], body)
-    stores =
-      Turn { function, loops, body, needy, keep, covering }.sure_stores(top + 1 + Int(copies_test))
-    for store in stores { covering[store.verdict.object] = body }
-    if not stores.is_empty() {
-      hoists.push(Hoist { function: id, top, line: function.code[top].line, copies_test, stores })
+    targets =
+      Turn { function, loops, body, needy, keep, covering }.targets(top + 1 + Int(copies_test))
+    for target in targets { covering[target.object] = body }
+    if not targets.is_empty() {
+      hoists.push(Hoist { function: id, top, line: function.code[top].line, copies_test, targets })
     }
   }
 
@@ -78,8 +78,8 @@ pub fn insert(edit program: Program, hoists: [Hoist]) {
       code.extend(function.code[done..hoist.top])
       done = hoist.top
       if hoist.copies_test { code.push(function.code[hoist.top + 1]) }
-      for store in hoist.stores {
-        code.push(Instruction { line: hoist.line, op: :barrier(store.verdict.object) })
+      for target in hoist.targets {
+        code.push(Instruction { line: hoist.line, op: :barrier(target.object) })
       }
     }
 
@@ -88,26 +88,35 @@ pub fn insert(edit program: Program, hoists: [Hoist]) {
   }
 }
 
-// Gives each hoisted store what's known above its loop, now that the hoists have been inserted, and
-// leaves out those that need no barrier there. Returns true if it left any out.
-pub fn review(edit hoists: List<Hoist>, flow: Flow) -> Bool {
-  for edit hoist in hoists {
-    for edit store in hoist.stores {
-      object = store.verdict.object
-      edit known = store.verdict.known else panic("a hoisted store is reached")
-      known.object = flow.before_barrier(hoist.line, object) else panic("so is its barrier")
-    }
-  }
-
-  withdraw(edit hoists, store => not store.verdict.needs_barrier())
+// Returns the hoists with just some of their targets. One that has none left goes altogether.
+pub fn filter(hoists: [Hoist], should_stay: fn(Hoist, Target) -> Bool) -> List<Hoist> {
+  hoists.filter_map(hoist => {
+    targets = hoist.targets.filter(target => should_stay(hoist, target))
+    if targets.is_empty() { none } else { Hoist { ..hoist, targets } }
+  })
 }
 
-// Leaves out the barriers that were taken from some of the stores. Returns true if there were any.
-pub fn withdraw(edit hoists: List<Hoist>, should_go: fn(SureStore) -> Bool) -> Bool {
-  count = hoists.sum(hoist => hoist.stores.size)
-  for edit hoist in hoists { hoist.stores.retain(store => not should_go(store)) }
-  hoists.retain(hoist => not hoist.stores.is_empty())
-  hoists.sum(hoist => hoist.stores.size) < count
+// Leaves out the barriers whose objects are already covered when they run. The flow is of a program
+// that the hoists have been inserted in.
+pub fn without_covered(hoists: [Hoist], flow: Flow) -> List<Hoist> {
+  filter(hoists, (hoist, target) => not known_above(hoist, target, flow).implies(:covered))
+}
+
+// A barrier above the loop whose label is at this line, and what's known of its object before it.
+pub data Addition { function: FunctionId, line: Line, object: Register, known: Belief }
+
+// The flow is of a program that the hoists have been inserted in.
+pub fn additions(hoists: [Hoist], flow: Flow) -> List<Addition> {
+  hoists.flat_map(hoist => hoist.targets.map(target => Addition {
+    function: hoist.function,
+    line: hoist.line,
+    object: target.object,
+    known: known_above(hoist, target, flow),
+  }))
+}
+
+fn known_above(hoist: Hoist, target: Target, flow: Flow) -> Belief {
+  flow.before_barrier(hoist.line, target.object) else panic("a barrier above a loop is reached")
 }
 
 // Says how each function lines up with the original, once the hoists have been inserted. The
@@ -130,7 +139,7 @@ fn pins_in(function: Function, hoists: [Hoist]) -> List<Pin> {
     if hoists.get(done) is some(hoist) and hoist.top == at {
       if hoist.copies_test { found.push(pin) }
       pin.is_tested = hoist.copies_test
-      found.grow_by(hoist.stores.size, pin)
+      found.grow_by(hoist.targets.size, pin)
       done += 1
     }
 

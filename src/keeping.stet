@@ -94,7 +94,7 @@ pub fn repaid_pins(
   hoists: [Hoist],
   keep: Set<Line>,
 ) -> List<List<Pin>>? {
-  if not hoists.any(hoist => hoist.stores.any(store => store.is_kept)) { return none }
+  if not hoists.any(hoist => hoist.targets.any(target => target.relies_on_named)) { return none }
   leads.fit(hoisting.pins(original, hoists), thinned, keep)
 }
 

@@ -470,7 +470,7 @@ fn check_changes(sample: Str, seed: Int, runtime: Runtime) -> Outcome {
       if is_restored { "{words[0]} {words[1]} kept --keep asks for it" } else { row }
     })
 
-  is_named = kept.hoists.any(hoist => hoist.stores.any(store => store.is_kept))
+  is_named = kept.hoists.any(hoist => hoist.targets.any(target => target.relies_on_named))
   if is_named { :stayed } else { :unnamed }
 }
 

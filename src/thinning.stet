@@ -2,7 +2,7 @@
 import ./checker { Certified }
 import ./collecting { Collecting }
 import ./flow { Flow }
-import ./hoisting { Hoist }
+import ./hoisting { Addition, Hoist }
 import ./keeping
 import ./leads
 import ./matching { Pin, is_matched }
@@ -14,6 +14,7 @@ pub data Thinning {
   // Its instructions keep the lines that they had in the original.
   thinned: Certified,
   verdicts: List<Verdict>,
+  additions: List<Addition>,
   // Their positions are in the original.
   hoists: List<Hoist>,
   pins: List<List<Pin>>,
@@ -45,7 +46,10 @@ pub fn thin(original: Program, keep: Set<Line> = Set()) -> Thinning {
 
   // The barrier above one loop may cover the object of another, such as one in a function it calls.
   var flow = Flow.of(program)
-  if hoisting.review(edit hoists, flow) {
+  needed = hoisting.without_covered(hoists, flow)
+  var additions = hoisting.additions(needed, flow)
+  if needed != hoists {
+    hoists = needed
     program = without_null_barriers(original)
     hoisting.insert(edit program, hoists)
     flow = Flow.of(program)
@@ -56,11 +60,14 @@ pub fn thin(original: Program, keep: Set<Line> = Set()) -> Thinning {
 
   // A barrier above a loop goes if nothing pays for it. Other stores may then need their own again.
   repaid = keeping.repaid_pins(original, program, hoists, keep)
-  if repaid is none and hoisting.withdraw(edit hoists, store => store.is_kept) {
+  unnamed = hoisting.filter(hoists, (_, target) => not target.relies_on_named)
+  if repaid is none and unnamed != hoists {
+    hoists = unnamed
     program = without_null_barriers(original)
     hoisting.insert(edit program, hoists)
     flow = Flow.of(program)
-    if hoisting.review(edit hoists, flow) { panic("fewer barriers can't cover more") }
+    if hoisting.without_covered(hoists, flow) != hoists { panic("fewer barriers can't cover more") }
+    additions = hoisting.additions(hoists, flow)
     drop_barriers(edit program, flow, verdict => verdict.can_be_bare())
   }
 
@@ -80,7 +87,7 @@ pub fn thin(original: Program, keep: Set<Line> = Set()) -> Thinning {
     )
     .map(verdict => verdict.line)
   restored = keep.intersection(was_bare)
-  Thinning { thinned, verdicts: decided, hoists, pins, keep, restored, unasked }
+  Thinning { thinned, verdicts: decided, additions, hoists, pins, keep, restored, unasked }
 }
 
 fn require_every_barrier(program: Program) {
@@ -147,11 +154,11 @@ fn Thinning.edit_source(take self, original: Program, source: Str) -> Text {
   for hoist in @hoists {
     function = original.functions[hoist.function]
     first = lines[function.code[hoist.top + 1].line - 1]
-    indent = indent_of(lines[hoist.stores[0].verdict.line - 1])
+    indent = indent_of(lines[hoist.targets[0].store_line - 1])
     var added = ""
     if hoist.copies_test { added.add("{first.cut('#').0.trim_end()}\n") }
-    for store in hoist.stores {
-      added.add("{indent}barrier {function.link_names[store.verdict.object]}\n")
+    for target in hoist.targets {
+      added.add("{indent}barrier {function.link_names[target.object]}\n")
     }
 
     lines[hoist.line - 1].insert(0, added)

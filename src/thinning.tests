@@ -59,7 +59,7 @@ test "a listing is the source, but for its barriers, however that's laid out" (s
   }
 
   expect done == lines.size
-  expect added == thinning.hoists.sum(hoist => hoist.stores.size + Int(hoist.copies_test))
+  expect added == thinning.hoists.sum(hoist => hoist.targets.size + Int(hoist.copies_test))
 }
 
 test "a listing that has lost or gained a line is refused" {
