@@ -1,5 +1,6 @@
 import ./declarations { kind_of }
 import ./flow { Flow }
+import ./listing
 import ./parser
 import ./samples
 import ./shorthand { expand }
@@ -112,8 +113,8 @@ test "each barrier that remains has a row" (seed: Int) {
   original = parser.parse(source)
   thinned = thinning.thin(original)
   explained = thinning_text(original, thinned)
-  listing = thinned.listing(original, source)
-  expect explained.count("  added  ") == listing.count("\nbarrier ")
-  expect explained.count("  kept  ") == listing.lines()
+  text = listing.thinned_text(original, source, thinned)
+  expect explained.count("  added  ") == text.count("\nbarrier ")
+  expect explained.count("  kept  ") == text.lines()
     .count(line => line.words().list() is ["store", _, _, value] and kind_of(value) == :link)
 }

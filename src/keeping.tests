@@ -2,6 +2,7 @@
 // programs against a slow model.
 import server/scenarios { CommandResult, run_command }
 import ./explanation
+import ./listing
 import ./parser
 import ./program { Runtime }
 import ./samples
@@ -449,7 +450,8 @@ fn check_changes(sample: Str, seed: Int, runtime: Runtime) -> Outcome {
   original = parser.parse(source, runtime)
   keep = samples.lines_to_keep(original, seed)
   (plain, kept) = (thinning.thin(original), thinning.thin(original, keep))
-  (before, after) = (plain.listing(original, source), kept.listing(original, source))
+  (before, after) =
+    (listing.thinned_text(original, source, plain), listing.thinned_text(original, source, kept))
   for line in keep { expect after.lines().has(source.lines()[line - 1]) }
 
   if can_overspend(plain.thinned.program, keep) {
@@ -489,8 +491,8 @@ test "the samples have barriers above loops that --keep leaves alone, lets stay 
 }
 
 // Returns the lines of the original that are bare in what `thin` prints for a numbered sample.
-fn bare_in(listing: Str) -> List<Int> {
-  listing.lines()
+fn bare_in(text: Str) -> List<Int> {
+  text.lines()
     .filter(line => line.starts_with("store.bare"))
     .map(line => line.cut('#').1?.to_int() else panic("each line has its number"))
 }

@@ -6,6 +6,7 @@ import ./comparison
 import ./declarations { SyntaxError }
 import ./explanation
 import ./keeping { NothingToKeep }
+import ./listing
 import ./machine { Ending, Interval, Settings }
 import ./parser
 import ./program { Barrier, FunctionId, Line, Program, Runtime, SlotCount }
@@ -113,7 +114,7 @@ fn thin(source: Str, runtime: Runtime, asked: [Int]) -> Status {
   original = parser.parse(source, runtime)
   keep = keeping.store_lines(original, asked)
   require_function(original)
-  Stdout.write(thin_and_warn(original, keep).listing(original, source))
+  Stdout.write(listing.thinned_text(original, source, thin_and_warn(original, keep)))
   :ok
 }
 

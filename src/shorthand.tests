@@ -1,6 +1,7 @@
 // Helpers that let a test write a small program on one line.
+import ./listing
 import ./parser
-import ./program { Barrier, Line, Runtime }
+import ./program { Barrier, Line, Op, Program, Runtime }
 import ./thinning
 
 // Turns each "; " into a line break.
@@ -20,10 +21,15 @@ pub fn thinned(body: Str, barrier: Barrier = :object) -> Text {
 
   source = marked.replace("!\n", "\n")
   original = parser.parse(source, Runtime { barrier })
-  listing = thinning.thin(original, keep).listing(original, source)
-  listing.trim_prefix(declared)
+  text = listing.thinned_text(original, source, thinning.thin(original, keep))
+  text.trim_prefix(declared)
     .trim_suffix("\nend\n")
     .replace("store @p Node.next @q", "S")
     .replace("store.bare @p Node.next @q", "bare")
     .replace("\n", "; ")
+}
+
+// Leaves out the lines, which differ between a program and its listing.
+pub fn ops_of(program: Program) -> List<List<Op>> {
+  program.functions.map(function => function.code.map(instruction => instruction.op))
 }

@@ -4,6 +4,7 @@ import server/scenarios { CommandResult, run_command }
 import ./causes { Model, Point }
 import ./checker { Certified }
 import ./flow { Flow }
+import ./listing
 import ./parser
 import ./program { Runtime }
 import ./samples
@@ -199,7 +200,7 @@ fn slipped_sample(seed: Int, thinned_for: Runtime = Runtime {}) -> Text {
   if rng.chance(0.7) {
     whole = samples.program_text(seed)
     original = parser.parse(whole, thinned_for)
-    source = thinning.thin(original).listing(original, whole)
+    source = listing.thinned_text(original, whole, thinning.thin(original))
   }
 
   for _ in 0..rng.below(3) {
