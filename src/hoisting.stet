@@ -10,7 +10,7 @@ import ./flow { Belief, Flow }
 import ./loops { Loop, Loops }
 import ./matching { Pin }
 import ./program { Function, FunctionId, Instruction, Line, Program, Register }
-import ./verdicts { Verdict }
+import ./verdicts { Verdict, judge }
 
 pub data Hoist {
   function: FunctionId,
@@ -24,18 +24,13 @@ pub data Hoist {
 
 // Returns the hoists in the order of the program's text. They're the same whatever is in `keep`,
 // but for saying which targets rely on those stores.
-pub fn find(
-  program: Program,
-  collecting: Collecting,
-  verdicts: [Verdict],
-  keep: Set<Line>,
-) -> List<Hoist> {
+pub fn find(program: Program, keep: Set<Line>) -> List<Hoist> {
+  flow = Flow.of(program)
+  needy = judge(program, flow).filter(verdict => verdict.needs_barrier() and verdict.can_combine)
   var hoists = List<Hoist>()
-  for group in verdicts
-      .filter(verdict => verdict.needs_barrier() and verdict.can_combine)
-      .chunks_by(verdict => verdict.function) {
+  for group in needy.chunks_by(verdict => verdict.function) {
     id = group[0].function
-    hoists.append(find_in(id, program.functions[id], collecting, group, keep))
+    hoists.append(find_in(id, program.functions[id], flow.collecting, group, keep))
   }
 
   hoists

@@ -1,5 +1,6 @@
 // Puts back the barriers that `--keep` asks for.
-import ./hoisting { Hoist }
+import ./drafting { Draft, Drafter }
+import ./hoisting
 import ./leads
 import ./matching { Pin }
 import ./program { Instruction, Line, Program }
@@ -63,39 +64,56 @@ spec fn is_each_found(code: [Instruction], wanted: Set<Int>, found: Set<Line>) -
   }
 }
 
-pub fn bare_lines(program: Program) -> Set<Line> {
-  var bare = Set<Line>()
-  for function in program.functions {
-    for instruction in function.code {
-      if instruction.op is :store_link(_, _, false) { bare.add(instruction.line) }
-    }
+// A draft whose named stores have their barriers, and the pins that show it to cost no more than
+// the original. The other fields are as in a Thinning.
+pub data Kept { draft: Draft, pins: List<List<Pin>>, restored: Set<Line>, unasked: List<Line> = [] }
+
+// The named stores keep their barriers in the plain draft, unless that would leave a barrier above
+// a loop unpaid for. Then it's done in a draft that has none which rely on them.
+pub fn put_back(drafter: Drafter, take plain: Draft, keep: Set<Line>) -> Kept {
+  restored = restore(edit plain, keep)
+  if pins_if_paid(drafter.original, plain) is some(pins) {
+    return Kept { draft: plain, pins, restored }
   }
 
-  bare
-}
+  Draft { verdicts: before, hoists, .. } = take plain
+  var draft = drafter.with_fewer(hoisting.filter(hoists, (_, target) => not target.relies_on_named))
+  restore(edit draft, keep)
+  pins = pins_if_paid(drafter.original, draft) else panic("no hoist relies on a named store")
 
-// Gives each store at one of these lines its barrier.
-pub fn put_back(edit program: Program, keep: Set<Line>) {
-  if keep.is_empty() { return }
-  for edit function in program.functions {
-    for edit instruction in function.code {
-      if instruction.op is :store_link(place, value, false) and keep.has(instruction.line) {
-        instruction.op = :store_link(place, value, has_barrier: true)
-      }
-    }
+  var unasked = List<Line>()
+  for index, store in draft.verdicts {
+    if store.has_barrier and not before[index].has_barrier { unasked.push(store.line) }
   }
+
+  Kept { draft, pins, restored, unasked }
 }
 
-// A barrier above a loop is paid for by the stores that it was taken from. If one of those is in
-// `keep`, and other bare stores can pay in its place, returns the pins that show it.
-pub fn repaid_pins(
-  original: Program,
-  thinned: Program,
-  hoists: [Hoist],
-  keep: Set<Line>,
-) -> List<List<Pin>>? {
-  if not hoists.any(hoist => hoist.targets.any(target => target.relies_on_named)) { return none }
-  leads.fit(hoisting.pins(original, hoists), thinned, keep)
+// Gives the named stores that are bare their barriers, and returns their lines.
+//
+// The draft isn't analyzed again, so that no other store's reason names one of these barriers. Its
+// summaries still pass the checker, since a barrier never makes less known.
+fn restore(edit draft: Draft, keep: Set<Line>) -> ignorable Set<Line> {
+  var restored = Set<Line>()
+  for edit store in draft.verdicts {
+    if store.has_barrier or not keep.has(store.line) { continue }
+    store.set_barrier(edit draft.program, true)
+    store.has_barrier = true
+    restored.add(store.line)
+  }
+
+  restored
+}
+
+// A barrier above a loop is paid for by the stores that it was taken from. If it relies on a named
+// one, other bare stores have to pay in its place, and this returns none if they don't.
+fn pins_if_paid(original: Program, draft: Draft) -> List<List<Pin>>? {
+  pins = hoisting.pins(original, draft.hoists)
+  if draft.hoists.any(hoist => hoist.targets.any(target => target.relies_on_named)) {
+    leads.fit(pins, draft.program)
+  } else {
+    leads.follow(pins, draft.program)
+  }
 }
 
 // Whether no bare store stands for one at these lines of the original. It goes by the pins, since a

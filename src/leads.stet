@@ -3,7 +3,7 @@
 import bitset { BitSet }
 import graph { Graph }
 import ./matching { Pin }
-import ./program { Function, Line, Program }
+import ./program { Function, Program }
 
 // Gives the pins their leads, where each barrier above a loop is paid for in that loop's first
 // turn. It only follows a path until it's even again.
@@ -63,7 +63,7 @@ type Step =
 // end.
 type Paths { edges: Graph, steps: List<Step>, starts: List<Size> }
 
-fn Paths.of(program: Program, pins: [List<Pin>], keep: Set<Line>) -> Paths {
+fn Paths.of(program: Program, pins: [List<Pin>]) -> Paths {
   var starts: List<Size> = [0], edges = List<(Int, Int)>(), steps = List<Step>()
   for id, function in program.functions { starts.push(starts[id] + function.code.size + 1) }
   for id, function in program.functions {
@@ -71,7 +71,7 @@ fn Paths.of(program: Program, pins: [List<Pin>], keep: Set<Line>) -> Paths {
       node = starts[id] + at
       step: Step = match instruction.op {
         :barrier(_) => :add(1)
-        :store_link(_, _, false) if not keep.has(instruction.line) => :add(-1)
+        :store_link(_, _, false) => :add(-1)
         :call(call) => :call(starts[call.callee + 1] - 1)
         else => :add(0)
       }
@@ -107,10 +107,10 @@ type Leads {
   visits: List<Int>,
 }
 
-// Gives the pins new leads, for when the stores in `keep` have their barriers. Returns none if main
-// or an entry can return with a lead above 0, or if one can grow without limit.
-pub fn fit(take pins: List<List<Pin>>, program: Program, keep: Set<Line>) -> List<List<Pin>>? {
-  paths = Paths.of(program, pins, keep)
+// Gives the pins their leads. Returns none if main or an entry can return with a lead above 0, or
+// if one can grow without limit.
+pub fn fit(take pins: List<List<Pin>>, program: Program) -> List<List<Pin>>? {
+  paths = Paths.of(program, pins)
   greatest = greatest_leads(paths) catch Unpaid(_) { return none }
 
   // The checker wants each function to return with no lead, and its caller to make up for that.

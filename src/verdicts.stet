@@ -26,6 +26,13 @@ pub fn Verdict.needs_barrier(self) -> Bool {
 // Whether a path reaches the store, and no path needs its barrier.
 pub fn Verdict.can_be_bare(self) -> Bool { @known is not none and not @needs_barrier() }
 
+// Changes the store that this is about, in the program that was judged.
+pub fn Verdict.set_barrier(self, edit program: Program, has_barrier: Bool) {
+  edit op = program.functions[@function].code[@at].op
+  :store_link(place, value, _) = op else panic("a verdict is about a link store")
+  op = :store_link(place, value, has_barrier)
+}
+
 // Returns a verdict for each link store, in the order of the program's text.
 pub fn judge(program: Program, flow: Flow) -> List<Verdict> {
   var found = List<Verdict>()
