@@ -110,9 +110,9 @@ fn restore(edit draft: Draft, keep: Set<Line>) -> ignorable Set<Line> {
 fn pins_if_paid(original: Program, draft: Draft) -> List<List<Pin>>? {
   pins = hoisting.pins(original, draft.hoists)
   if draft.hoists.any(hoist => hoist.targets.any(target => target.relies_on_named)) {
-    leads.fit(pins, draft.program)
+    leads.paid_anywhere(pins, draft.program)
   } else {
-    leads.follow(pins, draft.program)
+    leads.paid_in_first_turn(pins, draft.program)
   }
 }
 

@@ -1,18 +1,24 @@
 // Works out whether a thinned program's bare stores pay for its added barriers, across branches,
 // loops and calls. A path's lead is how many more barriers it has run than the original's has.
+//
+// There are two ways to find the leads. Usually each barrier above a loop is paid for in that
+// loop's first turn, so `paid_in_first_turn` only has to look there, and can't fail. Once `--keep`
+// has taken a store that paid, any other may pay in its place, or none. `paid_anywhere` decides
+// that. It could do the first job too, but it searches the whole program, which would slow every
+// thinning.
 import bitset { BitSet }
 import graph { Graph }
 import ./matching { Pin }
 import ./program { Function, Program }
 
-// Gives the pins their leads, where each barrier above a loop is paid for in that loop's first
-// turn. It only follows a path until it's even again.
-pub fn follow(take pins: List<List<Pin>>, program: Program) -> List<List<Pin>> {
-  for id, function in program.functions { follow_in(edit pins[id], function) }
+// Gives the pins their leads, by following each path from an added barrier until it's even again.
+// Every path has to get even within the function.
+pub fn paid_in_first_turn(take pins: List<List<Pin>>, program: Program) -> List<List<Pin>> {
+  for id, function in program.functions { follow_barriers(edit pins[id], function) }
   pins
 }
 
-fn follow_in(edit pins: [Pin], function: Function) {
+fn follow_barriers(edit pins: [Pin], function: Function) {
   var stale = BitSet.new(), done: Size = 0
   for at, instruction in function.code {
     if instruction.op is :barrier(_) { stale.add(at) }
@@ -42,6 +48,22 @@ fn ways_on(function: Function, at: Size, pin: Pin) -> [Size?; 2] {
     :label(_) if pin.is_tested => [at + 2, none]
     else => [at + 1, none]
   }
+}
+
+// Gives the pins their leads. Returns none if main or an entry can return with a lead above 0, or
+// if one can grow without limit.
+pub fn paid_anywhere(take pins: List<List<Pin>>, program: Program) -> List<List<Pin>>? {
+  paths = Paths.of(program, pins)
+  greatest = greatest_leads(paths) catch Unpaid(_) { return none }
+
+  // The checker wants each function to return with no lead, and its caller to make up for that.
+  for id, function in program.functions {
+    at_return = greatest[paths.starts[id + 1] - 1]
+    if function.linkage == :entry and at_return > 0 { return none }
+    for at, edit pin in pins[id] { pin.lead = greatest[paths.starts[id] + at] - at_return }
+  }
+
+  pins
 }
 
 // No lead or saving is counted past this, so that the checker's sums fit in a pin.
@@ -107,22 +129,6 @@ type Leads {
   visits: List<Int>,
 }
 
-// Gives the pins their leads. Returns none if main or an entry can return with a lead above 0, or
-// if one can grow without limit.
-pub fn fit(take pins: List<List<Pin>>, program: Program) -> List<List<Pin>>? {
-  paths = Paths.of(program, pins)
-  greatest = greatest_leads(paths) catch Unpaid(_) { return none }
-
-  // The checker wants each function to return with no lead, and its caller to make up for that.
-  for id, function in program.functions {
-    at_return = greatest[paths.starts[id + 1] - 1]
-    if function.linkage == :entry and at_return > 0 { return none }
-    for at, edit pin in pins[id] { pin.lead = greatest[paths.starts[id] + at] - at_return }
-  }
-
-  pins
-}
-
 // Returns the nodes in the order to visit them, whatever order they're written in. The members of a
 // group lead to each other, and come after all else that leads to them. Among them, a node comes
 // after those that lead to it without going round a cycle, and as soon after as it can.
@@ -137,8 +143,9 @@ fn Paths.order(self, groups: [u32]) -> List<u32> {
     }
   }
 
-  order.sort_by_int(node => depths[node])
-  order.sort_by_int(node => -Int(groups[node]))
+  // A group has a higher number than those that it leads to. No depth reaches the count of nodes,
+  // so a depth only decides within a group.
+  order.sort_by_int(node => depths[node] - Int(groups[node]) * @steps.size)
   order
 }
 
