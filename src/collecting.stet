@@ -1,5 +1,6 @@
 // Works out which functions might collect, directly or through the functions that they call.
 import bitset { BitSet }
+import ./control { Ways }
 import ./program { Function, FunctionId, Op, Program }
 
 // A poll, or an allocation that may collect.
@@ -40,9 +41,7 @@ fn reached_positions(function: Function) -> List<Size> {
   var reached = BitSet.new(), waiting: List<Size> = [0]
   while waiting.pop() is some(at) {
     if not reached.add(at) { continue }
-    op = function.code[at].op
-    if op is :jump(label) | :branch(_, label) { waiting.push(function.labels[label]) }
-    if op is not :jump(_) | :leave(_) { waiting.push(at + 1) }
+    Ways.of(function, at).for_each(next => waiting.push(next))
   }
 
   reached.list()

@@ -2,6 +2,7 @@
 // goes back to its top. An object goes by the register that holds it for the whole loop.
 //
 // It's a forward dataflow analysis of the one loop. What's known only weakens, so it ends.
+import ./control { Ways }
 import ./loops { Loop, Loops }
 import ./program { Function, Line, Register }
 import ./verdicts { Verdict }
@@ -83,13 +84,11 @@ fn Turn.walk(self, edit search: Search, start: Size, take progress: Progress) {
       _ = progress.copies.swap_remove(to)
     }
 
-    if op is :jump(label) | :branch(_, label) {
-      @arrive(edit search, @function.labels[label], progress)
-    }
-
-    if op is :jump(_) { return }
-    if code[at + 1].op is :label(_) or not @loops.is_inside(at + 1, @body) {
-      return @arrive(edit search, at + 1, progress)
+    ways = Ways.of(@function, at)
+    if ways.jump is some(label) { @arrive(edit search, label, progress) }
+    below = ways.below else return
+    if code[below].op is :label(_) or not @loops.is_inside(below, @body) {
+      return @arrive(edit search, below, progress)
     }
   }
 }

@@ -8,6 +8,7 @@
 // thinning.
 import bitset { BitSet }
 import graph { Graph }
+import ./control { Ways }
 import ./matching { Pin }
 import ./program { Function, Program }
 
@@ -29,25 +30,22 @@ fn follow_barriers(edit pins: [Pin], function: Function) {
     done = at
     op = function.code[at].op
     lead = pins[at].lead + i32(op is :barrier(_)) - i32(op is :store_link(_, _, false))
-    for way in ways_on(function, at, pins[at]) {
-      if way is some(next) and lead > pins[next].lead {
+    ways = ways_on(function, at, pins[at])
+    ways.for_each(next => {
+      if lead > pins[next].lead {
         pins[next].lead = lead
         stale.add(next)
       }
-    }
+    })
   }
 }
 
-// Returns the positions that can come after this one. A jump lands below its label, and a loop's
-// first turn passes a test that's been copied.
-fn ways_on(function: Function, at: Size, pin: Pin) -> [Size?; 2] {
-  match function.code[at].op {
-    :leave(_) => [none, none]
-    :jump(label) => [function.labels[label] + 1, none]
-    :branch(_, label) => [function.labels[label] + 1, at + 1]
-    :label(_) if pin.is_tested => [at + 2, none]
-    else => [at + 1, none]
-  }
+// Only a path that runs into a loop's label has been past the barriers and the test above it. So a
+// jump lands below its label, and that path skips the loop's own test if the copy didn't jump.
+fn ways_on(function: Function, at: Size, pin: Pin) -> Ways {
+  if pin.is_tested and function.code[at].op is :label(_) { return Ways { below: at + 2 } }
+  ways = Ways.of(function, at)
+  Ways { ..ways, jump: ways.jump.map(label => label + 1) }
 }
 
 // Gives the pins their leads. Returns none if main or an entry can return with a lead above 0, or
@@ -101,9 +99,7 @@ fn Paths.of(program: Program, pins: [List<Pin>]) -> Paths {
       steps.push(step)
       if step is :call(callee_end) { edges.push((callee_end, node)) }
       if instruction.op is :leave(_) { edges.push((node, starts[id + 1] - 1)) }
-      for way in ways_on(function, at, pins[id][at]) {
-        if way is some(next) { edges.push((node, starts[id] + next)) }
-      }
+      ways_on(function, at, pins[id][at]).for_each(next => edges.push((node, starts[id] + next)))
     }
 
     steps.push(:end)

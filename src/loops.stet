@@ -4,6 +4,7 @@
 // and can lead back to it without leaving them. So the code that it exits to isn't among them.
 import graph { Dominators, Graph, UnionFind }
 import ./collecting { Collecting }
+import ./control { Ways }
 import ./program { Function, Register }
 
 // Each position has a rank, such that a loop's ranks are consecutive. That makes a question about a
@@ -20,12 +21,15 @@ pub type Loops {
 pub data Loop {
   // The position of its label.
   top: Size,
-  // Its ranks run from `first`, which is its label's, up to just before `end`.
-  first: Size,
-  end: Size,
+  span: Span,
   // Whether something outside it jumps to its label, instead of running into that.
   is_jumped_into: Bool,
 }
+
+// The ranks of a loop's lines run from `first`, which is its label's, up to just before `end`.
+pub data Span { first: Size, end: Size }
+
+fn Span.has(self, rank: Size) -> Bool { @first <= rank < @end }
 
 pub fn Loops.of(function: Function, collecting: Collecting) -> Loops {
   nest = Nest.of(function)
@@ -34,7 +38,7 @@ pub fn Loops.of(function: Function, collecting: Collecting) -> Loops {
     if nest.sizes[top] > 1 { loops.add_loop(function, nest, top) }
   }
 
-  loops.all.sort_by_int(found => found.first)
+  loops.all.sort_by_int(found => found.span.first)
   loops.rank_unreached(function, nest)
   for at, instruction in function.code {
     if collecting.op_might(instruction.op) { loops.collections.push(loops.ranks[at]) }
@@ -51,28 +55,31 @@ pub fn Loops.of(function: Function, collecting: Collecting) -> Loops {
 // Within a loop, a line ranks below those that it leads to, unless that's by going round a cycle.
 pub fn Loops.rank_of(self, at: Size) -> Size { @ranks[at] }
 
-pub fn Loops.is_inside(self, at: Size, body: Loop) -> Bool { body.first <= @ranks[at] < body.end }
+pub fn Loops.is_inside(self, at: Size, body: Loop) -> Bool { body.span.has(@ranks[at]) }
 
 pub fn Loops.might_collect(self, body: Loop) -> Bool {
-  next = @collections.partition_point(rank => rank < body.first)
-  @collections.get(next) is some(rank) and rank < body.end
+  next = @collections.partition_point(rank => rank < body.span.first)
+  @collections.get(next) is some(rank) and rank < body.span.end
 }
 
 pub fn Loops.sets(self, body: Loop, register: Register) -> Bool {
-  next = @writes.partition_point(write => write < (register, body.first))
-  @writes.get(next) is some(write) and write < (register, body.end)
+  next = @writes.partition_point(write => write < (register, body.span.first))
+  @writes.get(next) is some(write) and write < (register, body.span.end)
 }
 
 fn Loops.add_loop(edit self, function: Function, nest: Nest, top: Size) {
   is_jumped_into = nest.sources.successors(top).any(
     from => nest.is_reached(from)
       and not nest.dominators.dominates(top, from)
-      and function.code[from].op is :jump(label) | :branch(_, label)
-      and function.labels[label] == top
+      and Ways.of(function, from).jump == top
   )
 
-  first = @ranks[top]
-  @all.push(Loop { top, first, end: first + nest.sizes[top], is_jumped_into })
+  @all.push(Loop { top, span: @span_from(nest, top), is_jumped_into })
+}
+
+// For a position that isn't the top of a loop, the span has just its own rank.
+fn Loops.span_from(self, nest: Nest, top: Size) -> Span {
+  Span { first: @ranks[top], end: @ranks[top] + nest.sizes[top] }
 }
 
 // Lines that no path reaches are a loop's if they run into one of its lines, or lie between two.
@@ -83,10 +90,9 @@ fn Loops.rank_unreached(edit self, function: Function, nest: Nest) {
     if not nest.is_reached(below) { continue }
     if start < below {
       var host = below
-      if function.code[below - 1].op is :jump(_) | :leave(_) {
-        while not 0 <= @ranks[start - 1] - @ranks[host] < nest.sizes[host] {
-          host = nest.owners[host]
-        }
+      if Ways.of(function, below - 1).below is none {
+        // Go out from the line below them, to the first loop that also has the line above.
+        while not @span_from(nest, host).has(@ranks[start - 1]) { host = nest.owners[host] }
       }
 
       for at in start..below { @ranks[at] = @ranks[host] }
@@ -113,9 +119,7 @@ type Nest {
 fn Nest.of(function: Function) -> Nest {
   whole = function.code.size
   paths = Graph.filled_by(whole, (edit edges, at) => {
-    op = function.code[at].op
-    if op is :jump(label) | :branch(_, label) { edges.add(function.labels[label]) }
-    if op is not :jump(_) | :leave(_) { edges.add(at + 1) }
+    Ways.of(function, at).for_each(next => edges.add(next))
   })
 
   var nest = Nest {
