@@ -98,9 +98,22 @@ fn status_of(ending: Ending) -> Status {
   }
 }
 
+// What `thin`, `explain` and `compare` work on.
+type Job { source: Text, original: Program, keep: Set<Line> }
+
+// A user only sees the first fault, so the order matters. It's the file, its syntax and `--keep`,
+// which are checked here. Next is the function or the main that a command needs, and last comes
+// `thin_and_warn`, which refuses a program that's already thinned.
+fn Job.new(file: cli.FileOrDash, runtime: Runtime, options: Keeping) -> Job {
+  source = read_source(file)
+  original = parser.parse(source, runtime)
+  keep = keeping.store_lines(original, options.keep)
+  Job { source, original, keep }
+}
+
 // The warnings come before any output, since a reader that stops early ends the command.
-fn thin_and_warn(original: Program, keep: Set<Line>) -> Thinning {
-  done = thinning.thin(original, keep)
+fn Job.thin_and_warn(self) -> Thinning {
+  done = thinning.thin(@original, @keep)
   for line in done.unasked {
     io.print_error(
       "barriers: line {line} has its barrier back too, as --keep takes away a barrier above a loop"
@@ -110,29 +123,22 @@ fn thin_and_warn(original: Program, keep: Set<Line>) -> Thinning {
   done
 }
 
-fn thin(source: Str, runtime: Runtime, asked: [Int]) -> Status {
-  original = parser.parse(source, runtime)
-  keep = keeping.store_lines(original, asked)
-  require_function(original)
-  Stdout.write(listing.thinned_text(original, source, thin_and_warn(original, keep)))
+fn thin(job: Job) -> Status {
+  require_function(job.original)
+  Stdout.write(listing.thinned_text(job.original, job.source, job.thin_and_warn()))
   :ok
 }
 
-fn explain(source: Str, runtime: Runtime, asked: [Int]) -> Status {
-  original = parser.parse(source, runtime)
-  keep = keeping.store_lines(original, asked)
-  require_function(original)
-  Stdout.write(explanation.thinning_text(original, thin_and_warn(original, keep)))
+fn explain(job: Job) -> Status {
+  require_function(job.original)
+  Stdout.write(explanation.thinning_text(job.original, job.thin_and_warn()))
   :ok
 }
 
-fn compare(source: Str, runtime: Runtime, asked: [Int], settings: Settings) -> Status {
-  original = parser.parse(source, runtime)
-  keep = keeping.store_lines(original, asked)
-  start = find_main(original, settings.arguments)
-  runs =
-    comparison.compare(original, thin_and_warn(original, keep).thinned.program, start, settings)
-  Stdout.write(report.comparison_text(original, runs))
+fn compare(job: Job, settings: Settings) -> Status {
+  start = find_main(job.original, settings.arguments)
+  runs = comparison.compare(job.original, job.thin_and_warn().thinned.program, start, settings)
+  Stdout.write(report.comparison_text(job.original, runs))
   if runs.agree() { status_of(runs.thinned.ending) } else { :unsafe }
 }
 
@@ -161,10 +167,10 @@ fn run(source: Str, runtime: Runtime, settings: Settings) -> Status {
 
 fn carry_out(command: Command, runtime: Runtime) -> Status {
   match command {
-    :thin(file, options) => thin(read_source(file), runtime, options.keep)
-    :explain(file, options) => explain(read_source(file), runtime, options.keep)
+    :thin(file, options) => thin(Job(file, runtime, options))
+    :explain(file, options) => explain(Job(file, runtime, options))
     :compare(file, arguments, options, simulation) =>
-      compare(read_source(file), runtime, options.keep, simulation.settings(arguments))
+      compare(Job(file, runtime, options), simulation.settings(arguments))
     :verify(file) => verify(read_source(file), runtime)
     :run(file, arguments, simulation) =>
       run(read_source(file), runtime, simulation.settings(arguments))
