@@ -3,14 +3,18 @@
 set -eu
 
 # Thins a program and checks the result, and then expects a line from each of explain and compare.
-# Any other arguments describe the runtime.
+# Any other arguments are options, which verify gets too, except for --keep.
 check() {
   file=$1 explained=$2 compared=$3
   shift 3
-  "$PROGRAM" thin "$file" "$@" | "$PROGRAM" verify - "$@" > /dev/null
+  runtime=$(printf '%s\n' "$@" | sed '/^--keep=/d')
+  "$PROGRAM" thin "$file" "$@" | "$PROGRAM" verify - $runtime > /dev/null
   "$PROGRAM" explain "$file" "$@" | grep -F "$explained"
   "$PROGRAM" compare "$file" "$@" | grep -F "$compared"
 }
+
+# Prints a --keep for each line of a file that matches a pattern.
+keep_each() { awk -v pattern="$2" '$0 ~ pattern { print "--keep=" NR }' "$1"; }
 
 # A chain of 20,000 calls, each to a function that's declared above its caller.
 awk 'BEGIN {
@@ -37,19 +41,11 @@ code=0
 [ "$code" = 1 ]
 [ "$(grep -cF "can't be checked" report)" = 40000 ]
 
-# Puts back the barrier of each store that matches a pattern. The rest is as in `check`.
-check_keeping() {
-  file=$1 explained=$3 compared=$4
-  set -- $(awk -v pattern="$2" '$0 ~ pattern { print "--keep=" NR }' "$file")
-  "$PROGRAM" thin "$file" "$@" | "$PROGRAM" verify - > /dev/null
-  "$PROGRAM" explain "$file" "$@" | grep -F "$explained"
-  "$PROGRAM" compare "$file" "$@" | grep -F "$compared"
-}
-
 # Each function's young store can pay for the barrier above its loop, unless that's named too.
-check_keeping chain.ir '^store @p' '20000 dropped, 0 combined, 20000 kept, 20000 added' \
-  'saved 0 of 80,000'
-check_keeping chain.ir '^store' '0 dropped, 0 combined, 40000 kept, 0 added' 'saved 0 of 80,000'
+check chain.ir '20000 dropped, 0 combined, 20000 kept, 20000 added' 'saved 0 of 80,000' \
+  $(keep_each chain.ir '^store @p')
+check chain.ir '0 dropped, 0 combined, 40000 kept, 0 added' 'saved 0 of 80,000' \
+  $(keep_each chain.ir '^store')
 
 # One function with 2,000 link registers and as many labels.
 awk 'BEGIN {
@@ -71,7 +67,7 @@ awk 'BEGIN {
   print "end"
 }' > deep.ir
 check deep.ir '1 combined, 0 kept, 1 added' 'saved 0 of 1 barrier'
-check_keeping deep.ir '^store' '0 combined, 1 kept, 0 added' 'saved 0 of 1 barrier'
+check deep.ir '0 combined, 1 kept, 0 added' 'saved 0 of 1 barrier' $(keep_each deep.ir '^store')
 
 # One function with 20,000 loops. Each stores in one arm of an if, and through a copy in the other,
 # which is written at the end of the function.
