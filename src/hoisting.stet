@@ -25,15 +25,22 @@ pub data Hoist {
 // Returns the hoists in the order of the program's text. They're the same whatever is in `keep`,
 // but for saying which targets rely on those stores.
 pub fn find(program: Program, keep: Set<Line>) -> List<Hoist> {
-  flow = Flow.of(program)
-  needy = judge(program, flow).filter(verdict => verdict.needs_barrier() and verdict.can_combine)
+  (needy, collecting) = analyze(program)
   var hoists = List<Hoist>()
   for group in needy.chunks_by(verdict => verdict.function) {
     id = group[0].function
-    hoists.append(find_in(id, program.functions[id], flow.collecting, group, keep))
+    hoists.append(find_in(id, program.functions[id], collecting, group, keep))
   }
 
   hoists
+}
+
+// Returns the stores that keep their barriers and can be combined, and what might collect. The rest
+// of the flow can be large, so it's freed before the loops are searched.
+fn analyze(program: Program) -> (List<Verdict>, Collecting) {
+  flow = Flow.of(program)
+  needy = judge(program, flow).filter(verdict => verdict.needs_barrier() and verdict.can_combine)
+  (needy, flow.collecting)
 }
 
 fn find_in(
