@@ -58,11 +58,11 @@ Each holds on the runtime that `--barrier` and `--large` describe.
 - A loop's lines are those that can only be reached through its label, and can lead back to it
   without leaving them. So the code that it exits to isn't among them. A line that no path reaches
   is among them if it runs into one of them, or lies between two.
-- A loop gets a barrier above it for an object just if all of these hold:
+- Without `--keep`, a loop gets a barrier above it for an object just if all of these hold:
   - It's only entered by running into its label.
   - None of its lines might collect or sets the object's register, whether it's reached or not.
   - Its first turn is sure to store to the object, as README.md describes, counting only stores that
-    would otherwise keep their barriers.
+    can be combined and would otherwise keep their barriers.
   - The barrier above another loop doesn't already cover the object.
 - If such a loop begins with its exit test, a copy of that test goes above the barrier. A run that
   stops between the barrier and the loop's first store has paid for it and saved nothing, so
@@ -82,8 +82,9 @@ Each holds on the runtime that `--barrier` and `--large` describe.
 - Registers and fields start as null or 0. Division rounds toward 0.
 - A run faults on a null object, a field of another record, an index outside its table, an overflow,
   a divisor of 0, or a heap of more than 2^32 words.
-- An extern has no result. In a run it does nothing but give the collector a chance, and it's trusted
-  to run its own barriers. A miss that's found in an extern cites its declaration, and not the call.
+- An extern has no result. In a run it does nothing but give the collector a chance, and it's
+  trusted to run its own barriers. A miss that's found in an extern cites its declaration, and not
+  the call.
 - Every run ends with one more collection, even after a fault. A missed link counts even if the old
   object has died.
 - Under each kind of barrier, a slot stays on record until the next collection, whatever is stored
