@@ -1,65 +1,129 @@
 # barriers
 
-Finds the write barriers that a generational collector can do without. It reads a small program,
-tracks which objects must still be young across branches, loops and calls, and drops or combines the
-barriers that no path needs. It explains the rest, and runs both versions on a simulated heap.
+This command takes the needless write barriers out of a program. It's for a team that is moving old
+programs to a runtime with a generational garbage collector, where every stored link pays for one.
+
+Such a collector sorts objects by age. An object is **young** when it's made, and becomes **old** at
+the next collection. To save time, the collector doesn't search the old objects, so it has to be
+told of each **link**, or pointer, from an old object to a young one. That's the job of a
+**barrier**: a little code that runs with each store of a link, and puts the old object **on
+record** until the next collection. If such a link isn't on record, it's **missed**, and the
+collector may free an object that's still in use.
+
+A store needs no barrier if its object is sure to be young, or to be on record already. This command
+follows every path through a program's branches, loops and calls to find those stores, and leaves
+them **bare**, with no barrier. That's called **thinning**. It also explains the barriers that
+remain, and runs both versions on a simulated heap to count the savings.
+
+## An example
+Build the command first.
 
     stet build -o out/barriers
 
-    out/barriers explain examples/bank.ir           # why each barrier goes or stays
-    out/barriers thin examples/bank.ir              # print the thinned program
-    out/barriers compare examples/bank.ir 10000     # run both versions, and count the savings
-    out/barriers verify examples/unsafe.ir          # check a program that's already thinned
-    out/barriers run examples/unsafe.ir             # run a program as it's written
+This program, examples/small.ir, makes `n` entries and links each to a bank. Each `new` might
+collect.
 
+    record Bank @newest @unposted
+    record Entry @bank
+
+    func main n
+      @bank = new Bank
+    again:
+      @entry = new Entry
+      store @entry Entry.bank @bank
+      store @bank Bank.newest @entry
+      store @bank Bank.unposted @entry
+      n = n - 1
+      if n > 0 goto again
+    end
+
+`out/barriers thin examples/small.ir` prints the thinned program, in which two stores are bare.
+
+    record Bank @newest @unposted
+    record Entry @bank
+
+    func main n
+      @bank = new Bank
+    again:
+      @entry = new Entry
+      store.bare @entry Entry.bank @bank
+      store @bank Bank.newest @entry
+      store.bare @bank Bank.unposted @entry
+      n = n - 1
+      if n > 0 goto again
+    end
+
+`out/barriers explain examples/small.ir` gives each store's line and function, and says why its
+barrier goes or stays.
+
+     8  main  dropped   @entry is still young, from line 7
+     9  main  kept      @bank was on record, but the allocation at line 7 might collect
+    10  main  combined  @bank is covered by the barrier at line 9
+    3 link stores. Barriers: 1 dropped, 1 combined, 1 kept, 0 added.
+
+`out/barriers compare examples/small.ir 1000` runs both versions with `n` set to 1,000, and counts
+the savings.
+
+                                original  thinned
+    links stored                   3,000    3,000
+    barriers run                   3,000    1,000
+    objects put on record            337      337
+    collections                      338      338
+    old-to-young links checked       674      674
+    Both runs finished.
+    They printed the same, and had the same heap at each collection.
+    Thinning saved 2,000 of 3,000 barriers (66.7%).
+
+## Before you use the output
 **Describe your runtime with `--barrier` and `--large`.** Leaving them off assumes the most of it:
 that a barrier records the whole object, and that every object is born young. On any other runtime,
 that output can lose links, though `verify` and `compare` without the options find nothing wrong.
+"Choosing the options" says what to give.
 
-`explain` gives a row for each link store, with its line and function:
+**Check when your runtime can collect.** A collection may only start at a `poll`, a `new` or a call
+to an extern, and never at one that's marked `nocollect`. The output isn't safe if another thread
+can start one. "How sure it is" lists all that the proofs assume.
 
-    43  open_account  dropped   @account is still young, from line 41
-    44  open_account  kept      @customer was young, but the allocation at line 41 might collect
-    61  transfer      kept      @from may be old, as it was loaded at line 27
-    62  transfer      combined  @from is covered by the barrier at line 61
+**Mark every function that outside code calls as an `entry`.** A function that the file itself
+calls, and that outside code calls too, is only checked for outside callers if it's marked.
+Otherwise `thin` and `verify` go by the file's own calls alone, and can't tell that the mark is
+missing.
 
-and `compare` prints:
+**Check a thinned file with `verify`, and not just with `run`.** A run seldom collects once its heap
+is large, so it can pass an unsafe program that `verify` refuses.
 
-                                original  thinned
-    links stored                  80,643   80,643
-    barriers run                  80,643   20,322
-    objects put on record            939      939
-    collections                       30       30
-    old-to-young links checked     1,039    1,039
-    Both runs finished.
-    They printed the same, and had the same heap at each collection.
-    Thinning saved 60,321 of 80,643 barriers (74.8%).
+## The commands
+| Command | What it does |
+|-|-|
+| `thin FILE` | It prints the program without its needless barriers. |
+| `explain FILE` | It prints a row for each link store and each barrier that's added, and then the totals. |
+| `compare FILE N…` | It runs both versions side by side, compares their heaps word for word after each collection, and counts the savings. |
+| `verify FILE` | It checks a program that's already thinned, whether by `thin` or by hand. |
+| `run FILE N…` | It runs a program as it's written, and fails if a collection finds a missed link. |
 
-It runs the two side by side, and compares their heaps word for word after each collection.
-
-`verify` prints a line for each bare store that it can't pass, in order of line number:
-
-    line 3 can't be checked: no path from main or an entry reaches it
-    line 6 needs a barrier: @account may be old, as outside code can pass it to post
-
-**Mark every function that outside code calls as an `entry`.** A function that the file itself calls,
-and that outside code calls too, is only checked for outside callers if it's marked. Otherwise `thin`
-and `verify` go by the file's own calls alone, and can't tell that the mark is missing.
-
-A file with no `func` and no `entry` is bad input, so a build that made nothing doesn't pass.
-
-A file of `-` is standard input. The numbers after the file are main's arguments. `compare` and `run`
-collect at random moments, which `--seed N` changes, or with `--every N` at every Nth chance.
+A file of `-` is standard input. The numbers after the file are main's arguments. `compare` and
+`run` collect at random moments, which `--seed N` changes, or with `--every N` at every Nth chance.
 `--fuel N` stops a run after N calls and backward jumps.
 
+`verify` prints a line for each bare store that it can't pass, in order of line number.
+`out/barriers verify examples/unsafe.ir` prints this one.
+
+    line 10 needs a barrier: @account was young, but the allocation at line 9 might collect
+
+If no path from main or an entry reaches a bare store, its line says that it can't be checked.
+
+`thin`, `explain` and `verify` refuse a file with no `func` and no `entry`, so a build that made
+nothing doesn't pass. `compare` and `run` only need a `main`, even if that's just `extern main`.
+
 The exit code is 0 for success, 1 if a link may be missed or was, a bare store can't be checked or
-the two runs differ, 2 for bad input, and 3 if the simulated program faulted or ran out of fuel. It's
-101 for a panic, or in place of 0 if output couldn't be written, 102 if memory ran out, and 141 if
-the reader closed the pipe.
+the two runs differ, 2 for bad input, and 3 if the simulated program faulted or ran out of fuel.
+It's 101 for a panic, or in place of 0 if output couldn't be written, 102 if memory ran out, and 141
+if the reader closed the pipe.
 
 ## Choosing the options
-All five commands take both. A slot is one plain field, or one entry of a table. For `--barrier`,
-read what your write barrier does to an old object:
+All five commands take `--barrier` and `--large`. A slot is one plain field, or one entry of a
+table, which is an array inside an object. For `--barrier`, read what your write barrier does to an
+old object:
 
 | If a store's barrier records | Use | `barrier @a` then records | Stores that combine |
 |-|-|-|-|
@@ -72,8 +136,8 @@ one object's plain fields can lie on two cards, if the barrier looks at the valu
 aren't sure. A table of size 1 is still a table.
 
 Give `--large N` if your allocator puts an object with N or more slots straight among the old. Count
-links and numbers alike, and each entry of a table: `record Bank @log @accounts[50] total` has 52. If
-your limit is in bytes, take the fewest slots that can reach it, header included.
+links and numbers alike, and each entry of a table: `record Bank @log @accounts[50] total` has 52.
+If your limit is in bytes, take the fewest slots that can reach it, header included.
 
 The thinned text doesn't name the options, so keep them with your build, and pass the same ones to
 each command. To check a file that was thinned for another runtime, `verify` it with yours:
@@ -83,14 +147,15 @@ each command. To check a file that was thinned for another runtime, `verify` it 
 
 ## Putting a barrier back
 To try a build with a suspect barrier back in it, give `--keep` the store's line, as `explain` shows
-it. `thin`, `explain` and `compare` take it, as often as you like, with any `--barrier` and `--large`:
+it. `thin`, `explain` and `compare` take it, as often as you like, with any `--barrier` and
+`--large`:
 
     out/barriers thin examples/bank.ir --keep 62 --keep 52 > thinned.ir
     out/barriers explain examples/bank.ir --keep 62 --keep 52
     out/barriers compare examples/bank.ir 10000 --keep 62 --keep 52
 
 Those stores are printed as they were written, and no other goes bare because of them. `compare` now
-counts 50,211 barriers saved, and `explain` says:
+counts 50,211 barriers saved in place of 60,321, and these are four of `explain`'s seventeen rows:
 
     52  transfer      kept      --keep asks for it
     53  transfer      dropped   @credit is still young, from line 50
@@ -109,8 +174,9 @@ the wrong one. That changes neither the output nor the exit code:
     barriers: line 5 has its barrier back too, as --keep takes away a barrier above a loop
 
 ## Programs
-Each line is one record, with spaces between its words, and `#` starts a comment. A name that begins
-with `@` holds a link, and any other holds a 64-bit number. examples/bank.ir is a whole program.
+Each line is one declaration or instruction, with spaces between its words, and `#` starts a
+comment. A name that begins with `@` is a register or a field that holds a link, and any other holds
+a 64-bit number. examples/bank.ir is a longer program than the one above.
 
 | Declaration | Meaning |
 |-|-|
@@ -147,12 +213,15 @@ with `@` holds a link, and any other holds a 64-bit number. examples/bank.ir is 
 Under `card`, only stores to plain fields are combined or get a barrier above a loop, and a store to
 a table covers nothing. Under `slot`, barriers are only dropped.
 
-The next section lists what else this assumes of your runtime. Read that before you use the output.
-
 ## How sure it is
+In short, the search for needless barriers isn't proved, but its result is checked on every call.
+It's proved that a program which passes those checks never misses a link, does what the original
+does, and runs no more barriers if it finishes. Reading a program, finding the savings and wording
+the reports are only tested. The rest of this section gives the details and the assumptions.
+
 All of this is for each of the three kinds of barrier, with any `--large` or none, and with any
-`--keep`. But it's only for the runtime that the options describe: nothing is proved of a file that's
-thinned or verified for one runtime and run on another.
+`--keep`. But it's only for the runtime that the options describe: nothing is proved of a file
+that's thinned or verified for one runtime and run on another.
 
 **Checked on every call.** The analysis and the thinning aren't proved. Their result has to pass two
 checkers before anything is printed, or the command panics. `thin` also reads its own text back, and
@@ -180,20 +249,20 @@ it says nothing of these:
 All but the first of those four hold for a run of any length that starts at main or an entry, with
 any arguments, on a heap whose links from old to young are all on record. They don't cover outside
 code calling a function that isn't marked as an `entry`. And they assume that:
-- The collector only runs at a `poll`, a `new` or a call to an extern, and never at one that's marked
-  `nocollect`. It may take or skip any of those chances. A collector that can start at any other
-  moment isn't covered.
+- The collector only runs at a `poll`, a `new` or a call to an extern, and never at one that's
+  marked `nocollect`. It may take or skip any of those chances. A collector that can start at any
+  other moment isn't covered.
 - A collection makes every object old, and nothing moves or dies.
 - An extern does nothing else. It stores no link, and doesn't call back into the program.
 
 That's how the plain interpreter in src/reference.stet works. The three proofs are about its runs,
-unless it panics, and the command doesn't use it. They start from the program as it was read, and not
-from its text. The last two step the two versions side by side, with the same collections. That each
-then runs just as it would alone is only tested.
+unless it panics, and the command doesn't use it. They start from the program as it was read, and
+not from its text. The last two step the two versions side by side, with the same collections. That
+each then runs just as it would alone is only tested.
 
 **Proved of `--keep`** (src/keeping.stet): it's refused just if a line that it names has no link
-store, and the lowest such line is the one that's picked for the message. Otherwise the lines to keep
-are exactly those that were named. That their stores have barriers is checked on every call.
+store, and the lowest such line is the one that's picked for the message. Otherwise the lines to
+keep are exactly those that were named. That their stores have barriers is checked on every call.
 
 **Proved of the simulator** that `run` and `compare` use (src/heap.stet and src/machine.stet):
 - A collection fails for a missed link just if some link from an old object to a young one isn't on
@@ -208,28 +277,36 @@ link and register points at one of them, that the simulator knows which slots ar
 each instruction does the right thing to the heap, and that a collection copies all that's live and
 keeps it as it was.
 
-**Only tested,** by examples and on random programs:
-- Reading the options and a program, which includes counting a record's slots and telling its tables
-  from its plain fields, and that the thinned text keeps its comments and layout.
-- That needless barriers are found, and that the checkers accept what the thinning makes. A slow
-  model says which loops get a barrier above them, with their blocks in any order.
-- That `--keep` changes no other line or row, unless a path could then run more barriers than the
-  original. A slow model decides which it is. And that standard error then names just the other
-  stores that get their barriers back.
-- That neither interpreter panics, and that the simulator agrees with the plain one: on the output
-  and the heap after each collection, on the counts, and on how and where a run ends.
-- That `verify` lists just the bare stores that are unreached or unsafe, once each and in order, and
-  only says "safe" if there are none. A slow model checks the whole list.
-- What `compare` reports, the wording of each report, and the exit codes.
-- That each link store and each barrier has a row in `explain`, and that its reason is true. A slow
-  model checks each row against every path of the thinned program.
+**The rest is only tested,** by examples and on random programs. The tests check these things:
+- The options and a program are read correctly, which includes counting a record's slots and telling
+  its tables from its plain fields. The thinned text keeps its comments and layout.
+- Needless barriers are found, and the checkers accept what the thinning makes. A slow model says
+  which loops get a barrier above them, with their blocks in any order.
+- `--keep` changes no other line or row, unless a path could then run more barriers than the
+  original. A slow model decides which it is. Standard error then names just the other stores that
+  get their barriers back.
+- Neither interpreter panics, and the simulator agrees with the plain one: on the output and the
+  heap after each collection, on the counts, and on how and where a run ends.
+- `verify` lists just the bare stores that are unreached or unsafe, once each and in order, and only
+  says "safe" if there are none. A slow model checks the whole list.
+- `compare` reports what happened, and each report has the right wording and exit code.
+- Each link store and each barrier has a row in `explain`, and its reason is true. A slow model
+  checks each row against every path of the thinned program.
 
-There's no limit on a program's size.
-It thins 900,000 lines of small functions in two or three seconds. Under `card` it analyzes the
-program twice, and takes about two thirds longer. One very large function can be much slower. Its
-memory grows with the number of labels times the number of link registers, and its time with at
-least the number of lines times that of link registers. Time also grows with the square of how deep
-its loops nest, and of how many calls in a row each take the link that the last returned:
-1,000 such calls take 0.1 s, and 10,000 take 11 s. `--keep` adds about 40%, even in a ring of
-20,000 functions or with 20,000 loops inside an outer one. That's timed on nine shapes of program,
-and isn't a bound: at worst, finding what pays for a barrier grows with the square of a cycle's size.
+## Limits on time and memory
+There's no limit on a program's size, and 900,000 lines of small functions are thinned in two or
+three seconds. Under `card` the program is analyzed twice, which takes about two thirds longer. Some
+shapes of program cost much more.
+- One very large function can be slow, and take gigabytes. Its memory grows with the number of
+  labels times the number of link registers, and its time with at least the number of lines times
+  that of link registers.
+- Time grows with the square of how deep loops nest.
+- It also grows with the square of how many calls in a row each take the link that the last
+  returned: 1,000 such calls take 0.1 s, and 10,000 take 11 s.
+- Thinning is about as slow if main calls each of 10,000 functions, and each returns the link that
+  the next one returns.
+- `--keep` adds about 40%, even in a ring of 20,000 functions or with 20,000 loops inside an outer
+  one. That's timed on nine shapes of program, and isn't a bound: at worst, finding what pays for a
+  barrier grows with the square of a cycle's size.
+- With `--every 1`, the time that `run` and `compare` take grows with the square of the run, if the
+  heap grows too.
